@@ -1,0 +1,54 @@
+import ./samples { drive, rest, sample, sample_with, task }
+
+expect burden_of(sample()) == Burden {
+  sessions: 2,
+  driving_minutes: 100,
+  working_minutes: 110,
+  longest_session_minutes: 70,
+  longest_stretch_minutes: 40,
+  distraction_load: 60,
+}
+
+expect longest_stretch([drive(30), rest(10), drive(25)]) == 30
+expect longest_stretch([drive(30), rest(9), drive(25)]) == 55
+expect longest_stretch([drive(30), rest(5), rest(5), drive(25)]) == 55
+expect longest_stretch([drive(30), task(5), drive(25)]) == 60
+expect longest_stretch([drive(5), rest(20), drive(25)]) == 25
+expect longest_stretch([rest(20)]) == 0
+
+test "a study with no sessions has no burden" {
+  halted = sample_with(it => {
+    it.sessions.clear()
+    it.distractions.clear()
+  })
+
+  expect json.encode(burden_of(halted)).count(":0") == 6
+}
+
+test "the burden agrees with a count of each minute" (sessions: List<Session>) {
+  var study = sample_with(it => it.sessions.clear())
+  var driving = 0, working = 0, longest_session = 0, stretch = 0
+  for i, session in sessions.first_items(3) {
+    study.sessions["s{i}"] = session
+
+    // One letter stands for each minute of work, and a space for a rest.
+    var minutes = ""
+    for block in session {
+      match block.kind {
+        :drive => minutes.add("d".repeat(block.minutes))
+        :task => minutes.add("t".repeat(block.minutes))
+        :rest => if block.minutes > 9 { minutes.add(" ") }
+      }
+    }
+
+    driving += minutes.count("d")
+    working += minutes.size - minutes.count(" ")
+    longest_session = max(longest_session, minutes.size - minutes.count(" "))
+    for run in minutes.words() { stretch = max(stretch, run.size) }
+  }
+
+  found = burden_of(study)
+  expect (found.driving_minutes, found.working_minutes) == (driving, working)
+  expect (found.longest_session_minutes, found.longest_stretch_minutes)
+    == (longest_session, stretch)
+}

@@ -1,0 +1,42 @@
+// Protocols for the other tests to start from.
+import ./protocol { Block, BlockMinutes, Distraction, Payment, Protocol, Recruitment }
+
+pub fn drive(minutes: BlockMinutes) -> Block { Block { kind: :drive, minutes } }
+pub fn task(minutes: BlockMinutes) -> Block { Block { kind: :task, minutes } }
+pub fn rest(minutes: BlockMinutes) -> Block { Block { kind: :rest, minutes } }
+
+// 100 minutes of driving in two sessions, and at most 40 without a rest.
+pub fn sample() -> Protocol {
+  var study = Protocol {
+    sessions: Map(),
+    distractions: Map(),
+    payment: Payment { base_cents: 5_000, bonus_cents: 1_000 },
+    recruitment: Recruitment {
+      participants: 40,
+      min_age: 18,
+      max_age: 60,
+      vulnerable_groups: Set(),
+      channels: Set(),
+    },
+  }
+
+  study.sessions["day"] = [task(10), drive(30), rest(15), drive(30)]
+  study.sessions["night"] = [drive(20), rest(10), drive(20)]
+  study.distractions["texting"] = Distraction { intensity: 3, minutes: 20 }
+  study
+}
+
+pub fn edited(take study: Protocol, change: fn(edit Protocol)) -> Protocol {
+  change(edit study)
+  study
+}
+
+pub fn sample_with(change: fn(edit Protocol)) -> Protocol { edited(sample(), change) }
+
+// The sample, with this many minutes of driving in all. Only its night session differs.
+pub fn driving_for(minutes: Int) -> Protocol {
+  night = minutes - 60
+  sample_with(it => it.sessions["night"] = [drive(night / 2), rest(10), drive(night - night / 2)])
+}
+
+pub fn paying(cents: Int) -> Protocol { sample_with(it => it.payment.base_cents = cents) }
