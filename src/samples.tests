@@ -1,4 +1,5 @@
 // Protocols for the other tests to start from.
+import time
 import ./protocol { Block, BlockMinutes, Distraction, Payment, Protocol, Recruitment }
 
 pub fn drive(minutes: BlockMinutes) -> Block { Block { kind: :drive, minutes } }
@@ -40,3 +41,6 @@ pub fn driving_for(minutes: Int) -> Protocol {
 }
 
 pub fn paying(cents: Int) -> Protocol { sample_with(it => it.payment.base_cents = cents) }
+
+// A date in March 2027, when scenes begin.
+pub fn march(day: Int) -> time.Date { time.Date.of(2027, 3, day) else panic("March has 31 days") }

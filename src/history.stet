@@ -1,0 +1,179 @@
+// A study's versions, and the dates that they govern. Versions are numbered from 1, and version 0
+// stands for the study before its first approval.
+import time { Date }
+import server/store
+import ./drift
+import ./merge { Field }
+import ./protocol { Protocol }
+import ./refusal { Refusal }
+
+pub type Route = chair | board
+
+// `protocol` is the whole study as its author wants it, starting from the version `based_on`.
+pub data Proposal { based_on: Size, protocol: Protocol, not_before: Date? = none }
+
+// What let a version take effect.
+pub type Basis = chair | board
+
+// `baseline` is the version that this one's drift was measured from.
+pub data Version {
+  protocol: Frozen<Protocol>,
+  starts_on: Date,
+  basis: Basis,
+  baseline: Size,
+  amendment: Size,
+}
+
+// `baseline` is the last version that the full board approved.
+pub type History { pub readonly versions: List<Version> = [], pub readonly baseline: Size = 0 }
+  claim @baseline <= @versions.size
+
+pub History is store.Row
+
+pub fn History.new() -> History { History {} }
+pub fn History.latest(self) -> Size { @versions.size }
+
+pub fn History.version(self, number: Int) -> read Version {
+  require 1 <= number <= @versions.size
+
+  @versions[number - 1]
+}
+
+// ## Dates
+
+pub fn History.governing(self, date: Date) -> Size? {
+  claim every number in 1..=@versions.size { (result == number) == @governs(number, date) }
+  claim if result is some(number) { 1 <= number <= @versions.size }
+  claim if @versions.first() is some(first) and first.starts_on <= date { result is not none }
+
+  (try @versions.find_last_where(version => version.starts_on <= date)) + 1
+}
+
+// A version governs from its start until a newer one starts.
+spec fn History.governs(self, number: Int, date: Date) -> Bool {
+  1 <= number <= @versions.size
+    and @versions[number - 1].starts_on <= date
+    and every newer in number..@versions.size { date < @versions[newer].starts_on }
+}
+
+// Today's participants may have driven already, so an approval waits for tomorrow, unless it's the
+// first. It also waits for the version that it builds on, whose changes it includes.
+pub fn History.start_for(self, proposal: Proposal, today: Date) -> Date {
+  claim result >= today
+  claim if @versions.last() is some(last) { result > today and result >= last.starts_on }
+  claim if proposal.not_before is some(date) { result >= date }
+
+  var start = today
+  if @versions.last() is some(last) {
+    start = today.plus_days(1) else panic("today isn't the last day of the calendar")
+    if last.starts_on > start { start = last.starts_on }
+  }
+
+  if proposal.not_before is some(date) and date > start { date } else { start }
+}
+
+// ## Merging
+
+// `version` is the first to have changed the field.
+pub data Conflict { field: Field, version: Size }
+
+// A field conflicts even if it was changed to the same value, or has since been changed back.
+pub fn History.conflicts(self, proposal: Proposal) -> List<Conflict> {
+  if proposal.based_on == 0 { return [] }
+  base = @version(proposal.based_on).protocol
+  since = @versions[proposal.based_on..]
+  merge.changed_fields(base, proposal.protocol).filter_map(field => {
+    at = try since.find_where(version => merge.differs(base, version.protocol, field))
+    Conflict { field, version: proposal.based_on + at + 1 }
+  })
+}
+
+// The protocol that the study would have if the proposal were approved now.
+pub fn History.merged(self, proposal: Proposal) -> Protocol {
+  claim if succeeds { @is_clean_merge(proposal, result) and result.flaw() is none }
+  claim if fails Refusal.conflict { @has_conflict(proposal) }
+
+  study = if proposal.based_on == 0 {
+    // Each first proposal sets every field, so two of them always conflict.
+    if @latest() > 0 { fail Refusal.conflict }
+    proposal.protocol
+  } else {
+    if not @conflicts(proposal).is_empty() { fail Refusal.conflict }
+    base = @version(proposal.based_on).protocol
+    merge.merged(base, proposal.protocol, @version(@latest()).protocol)
+  }
+
+  if study.flaw() is not none { fail Refusal.flawed_merge }
+  study
+}
+
+spec fn History.has_conflict(self, proposal: Proposal) -> Bool {
+  base = @versions.get(proposal.based_on - 1) else return not @versions.is_empty()
+  any field: Field {
+    merge.differs(base.protocol, proposal.protocol, field)
+      and any newer in proposal.based_on..@versions.size {
+        merge.differs(base.protocol, @versions[newer].protocol, field)
+      }
+  }
+}
+
+// `study` has each of the proposal's changes, which overwrite nobody else's, and no others.
+pub spec fn History.is_clean_merge(self, proposal: Proposal, study: Protocol) -> Bool {
+  if @has_conflict(proposal) { return false }
+  base = @versions.get(proposal.based_on - 1) else return study == proposal.protocol
+  last = @versions[@versions.size - 1]
+  every field: Field {
+    if merge.differs(base.protocol, proposal.protocol, field) {
+      not merge.differs(study, proposal.protocol, field)
+    } else {
+      not merge.differs(study, last.protocol, field)
+    }
+  }
+}
+
+// ## Approving
+
+pub fn History.route_for(self, study: Protocol, baseline: Size) -> Route {
+  claim (result is :chair) == @is_near_version(study, baseline)
+
+  if baseline > 0 and drift.is_small(@version(baseline).protocol, study) { :chair } else { :board }
+}
+
+pub spec fn History.is_near_version(self, study: Protocol, number: Int) -> Bool {
+  @versions.get(number - 1) is some(version) and drift.is_within_limits(version.protocol, study)
+}
+
+pub fn History.approve(edit self, proposal: Proposal, amendment: Size, by: Route, today: Date) {
+  claim if fails { identical(self, old self) }
+  claim if succeeds { @adds_one_to(old self) }
+  claim if succeeds and @versions.last() is some(added) {
+    (old self).is_clean_merge(proposal, added.protocol)
+      and added.starts_on >= today
+      and ((old self).latest() == 0 or added.starts_on > today)
+      and match by {
+        :board => @baseline == @versions.size
+        :chair =>
+          @baseline == old @baseline and (old self).is_near_version(added.protocol, old @baseline)
+      }
+  }
+
+  study = @merged(proposal)
+  if by is :chair and @route_for(study, @baseline) is :board { fail Refusal.needs_board }
+
+  starts_on = @start_for(proposal, today)
+  basis: Basis = if by is :board { :board } else { :chair }
+  version = Version { protocol: Frozen.of(study), starts_on, basis, baseline: @baseline, amendment }
+  @versions.push(version)
+  if by is :board { @baseline = @latest() }
+}
+
+pub spec fn History.adds_one_to(self, before: History) -> Bool {
+  @versions.size == before.versions.size + 1
+    and every at, version in before.versions { identical(@versions[at], version) }
+}
+
+// With `approve`'s claims, this shows that a day that's over never gets another version.
+pub proof fn earlier_dates_keep_their_version(before: History, after: History, date: Date) {
+  require after.adds_one_to(before), date < after.versions[before.versions.size].starts_on
+  claim after.governing(date) == before.governing(date)
+}

@@ -1,0 +1,68 @@
+import ./samples { driving_for, edited, march, paying, sample, sample_with }
+
+fn on(based_on: Size, protocol: Protocol) -> Proposal { Proposal { based_on, protocol } }
+
+// The board approved the sample on March 1.
+fn begun() -> History {
+  var history = History.new()
+  history.approve(on(0, sample()), 1, :board, march(1))
+  history
+}
+
+test "only the board approves a first version, and only one" {
+  var history = History.new()
+  expect history.approve(on(0, sample()), 1, :chair, march(1)) fails :needs_board
+  expect begun().merged(on(0, sample())) fails :conflict
+}
+
+test "small steps add up to a large one, until the board sees the total" {
+  var history = begun()
+  history.approve(on(1, driving_for(110)), 2, :chair, march(2))
+  history.approve(on(2, driving_for(120)), 3, :chair, march(3))
+  expect history.approve(on(3, driving_for(121)), 4, :chair, march(4)) fails :needs_board
+
+  history.approve(on(3, driving_for(121)), 4, :board, march(4))
+  history.approve(on(4, driving_for(130)), 5, :chair, march(5))
+  expect history.baseline == 4
+}
+
+test "two parallel amendments that are each small can be too much together" {
+  var history = begun()
+  longer_day = on(1, sample_with(it => it.sessions["day"][3].minutes = 40))
+  expect history.route_for(history.merged(longer_day), 1) == :chair
+
+  history.approve(on(1, driving_for(115)), 2, :chair, march(2))
+  expect history.approve(longer_day, 3, :chair, march(2)) fails :needs_board
+}
+
+test "a field conflicts whether it was given another value, the same one, or its old one back" {
+  var history = begun()
+  history.approve(on(1, paying(5_100)), 2, :chair, march(2))
+  if each(false, true) { history.approve(on(2, sample()), 3, :chair, march(2)) }
+
+  rival = on(1, edited(driving_for(90), it => it.payment.base_cents = each(5_100, 5_200)))
+  expect history.conflicts(rival) == [Conflict { field: :base_cents, version: 2 }]
+  expect history.approve(rival, 4, :board, march(3)) fails :conflict
+}
+
+test "changes to different fields are refused if they don't fit together" {
+  var history = begun()
+  history.approve(on(1, sample_with(it => it.recruitment.min_age = 50)), 2, :board, march(2))
+  expect history.merged(on(1, sample_with(it => it.recruitment.max_age = 40))) fails :flawed_merge
+}
+
+test "the first version starts at once, and the next ones tomorrow" {
+  var history = begun()
+  history.approve(on(1, paying(5_100)), 2, :chair, march(1))
+  history.approve(on(2, paying(5_200)), 3, :chair, march(1))
+  expect history.governing(march(1).plus_days(-1) else march(1)) is none
+  expect [1, 2, 31].map(day => history.governing(march(day)) else 0) == [1, 3, 3]
+}
+
+test "a version waits for its date and for the one that it builds on, but is never backdated" {
+  var history = begun()
+  history.approve(Proposal { ..on(1, paying(5_100)), not_before: march(20) }, 2, :chair, march(2))
+  history.approve(on(1, driving_for(110)), 3, :chair, march(3))
+  history.approve(Proposal { ..on(3, sample()), not_before: march(4) }, 4, :chair, march(25))
+  expect [19, 20, 25, 26].map(day => history.governing(march(day)) else 0) == [1, 3, 3, 4]
+}
