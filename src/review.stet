@@ -1,0 +1,141 @@
+// An amendment, from its filing until the chair or the board decides it.
+import time
+import server/store
+import ./history { History, Proposal, Route }
+import ./protocol { Protocol }
+import ./refusal { Refusal }
+
+// The people who sit on the board now, by account id. `members` includes the chair.
+pub data Board { members: Set<Text>, chair: Text? }
+
+pub fn Board.quorum(self) -> Int {
+  claim result >= 2 and result * 2 > @members.size
+  claim result == 2 or (result - 1) * 2 <= @members.size
+
+  max(@members.size / 2 + 1, 2)
+}
+
+// The chair can refer a small amendment to the full board.
+pub type Decision = approve | reject | refer
+
+// `onto` is the version into which the voter saw the amendment merged.
+pub data Vote { decision: Decision, onto: Size, comment: Text, at: Moment }
+
+pub type Outcome = approved(Route) | rejected(Route) | withdrawn
+
+// `by` withdrew the amendment, or cast the deciding vote.
+pub data Closing { outcome: Outcome, by: Text, at: Moment }
+
+pub data Filing { number: Size, author: Text, at: Moment, summary: Text, proposal: Proposal }
+
+// What was filed never changes, so a vote can't come to stand for something else.
+pub type Amendment {
+  pub readonly filing: Filing,
+  pub readonly votes: Map<Text, Vote> = Map(),  // each voter's latest
+  pub readonly is_referred: Bool = false,
+  pub readonly closing: Closing? = none,
+}
+
+pub Amendment is store.Row
+
+pub fn file(history: History, take filing: Filing) -> Amendment {
+  _ = history.merged(filing.proposal)  // It's refused if it could never be approved.
+  Amendment { filing }
+}
+
+pub fn Amendment.withdraw(edit self, by: Str, at: Moment) {
+  if @closing is not none { fail Refusal.closed }
+  @closing = Closing { outcome: :withdrawn, by, at }
+}
+
+// Where an open amendment stands. It's worked out afresh each time, since an amendment that was
+// small when it was filed may not be once a parallel one has been approved.
+pub data Standing { protocol: Protocol, onto: Size, baseline: Size, route: Route }
+
+pub fn Amendment.standing(self, history: History, board: Board) -> Standing {
+  protocol = history.merged(@filing.proposal)
+  baseline = history.baseline
+  chair_can_decide = not @is_referred and board.chair is some(chair) and chair != @filing.author
+  route = if chair_can_decide { history.route_for(protocol, baseline) } else { Route.board }
+  Standing { protocol, onto: history.latest(), baseline, route }
+}
+
+// A vote lapses when its voter leaves the board, or when another version comes first.
+pub fn Amendment.count(self, decision: Decision, onto: Size, board: Board) -> Int {
+  board.members.count(member => {
+    member != @filing.author
+      and @votes.get(member) is some(vote)
+      and vote.decision == decision
+      and vote.onto == onto
+  })
+}
+
+// Records the vote. If it decides the amendment, this closes it and adds any new version.
+pub fn Amendment.vote(edit self, edit history: History, board: Board, voter: Str, vote: Vote) {
+  claim if succeeds {
+    board.members.has(voter) and voter != @filing.author and (old @closing) is none
+  }
+
+  claim identical(@filing, old @filing)
+  claim identical(history, old history) or (history.adds_one_to(old history) and succeeds)
+
+  // A version is added only by a quorum, or by the chair within the limits of the board's last one.
+  claim if history.latest() > (old history).latest() and history.versions.last() is some(added) {
+    (old history).is_clean_merge(@filing.proposal, added.protocol)
+      and if history.baseline == (old history).baseline {
+        board.chair == voter
+          and vote.decision is :approve
+          and (old history).is_near_version(added.protocol, history.baseline)
+      } else {
+        history.baseline == history.latest() and @has_quorum((old history).latest(), board)
+      }
+  }
+
+  if not board.members.has(voter) { fail Refusal.not_on_board }
+  if voter == @filing.author { fail Refusal.own_amendment }
+  if @closing is not none { fail Refusal.closed }
+
+  Standing { onto, route, .. } = @standing(history, board)
+  if vote.onto != onto { fail Refusal.stale_vote }
+  if (route is :chair or vote.decision is :refer) and board.chair != voter {
+    fail Refusal.chair_only
+  }
+
+  @votes[voter] = vote
+  if vote.decision is :refer { @is_referred = true }
+
+  outcome = @outcome_after(vote, route, board) else return
+  if outcome is :approved(_) {
+    history.approve(@filing.proposal, @filing.number, route, time.date(vote.at))
+  }
+
+  @closing = Closing { outcome, by: voter, at: vote.at }
+}
+
+// The board has rejected an amendment once so many are against it that the rest are no quorum.
+fn Amendment.outcome_after(self, vote: Vote, route: Route, board: Board) -> Outcome? {
+  if route is :chair {
+    return match vote.decision {
+      :approve => :approved(:chair)
+      :reject => :rejected(:chair)
+      :refer => none
+    }
+  }
+
+  if @count(:approve, vote.onto, board) >= board.quorum() { return :approved(:board) }
+  against = @count(:reject, vote.onto, board)
+  if against > 0 and board.members.size - against < board.quorum() { return :rejected(:board) }
+  none
+}
+
+// Most of the board, and not one person alone, approved this as it merges into the version `onto`.
+spec fn Amendment.has_quorum(self, onto: Int, board: Board) -> Bool {
+  in_favor = board.members.count(member => {
+    member != @filing.author
+      and @votes.get(member) is some(vote)
+      and vote.decision == :approve
+      and vote.onto == onto
+  })
+
+  in_favor >= 2 and in_favor * 2 > board.members.size
+}

@@ -1,0 +1,114 @@
+import ./samples { driving_for, march, paying, sample }
+
+// A study whose first version is the sample. Ann writes its amendments, and Cy chairs its board.
+type Meeting { history: History, board: Board }
+
+fn board_of(names: Str) -> Board {
+  Board { members: Set.of(names.words().map(name => "{name}")), chair: "cy" }
+}
+
+fn meeting_of(names: Str) -> Meeting {
+  var history = History.new()
+  history.approve(Proposal { based_on: 0, protocol: sample() }, 1, :board, march(1))
+  Meeting { history, board: board_of(names) }
+}
+
+fn filing(protocol: Protocol, based_on: Size = 1) -> Filing {
+  proposal = Proposal { based_on, protocol }
+  Filing { number: 2, author: "ann", at: march(2).start_of_day(), summary: "", proposal }
+}
+
+fn Meeting.file(self, protocol: Protocol) -> Amendment { file(@history, filing(protocol)) }
+
+fn Meeting.vote(
+  edit self,
+  edit amendment: Amendment,
+  voter: Str,
+  decision: Decision = :approve,
+  onto: Size = 1,
+) -> Outcome? {
+  vote = Vote { decision, onto, comment: "", at: march(2).start_of_day() }
+  amendment.vote(edit @history, @board, voter, vote)
+  amendment.closing?.outcome
+}
+
+expect ["cy", "cy di", "cy di ed", "cy di ed flo", "cy di ed flo gus"].map(
+  it => board_of(it).quorum()
+) == [2, 2, 2, 3, 3]
+
+test "the chair alone decides a small amendment, once" {
+  var meeting = meeting_of("cy di ed"), small = meeting.file(driving_for(110))
+  expect meeting.vote(edit small, "di") fails :chair_only
+  expect meeting.vote(edit small, "zed") fails :not_on_board
+
+  (decision, outcome, versions) = each(
+    (Decision.approve, Outcome.approved(:chair), 2),
+    (Decision.reject, Outcome.rejected(:chair), 1),
+  )
+  expect meeting.vote(edit small, "cy", decision) == outcome
+  expect meeting.vote(edit small, "cy") fails :closed
+  expect small.withdraw("ann", Moment.epoch()) fails :closed
+  expect (meeting.history.latest(), meeting.history.baseline) == (versions, 1)
+}
+
+test "a large amendment needs a quorum of different people" {
+  var meeting = meeting_of("cy di ed flo"), large = meeting.file(driving_for(130))
+  for voter in ["cy", "cy", "di", "di"] { expect meeting.vote(edit large, voter) is none }
+  expect meeting.vote(edit large, "ed") == :approved(:board)
+  expect meeting.history.baseline == 2
+}
+
+test "the board rejects once a quorum is out of reach, and the baseline stays" {
+  var meeting = meeting_of("cy di ed flo"), large = meeting.file(driving_for(130))
+  expect meeting.vote(edit large, "di") is none
+  expect meeting.vote(edit large, "ed", :reject) is none
+  expect meeting.vote(edit large, "di", :reject) == :rejected(:board)
+  expect (meeting.history.latest(), meeting.history.baseline) == (1, 1)
+}
+
+test "a chair with no board can't approve a large amendment" {
+  var meeting = meeting_of("cy"), large = meeting.file(driving_for(130))
+  expect meeting.vote(edit large, "cy") is none
+}
+
+test "a vote lapses when its voter leaves the board" {
+  var meeting = meeting_of("cy di ed"), large = meeting.file(driving_for(130))
+  expect meeting.vote(edit large, "di") is none
+  meeting.board = board_of("cy ed flo")
+  expect meeting.vote(edit large, "ed") is none
+  expect meeting.vote(edit large, "flo") == :approved(:board)
+}
+
+test "a vote lapses when another version comes first" {
+  var meeting = meeting_of("cy di ed")
+  var large = meeting.file(driving_for(130)), small = meeting.file(paying(5_500))
+  expect meeting.vote(edit large, "di") is none
+  expect meeting.vote(edit small, "cy") == :approved(:chair)
+
+  expect meeting.vote(edit large, "ed") fails :stale_vote
+  expect meeting.vote(edit large, "ed", onto: 2) is none
+  expect meeting.vote(edit large, "di", onto: 2) == :approved(:board)
+  expect meeting.history.version(3).protocol.payment.base_cents == 5_500
+}
+
+test "the chair can refer a small amendment to the board, and can't take it back" {
+  var meeting = meeting_of("cy di ed"), small = meeting.file(driving_for(110))
+  expect meeting.vote(edit small, "cy", :refer) is none
+  expect meeting.vote(edit small, "di", :refer) fails :chair_only
+  expect meeting.vote(edit small, "cy") is none
+  expect meeting.vote(edit small, "di") == :approved(:board)
+}
+
+test "a small amendment goes to the board if there's no chair, or its author now has the chair" {
+  var meeting = meeting_of("ann di ed"), small = meeting.file(driving_for(110))
+  meeting.board.chair = if each(true, false) { some("ann") } else { none }
+  expect meeting.vote(edit small, "ann") fails :own_amendment
+  expect meeting.vote(edit small, "di") is none
+  expect meeting.vote(edit small, "ed") == :approved(:board)
+}
+
+test "a withdrawn amendment takes no votes" {
+  var meeting = meeting_of("cy di ed"), small = meeting.file(driving_for(110))
+  small.withdraw("ann", Moment.epoch())
+  expect meeting.vote(edit small, "cy") fails :closed
+}
