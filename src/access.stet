@@ -2,6 +2,9 @@
 // has a role sees every study.
 part of state
 
+import error
+import server/http
+
 fn State.role_of(self, id: Str) -> Role {
   // The rules and the routes both call this, so only this claim would notice a mistake in it.
   claim result == (@people.get(id)?.role else :outsider)
@@ -9,3 +12,33 @@ fn State.role_of(self, id: Str) -> Role {
   person = @people.get(id) else return :outsider
   person.role
 }
+
+// Proof that the caller has a role. Every read of a study takes one.
+pub check Viewer {}
+
+pub fn State.viewer(self, user_id: Str) -> Viewer {
+  claim succeeds == (@role_of(user_id) is not :outsider)
+
+  if @role_of(user_id) is :outsider {
+    fail error.forbidden("The ethics office hasn't given you a role.", code: "no_role")
+  }
+
+  Viewer {}
+}
+
+fn State.check_researcher(self, tx: Tx) {
+  if @role_of(tx.user_id) is not :researcher {
+    fail error.forbidden("Only a researcher can do this.", code: "not_researcher")
+  }
+}
+
+pub type Rows<K: store.SavedKey, V: Copy + Owned> = store.Iter<K, V, store.InMemory>
+
+// The office sees who has which role, but needs a role of its own to see a study.
+pub fn State.all_people(self, caller: http.SignedIn<Text>) -> Rows<Text, Person> {
+  if caller.role < office_role { _ = @viewer(caller.id) }
+  @people.all()
+}
+
+pub fn State.all_studies(self, _viewer: Viewer) -> Rows<Text, Study> { @studies.all() }
+pub fn State.study(self, _viewer: Viewer, id: Str) -> Study { error.found(@studies.get(id)) }

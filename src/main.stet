@@ -12,10 +12,12 @@ import server/saved_state
 import ./accounts
 import ./people
 import ./state { database, office_role }
+import ./studies
 
 fn add_routes(edit router: http.Router<Text>) {
   accounts.add_routes(edit router)
   people.add_routes(edit router)
+  studies.add_routes(edit router)
   router.health("/healthz", () => true)
 }
 

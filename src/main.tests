@@ -27,3 +27,44 @@ test "only the office gives out roles" with scenarios {
     expect give_role(office, "Ann", "chair").body == `{"name":"ann","role":"chair"}`
   })
 }
+
+fn hire(office: TestClient, name: Str, role: Str) -> TestClient {
+  client = sign_up(name)
+  expect give_role(office, name, role).status() == 200
+  client
+}
+
+test "researchers add studies, which only people with a role see" with scenarios {
+  with_server(() => {
+    office = log_in("office")
+    (ann, cy, zed) =
+      (hire(office, "ann", "researcher"), hire(office, "cy", "chair"), sign_up("zed"))
+    id = ann.post("/studies", `{"title":"Texting"}`).text_at("id")
+    expect ann.post("/studies", `{"title":" "}`).status() == 400
+    expect cy.post("/studies", `{"title":"Mine"}`).status() == 403
+    expect cy.get("/studies/{id}").text_at("title") == "Texting"
+    expect cy.get("/studies/other").status() == 404
+    expect office.get("/people").int_at("items.size") == 2
+
+    expect give_role(office, "ann", "outsider").status() == 200
+    for outsider in [ann, zed] {
+      expect outsider.get("/people").status() == 403
+      expect outsider.get("/studies").status() == 403
+      expect outsider.get("/studies/{id}").status() == 403
+    }
+  })
+}
+
+test "a list comes in pages" with scenarios {
+  with_server(() => {
+    ann = hire(log_in("office"), "ann", "researcher")
+    for title in ["a", "b", "c"] {
+      _ = ann.post("/studies", json.object().put("title", title).finish())
+    }
+
+    first = ann.get("/studies?limit=2")
+    second = ann.get("/studies?limit=2&from={first.text_at("next")}")
+    expect first.int_at("items.size") == 2 and second.int_at("items.size") == 1
+    expect second.text_at("items.0.title") == "c" and second.json_at("next") == "null"
+  })
+}
