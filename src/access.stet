@@ -42,3 +42,11 @@ pub fn State.all_people(self, caller: http.SignedIn<Text>) -> Rows<Text, Person>
 
 pub fn State.all_studies(self, _viewer: Viewer) -> Rows<Text, Study> { @studies.all() }
 pub fn State.study(self, _viewer: Viewer, id: Str) -> Study { error.found(@studies.get(id)) }
+
+pub fn State.amendment(self, _viewer: Viewer, id: Str, number: Int) -> Amendment {
+  error.found(@amendments.get((id, number)))
+}
+
+pub fn State.name_of(self, _viewer: Viewer, user_id: Str) -> Text {
+  (@people.get(user_id) else panic("only a person with a row can file or vote")).name
+}

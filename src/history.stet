@@ -2,7 +2,7 @@
 // stands for the study before its first approval.
 import time { Date }
 import server/store
-import ./drift
+import ./drift { Drift }
 import ./merge { Field }
 import ./protocol { Protocol }
 import ./refusal { Refusal }
@@ -74,6 +74,12 @@ pub fn History.start_for(self, proposal: Proposal, today: Date) -> Date {
 
 // ## Merging
 
+// A first proposal has no changes to list, since all of it is new.
+pub fn History.changes_in(self, proposal: Proposal) -> List<Field> {
+  if proposal.based_on == 0 { return [] }
+  merge.changed_fields(@version(proposal.based_on).protocol, proposal.protocol)
+}
+
 // `version` is the first to have changed the field.
 pub data Conflict { field: Field, version: Size }
 
@@ -82,7 +88,7 @@ pub fn History.conflicts(self, proposal: Proposal) -> List<Conflict> {
   if proposal.based_on == 0 { return [] }
   base = @version(proposal.based_on).protocol
   since = @versions[proposal.based_on..]
-  merge.changed_fields(base, proposal.protocol).filter_map(field => {
+  @changes_in(proposal).filter_map(field => {
     at = try since.find_where(version => merge.differs(base, version.protocol, field))
     Conflict { field, version: proposal.based_on + at + 1 }
   })
@@ -132,6 +138,10 @@ pub spec fn History.is_clean_merge(self, proposal: Proposal, study: Protocol) ->
 }
 
 // ## Approving
+
+pub fn History.drift_from(self, baseline: Size, study: Protocol) -> List<Drift> {
+  if baseline == 0 { [] } else { drift.report(@version(baseline).protocol, study) }
+}
 
 pub fn History.route_for(self, study: Protocol, baseline: Size) -> Route {
   claim (result is :chair) == @is_near_version(study, baseline)

@@ -1,6 +1,9 @@
 // These tests run the real server on a simulated network, disk and clock.
 import json
+import time
 import server/scenarios { Reply, TestClient, anonymous, as_user }
+import ./protocol { Protocol }
+import ./samples { sample, sample_with }
 
 fn with_server(scene: fn()) {
   scenarios.run(main, settings: ["OFFICE_NAME=office", "OFFICE_PASSWORD=office password"], scene)
@@ -66,5 +69,84 @@ test "a list comes in pages" with scenarios {
     second = ann.get("/studies?limit=2&from={first.text_at("next")}")
     expect first.int_at("items.size") == 2 and second.int_at("items.size") == 1
     expect second.text_at("items.0.title") == "c" and second.json_at("next") == "null"
+  })
+}
+
+// Ann and Bo are researchers, Cy is the chair, and Di and Ed are the rest of the board. `study` is
+// the path of their study.
+type Lab {
+  office: TestClient,
+  ann: TestClient,
+  bo: TestClient,
+  cy: TestClient,
+  di: TestClient,
+  ed: TestClient,
+  study: Text,
+}
+
+fn new_lab() -> Lab {
+  office = log_in("office")
+  ann = hire(office, "ann", "researcher")
+  Lab {
+    bo: hire(office, "bo", "researcher"),
+    cy: hire(office, "cy", "chair"),
+    di: hire(office, "di", "reviewer"),
+    ed: hire(office, "ed", "reviewer"),
+    study: "/studies/{ann.post("/studies", `{"title":"Texting"}`).text_at("id")}",
+    office,
+    ann,
+  }
+}
+
+data Draft is json.Json {
+  based_on: Int,
+  protocol: Protocol,
+  summary: Text = "A change",
+  not_before: time.Date? = none,
+}
+
+fn Lab.send(self, by: TestClient, draft: Draft) -> Reply {
+  by.post("{@study}/amendments", json.encode(draft))
+}
+
+fn Lab.file(self, based_on: Int, protocol: Protocol) -> Reply {
+  @send(@ann, Draft { based_on, protocol })
+}
+
+fn Lab.amendment(self, number: Int) -> Reply { @di.get("{@study}/amendments/{number}") }
+
+fn is_refused(reply: Reply, status: Int, code: Str) -> Bool {
+  reply.status() == status and reply.text_at("error") == code
+}
+
+test "a study's first proposal goes to the full board, with its burden" with scenarios {
+  with_server(() => {
+    lab = new_lab()
+    filed = lab.file(0, sample())
+    expect filed.status() == 201 and filed.body == lab.amendment(1).body
+    expect filed.text_at("status") == "awaiting_board" and filed.text_at("author") == "ann"
+    expect filed.int_at("review.quorum") == 2
+    expect filed.int_at("review.burden.driving_minutes") == 100
+    expect filed.int_at("review.burden.longest_stretch_minutes") == 40
+    expect lab.amendment(2).status() == 404
+  })
+}
+
+test "a bad proposal is refused, and so is one from the board" with scenarios {
+  with_server(() => {
+    lab = new_lab()
+    expect is_refused(lab.file(1, sample()), 400, "unknown_base")
+    expect is_refused(
+      lab.file(0, sample_with(it => it.recruitment.max_age = 5)),
+      400,
+      "empty_age_range",
+    )
+    expect is_refused(
+      lab.send(lab.cy, Draft { based_on: 0, protocol: sample() }),
+      403,
+      "not_researcher",
+    )
+    expect lab.file(-1, sample()).status() == 400
+    expect lab.amendment(1).status() == 404
   })
 }

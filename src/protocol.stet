@@ -1,4 +1,5 @@
 // What a study does to its participants. Each version of a study has one protocol.
+import error
 import json { Json }
 
 // Names are compared byte for byte, so they have just one spelling.
@@ -50,12 +51,14 @@ pub data Protocol {
 pub Protocol is Json
 
 // These aren't `where` clauses, because merging two sound protocols can give one that has a flaw.
-pub table Flaw                 | message: Literal {
+pub table Flaw                 | message: error.Sentence {
   too_many_sessions            | "A study has at most 20 sessions."
   too_many_distractions        | "A study has at most 20 distractions."
   empty_age_range              | "min_age is above max_age."
   distraction_outlasts_driving | "A distraction lasts longer than all of the driving."
 }
+
+pub fn Flaw.error(self) -> error.Error { error.bad_request(@message, code: "{self}") }
 
 pub fn Protocol.flaw(self) -> Flaw? {
   if @sessions.size > 20 { return :too_many_sessions }

@@ -1,6 +1,10 @@
 // The reasons for which a request that's well formed is refused. A case's name is its error code.
+import error
 
-pub table Refusal | status: u16 | message: Literal {
+pub table Refusal | status: u16 | message: error.Sentence {
+  unknown_base    | 400         | "based_on has to be one of the study's versions, or 0 if it has none."
+  no_change       | 400         | "This changes nothing."
+  too_far_ahead   | 400         | "not_before can be at most 366 days from today."
   conflict        | 409         | "A field was changed after based_on. Propose this again on the latest version."
   flawed_merge    | 409         | "This doesn't fit together with the changes made after based_on."
   needs_board     | 409         | "Only the full board can approve this."
@@ -10,3 +14,5 @@ pub table Refusal | status: u16 | message: Literal {
   own_amendment   | 403         | "Nobody can vote on their own amendment."
   chair_only      | 403         | "This is for the chair."
 }
+
+pub fn Refusal.error(self) -> error.Error { error.new(@status, @message, code: "{self}") }

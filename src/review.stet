@@ -39,8 +39,21 @@ pub type Amendment {
 pub Amendment is store.Row
 
 pub fn file(history: History, take filing: Filing) -> Amendment {
+  check_filing(history, filing)
   _ = history.merged(filing.proposal)  // It's refused if it could never be approved.
   Amendment { filing }
+}
+
+fn check_filing(history: History, filing: Filing) {
+  Proposal { based_on, protocol, not_before } = filing.proposal
+  if protocol.flaw() is some(flaw) { fail flaw }
+  if based_on > history.latest() { fail Refusal.unknown_base }
+  if based_on > 0 and history.changes_in(filing.proposal).is_empty() { fail Refusal.no_change }
+
+  // Every later approval waits for this date too, so a mistyped year would freeze the study.
+  if not_before is some(date) and time.days_between(time.date(filing.at), date) > 366 {
+    fail Refusal.too_far_ahead
+  }
 }
 
 pub fn Amendment.withdraw(edit self, by: Str, at: Moment) {

@@ -1,4 +1,4 @@
-import ./samples { driving_for, march, paying, sample }
+import ./samples { driving_for, march, paying, sample, sample_with }
 
 // A study whose first version is the sample. Ann writes its amendments, and Cy chairs its board.
 type Meeting { history: History, board: Board }
@@ -111,4 +111,24 @@ test "a withdrawn amendment takes no votes" {
   var meeting = meeting_of("cy di ed"), small = meeting.file(driving_for(110))
   small.withdraw("ann", Moment.epoch())
   expect meeting.vote(edit small, "cy") fails :closed
+}
+
+test "a proposal has to be sound, change something, and start from a version that exists" {
+  history = meeting_of("cy").history
+  expect file(
+    history,
+    filing(sample_with(it => it.recruitment.min_age = 61)),
+  ) fails :empty_age_range
+  expect file(history, filing(sample())) fails :no_change
+  expect file(history, filing(paying(1), based_on: 2)) fails :unknown_base
+  expect file(history, filing(paying(1), based_on: 0)) fails :conflict
+}
+
+test "a proposal can't wait for more than 366 days" {
+  history = meeting_of("cy").history
+  var late = filing(paying(1))
+  late.proposal.not_before = march(2).plus_days(366)
+  _ = file(history, late)
+  late.proposal.not_before = march(2).plus_days(367)
+  expect file(history, late) fails :too_far_ahead
 }

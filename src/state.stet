@@ -4,7 +4,8 @@ part access
 
 import server/saved_state { Tx }
 import server/store
-import ./history { History }
+import ./history { History, Proposal }
+import ./review { Amendment, Board, Filing }
 
 // Someone has one role, so nobody both runs studies and reviews them. An outsider may do nothing.
 pub type Role = outsider | researcher | reviewer | chair
@@ -15,10 +16,14 @@ pub data Person { name: Text, role: Role }
 pub type Title = Text where not it.is_blank() and it.size <= 200, "must have 1 to 200 bytes"
 pub data Study { title: Title, history: History }
 
+// A study's id, and the amendment's number in that study.
+pub type AmendmentKey = (Text, Int)
+
 // The tables are private, so a route can only reach a row through access.stet.
 pub type State {
   people: store.Table<Text, Person> = store.Table(),  // by account id
   studies: store.Table<Text, Study> = store.Table(),
+  amendments: store.Table<AmendmentKey, Amendment> = store.Table(),
 }
 
 pub State is store.Tables
@@ -33,7 +38,7 @@ pub State is saved_state.Stored {
 
   fn rules(before: State, after: State, edit tx: Tx) {
     // A new table won't compile until it's listed here.
-    State { people, studies } = after
+    State { people, studies, amendments } = after
     role = before.role_of(tx.user_id)
 
     only_office = people.all_changes(before.people, (_, _, _) => tx.role >= office_role)
@@ -46,6 +51,24 @@ pub State is saved_state.Stored {
     kept_studies = tx.keeps_rule("a researcher adds a study, and nobody removes it", studies_stay)
     proved require kept_studies
 
+    filings_stay = amendments.all_changes(before.amendments, (_, was, now) => match (was, now) {
+      (_, none) => false
+      (none, some(new)) => role is :researcher and new.filing.author == tx.user_id
+      (some(earlier), some(later)) => earlier.closing is none and earlier.filing == later.filing
+    })
+
+    tx.guard_rule(
+      "a researcher files an amendment as themselves, and it stays as filed and decided",
+      filings_stay,
+    )
+
+    few_amendments =
+      amendments.all_changes(before.amendments, ((_, number), _, _) => number <= 1_000)
+    tx.guard_rule(
+      "the quota of amendments",
+      few_amendments,
+      message: "The study has too many amendments.",
+    )
     tx.guard_rule(
       "the quota of studies",
       studies.size() <= 10_000,
@@ -65,10 +88,30 @@ pub fn State.appoint(edit self, id: Str, take person: Person) {
   @people.put(id, person)
 }
 
+pub fn State.board(self) -> Board {
+  var board = Board { members: Set(), chair: none }
+  for (id, person) in @people.all().to_list() {
+    if person.role is :reviewer | :chair { board.members.add(id) }
+    if person.role is :chair { board.chair = id }
+  }
+
+  board
+}
+
 // Returns the new study's id.
 pub fn State.add_study(edit self, edit tx: Tx, title: Title) -> Text {
   @check_researcher(tx)
   id = tx.new_id()
   @studies.insert(id, Study { title, history: History.new() })
   id
+}
+
+// Returns the new amendment's number.
+pub fn State.file(edit self, tx: Tx, id: Str, summary: Str, take proposal: Proposal) -> Int {
+  @check_researcher(tx)
+  study = error.found(@studies.get(id))
+  number = @amendments.count_under(id) + 1
+  filing = Filing { number, author: tx.user_id, at: tx.now, summary, proposal }
+  @amendments.insert((id, number), review.file(study.history, filing))
+  number
 }

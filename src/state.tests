@@ -1,12 +1,26 @@
 // These tests break each rule in `State.rules` on purpose. The routes never do, so nothing else
 // would notice if a rule were weakened or removed.
+import ./samples { sample }
 
 fn new_study() -> Study { Study { title: "Texting", history: History.new() } }
+
+fn new_amendment(author: Str, summary: Str = "") -> Amendment {
+  proposal = Proposal { based_on: 0, protocol: sample() }
+  review.file(History.new(), Filing { number: 1, author, at: Moment.epoch(), summary, proposal })
+}
+
+fn withdrawn() -> Amendment {
+  var amendment = new_amendment("researcher")
+  amendment.withdraw("researcher", Moment.epoch())
+  amendment
+}
 
 fn staffed() -> State {
   var state = State {}
   for role in Role.all { state.appoint(role.name, Person { name: role.name, role }) }
   state.studies.put("s", new_study())
+  state.amendments.put(("s", 1), new_amendment("researcher"))
+  state.amendments.put(("s", 2), withdrawn())
   state
 }
 
@@ -44,4 +58,23 @@ test "there are at most 10,000 studies" {
     "researcher",
     state => for i in 1..total { state.studies.put("{i}", new_study()) },
   ) == (total == 10_000)
+}
+
+fn may_save(user_id: Str, number: Int, amendment: Amendment) -> Bool {
+  is_allowed(user_id, state => state.amendments.put(("s", number), amendment))
+}
+
+test "a researcher files an amendment as themselves, and it stays as filed and decided" {
+  expect may_save("researcher", 3, new_amendment("researcher"))
+  expect may_save("researcher", 1, withdrawn())
+  expect not may_save("researcher", 3, new_amendment("chair"))
+  expect not may_save("chair", 3, new_amendment("chair"))
+  expect not may_save("researcher", 1, new_amendment("researcher", "Reworded"))
+  expect not may_save("researcher", 2, new_amendment("researcher"))
+  expect not is_allowed("researcher", state => state.amendments.remove(("s", 1)))
+}
+
+test "a study has at most 1,000 amendments" {
+  expect may_save("researcher", 1_000, new_amendment("researcher"))
+  expect not may_save("researcher", 1_001, new_amendment("researcher"))
 }

@@ -1,0 +1,121 @@
+// What a client is told about an amendment.
+import json { Json }
+import time { Date }
+import ./burden { Burden, burden_of }
+import ./drift { Drift }
+import ./history { History, Proposal }
+import ./merge
+import ./protocol { Protocol }
+import ./review { Amendment, Board, Standing }
+import ./state { State, Viewer }
+
+pub type Status =
+  | awaiting_chair
+  | awaiting_board
+  | conflict
+  | flawed_merge
+  | approved
+  | rejected
+  | withdrawn
+
+fn status_of(amendment: Amendment, history: History, board: Board) -> Status {
+  if amendment.closing is some(closing) {
+    return match closing.outcome {
+      :approved(_) => :approved
+      :rejected(_) => :rejected
+      :withdrawn => :withdrawn
+    }
+  }
+
+  standing = amendment.standing(history, board) catch refusal {
+    return if refusal is :conflict { :conflict } else { :flawed_merge }
+  }
+
+  if standing.route is :chair { :awaiting_chair } else { :awaiting_board }
+}
+
+pub data ConflictReply { field: Text, version: Int, amendment: Int }
+pub ConflictReply is Json
+
+pub fn conflicts_of(proposal: Proposal, history: History) -> List<ConflictReply> {
+  history.conflicts(proposal).map(it => ConflictReply {
+    field: it.field.path(),
+    version: it.version,
+    amendment: history.version(it.version).amendment,
+  })
+}
+
+// What a vote cast now would be about.
+data ReviewReply {
+  onto: Int,
+  baseline_version: Int,
+  starts_on: Date,
+  quorum: Int,
+  approvals: Int,
+  rejections: Int,
+  drift: List<Drift>,
+  burden: Burden,
+  protocol: Protocol,
+}
+
+fn review_reply(amendment: Amendment, history: History, board: Board, today: Date) -> ReviewReply? {
+  if amendment.closing is not none { return none }
+
+  // The amendment's status says why it can't be merged.
+  Standing { protocol, onto, baseline, .. } = amendment.standing(history, board) catch _ {
+    return none
+  }
+
+  ReviewReply {
+    onto,
+    baseline_version: baseline,
+    starts_on: history.start_for(amendment.filing.proposal, today),
+    quorum: board.quorum(),
+    approvals: amendment.count(:approve, onto, board),
+    rejections: amendment.count(:reject, onto, board),
+    drift: history.drift_from(baseline, protocol),
+    burden: burden_of(protocol),
+    protocol,
+  }
+}
+
+pub data AmendmentReply {
+  number: Int,
+  status: Status,
+  summary: Text,
+  author: Text,
+  filed_at: Moment,
+  based_on: Int,
+  not_before: Date?,
+  changed_fields: List<Text>,
+  conflicts: List<ConflictReply>,
+  review: ReviewReply?,
+  proposed: Protocol,
+}
+
+pub AmendmentReply is Json { writes_null = true }
+
+pub fn amendment_reply(
+  state: State,
+  viewer: Viewer,
+  id: Str,
+  number: Int,
+  today: Date,
+) -> AmendmentReply {
+  (history, board) = (state.study(viewer, id).history, state.board())
+  amendment = state.amendment(viewer, id, number)
+  filing = amendment.filing
+  AmendmentReply {
+    number,
+    status: status_of(amendment, history, board),
+    summary: filing.summary,
+    author: state.name_of(viewer, filing.author),
+    filed_at: filing.at,
+    based_on: filing.proposal.based_on,
+    not_before: filing.proposal.not_before,
+    changed_fields: history.changes_in(filing.proposal).map(field => field.path()),
+    conflicts: if amendment.closing is none { conflicts_of(filing.proposal, history) } else { [] },
+    review: review_reply(amendment, history, board, today),
+    proposed: filing.proposal.protocol,
+  }
+}

@@ -1,0 +1,61 @@
+// The routes for filing and deciding amendments.
+import error
+import json { Json }
+import time { Date }
+import server/http { Created, Reply, Request, Response, SignedIn }
+import server/verbs { Verbs }
+import ./amendment_replies { AmendmentReply, ConflictReply, amendment_reply, conflicts_of }
+import ./history { Proposal }
+import ./protocol { Flaw, Protocol }
+import ./refusal { Refusal }
+import ./state { database }
+
+pub fn add_routes(edit router: http.Router<Text>) {
+  router.write("POST /studies/:id/amendments", file)
+  router.read("GET /studies/:id/amendments/:number", show)
+}
+
+type Summary = Text where not it.is_blank() and it.size <= 2_000, "must have 1 to 2000 bytes"
+
+data NewAmendment is Json {
+  summary: Summary,
+  based_on: Size,
+  protocol: Protocol,
+  not_before: Date?,
+}
+
+// An error like any other, which also names the fields.
+data ConflictError is Json { error: Text, message: Text, conflicts: List<ConflictReply> }
+
+fn file(caller: SignedIn<Text>, request: Request, id: Str, new: NewAmendment) -> Response {
+  proposal = Proposal { based_on: new.based_on, protocol: new.protocol, not_before: new.not_before }
+  database.write(request, caller, (state, tx) => {
+    viewer = state.viewer(tx.user_id)
+    number = state.file(tx, id, new.summary, proposal) catch e {
+      match e {
+        Refusal(:conflict) => {
+          conflicts = conflicts_of(proposal, state.study(viewer, id).history)
+          message = "{Refusal.conflict.message}"
+          return http.json(409, json.encode(ConflictError {
+            error: "conflict",
+            message,
+            conflicts,
+          }))
+        }
+        Refusal(refusal) => fail refusal.error()
+        Flaw(flaw) => fail flaw.error()
+        error.Error(other) => fail other
+      }
+    }
+
+    Created(amendment_reply(state, viewer, id, number, time.date(tx.now))).respond()
+  })
+}
+
+fn show(caller: SignedIn<Text>, request: Request, id: Str, number: Int) -> AmendmentReply {
+  today = time.date(Clock.now())
+  database.read(
+    request,
+    state => amendment_reply(state, state.viewer(caller.id), id, number, today),
+  )
+}
