@@ -3,10 +3,10 @@ import json { Json }
 import time { Date }
 import ./burden { Burden, burden_of }
 import ./drift { Drift }
-import ./history { History, Proposal }
+import ./history { History, Proposal, Route }
 import ./merge
 import ./protocol { Protocol }
-import ./review { Amendment, Board, Standing }
+import ./review { Amendment, Board, Closing, Decision, Standing, Vote }
 import ./state { State, Viewer }
 
 pub type Status =
@@ -79,6 +79,16 @@ fn review_reply(amendment: Amendment, history: History, board: Board, today: Dat
   }
 }
 
+data VoteReply { voter: Text, decision: Decision, onto: Int, comment: Text, at: Moment }
+
+// `route` is none for a withdrawal.
+data ClosingReply { by: Text, at: Moment, route: Route? }
+
+fn closing_reply(closing: Closing, name: Str) -> ClosingReply {
+  route = if closing.outcome is :approved(by) | :rejected(by) { some(by) } else { none }
+  ClosingReply { by: name, at: closing.at, route }
+}
+
 pub data AmendmentReply {
   number: Int,
   status: Status,
@@ -90,6 +100,9 @@ pub data AmendmentReply {
   changed_fields: List<Text>,
   conflicts: List<ConflictReply>,
   review: ReviewReply?,
+  votes: List<VoteReply>,
+  closed: ClosingReply?,
+  version: Int?,
   proposed: Protocol,
 }
 
@@ -116,6 +129,12 @@ pub fn amendment_reply(
     changed_fields: history.changes_in(filing.proposal).map(field => field.path()),
     conflicts: if amendment.closing is none { conflicts_of(filing.proposal, history) } else { [] },
     review: review_reply(amendment, history, board, today),
+    votes: amendment.votes.map((voter, vote) => {
+      Vote { decision, onto, comment, at } = vote
+      VoteReply { voter: state.name_of(viewer, voter), decision, onto, comment, at }
+    }),
+    closed: amendment.closing.map(it => closing_reply(it, state.name_of(viewer, it.by))),
+    version: history.made_by(number),
     proposed: filing.proposal.protocol,
   }
 }

@@ -8,11 +8,14 @@ import ./amendment_replies { AmendmentReply, ConflictReply, amendment_reply, con
 import ./history { Proposal }
 import ./protocol { Flaw, Protocol }
 import ./refusal { Refusal }
+import ./review { Decision, Vote }
 import ./state { database }
 
 pub fn add_routes(edit router: http.Router<Text>) {
   router.write("POST /studies/:id/amendments", file)
   router.read("GET /studies/:id/amendments/:number", show)
+  router.write("POST /studies/:id/amendments/:number/votes", vote)
+  router.write("POST /studies/:id/amendments/:number/withdrawal", withdraw)
 }
 
 type Summary = Text where not it.is_blank() and it.size <= 2_000, "must have 1 to 2000 bytes"
@@ -58,4 +61,38 @@ fn show(caller: SignedIn<Text>, request: Request, id: Str, number: Int) -> Amend
     request,
     state => amendment_reply(state, state.viewer(caller.id), id, number, today),
   )
+}
+
+type Comment = Text where it.size <= 2_000
+data Ballot is Json { decision: Decision, onto: Size, comment: Comment = "" }
+
+fn vote(
+  caller: SignedIn<Text>,
+  request: Request,
+  id: Str,
+  number: Int,
+  ballot: Ballot,
+) -> Response {
+  Ballot { decision, onto, comment } = ballot
+  database.write(request, caller, (state, tx) => {
+    viewer = state.viewer(tx.user_id)
+    state.vote(tx, id, number, Vote {
+      decision,
+      onto,
+      comment,
+      at: tx.now,
+    }) catch Refusal(refusal) {
+      fail refusal.error()
+    }
+
+    http.json_of(200, amendment_reply(state, viewer, id, number, time.date(tx.now)))
+  })
+}
+
+fn withdraw(caller: SignedIn<Text>, request: Request, id: Str, number: Int) -> Response {
+  database.write(request, caller, (state, tx) => {
+    viewer = state.viewer(tx.user_id)
+    state.withdraw(tx, id, number) catch Refusal(refusal) { fail refusal.error() }
+    http.json_of(200, amendment_reply(state, viewer, id, number, time.date(tx.now)))
+  })
 }

@@ -33,6 +33,11 @@ pub History is store.Row
 pub fn History.new() -> History { History {} }
 pub fn History.latest(self) -> Size { @versions.size }
 
+// The version that an amendment became.
+pub fn History.made_by(self, amendment: Int) -> Size? {
+  (try @versions.find_where(version => version.amendment == amendment)) + 1
+}
+
 pub fn History.version(self, number: Int) -> read Version {
   require 1 <= number <= @versions.size
 

@@ -11,9 +11,14 @@ import server/members
 import server/saved_state
 import ./accounts
 import ./amendments
+import ./history
 import ./people
+import ./review
 import ./state { database, office_role }
 import ./studies
+
+// No route can add a version without going through the vote that review.stet's claims are about.
+claim never uses history.History.approve except [review.Amendment.vote]
 
 fn add_routes(edit router: http.Router<Text>) {
   accounts.add_routes(edit router)

@@ -1,9 +1,10 @@
 // These tests run the real server on a simulated network, disk and clock.
 import json
+import tasks
 import time
 import server/scenarios { Reply, TestClient, anonymous, as_user }
 import ./protocol { Protocol }
-import ./samples { sample, sample_with }
+import ./samples { driving_for, edited, paying, sample, sample_with }
 
 fn with_server(scene: fn()) {
   scenarios.run(main, settings: ["OFFICE_NAME=office", "OFFICE_PASSWORD=office password"], scene)
@@ -148,5 +149,106 @@ test "a bad proposal is refused, and so is one from the board" with scenarios {
     )
     expect lab.file(-1, sample()).status() == 400
     expect lab.amendment(1).status() == 404
+  })
+}
+
+fn Lab.vote(self, by: TestClient, number: Int, onto: Int, decision: Str = "approve") -> Reply {
+  ballot = json.object().put("decision", decision).put("onto", onto).finish()
+  by.post("{@study}/amendments/{number}/votes", ballot)
+}
+
+// The board approved the sample as amendment 1 and version 1, on March 1.
+fn running_lab() -> Lab {
+  lab = new_lab()
+  _ = lab.file(0, sample())
+  expect lab.vote(lab.di, 1, 0).text_at("status") == "awaiting_board"
+  expect lab.vote(lab.ed, 1, 0).int_at("version") == 1
+  lab
+}
+
+test "small amendments go to the chair until together they cross a limit" with scenarios {
+  with_server(() => {
+    lab = running_lab()
+    for number in 2..=3 {
+      expect lab.file(number - 1, driving_for(90 + number * 10)).text_at("status")
+        == "awaiting_chair"
+      expect lab.vote(lab.cy, number, number - 1).text_at("closed.route") == "chair"
+    }
+
+    third = lab.file(3, driving_for(121))
+    expect third.text_at("status") == "awaiting_board"
+    expect third.json_at("review.drift.0")
+      == `{"measure":"driving_minutes","baseline":100,"proposed":121,"limit":20,"crossed":true}`
+    expect lab.vote(lab.cy, 4, 3).text_at("status") == "awaiting_board"
+    expect lab.vote(lab.di, 4, 3).text_at("closed.route") == "board"
+
+    expect lab.ann.get(lab.study).int_at("baseline_version") == 4
+    expect lab.file(4, driving_for(130)).text_at("status") == "awaiting_chair"
+  })
+}
+
+test "a parallel amendment is merged, and routed by what the merge adds up to" with scenarios {
+  with_server(() => {
+    lab = running_lab()
+    _ = lab.file(1, driving_for(115))
+    longer_day = sample_with(it => it.sessions["day"][3].minutes = 40)
+    expect lab.file(1, longer_day).text_at("status") == "awaiting_chair"
+
+    _ = lab.vote(lab.cy, 2, 1)
+    expect lab.amendment(3).text_at("status") == "awaiting_board"
+    expect lab.amendment(3).int_at("review.burden.driving_minutes") == 125
+    expect is_refused(lab.vote(lab.cy, 3, 1), 409, "stale_vote")
+  })
+}
+
+test "an amendment to a field that another has changed has to be proposed again" with scenarios {
+  with_server(() => {
+    lab = running_lab()
+    for cents in [5_100, 5_200] { _ = lab.file(1, paying(cents)) }
+    _ = lab.vote(lab.cy, 2, 1)
+
+    conflicts = `[{"field":"payment.base_cents","version":2,"amendment":2}]`
+    expect lab.amendment(3).text_at("status") == "conflict"
+    expect lab.amendment(3).json_at("conflicts") == conflicts
+    expect is_refused(lab.vote(lab.cy, 3, 2), 409, "conflict")
+
+    late = lab.file(1, paying(5_300))
+    expect is_refused(late, 409, "conflict") and late.json_at("conflicts") == conflicts
+
+    withdrawal = "{lab.study}/amendments/3/withdrawal"
+    expect is_refused(lab.cy.post(withdrawal, ""), 403, "not_researcher")
+    expect lab.bo.post(withdrawal, "").text_at("status") == "withdrawn"
+    expect lab.file(2, paying(5_200)).text_at("status") == "awaiting_chair"
+  })
+}
+
+test "only those on the board now vote, and not on their own amendments" with scenarios {
+  with_server(() => {
+    lab = running_lab()
+    _ = lab.file(1, driving_for(130))
+    expect is_refused(lab.vote(lab.bo, 2, 1), 403, "not_on_board")
+    expect is_refused(lab.vote(lab.office, 2, 1), 403, "no_role")
+    _ = lab.vote(lab.di, 2, 1)
+
+    _ = give_role(lab.office, "di", "researcher")
+    _ = give_role(lab.office, "ann", "reviewer")
+    expect is_refused(lab.vote(lab.ann, 2, 1), 403, "own_amendment")
+    expect lab.vote(lab.ed, 2, 1).int_at("review.approvals") == 1
+    expect lab.amendment(2).text_at("votes.0.voter") == "di"
+  })
+}
+
+test "of two rival amendments that are approved at once, only one takes effect" with scenarios {
+  with_server(() => {
+    lab = running_lab()
+    _ = lab.file(1, paying(9_000))
+    _ = lab.file(1, paying(5_100))
+    _ = lab.vote(lab.di, 2, 1)
+    statuses = simulate(only: [], () => tasks.map_index(2, i => {
+      lab.vote(if i == 0 { lab.ed } else { lab.cy }, 2 + i, 1).status()
+    }))
+
+    expect statuses.sorted() == [200, 409]
+    expect lab.ann.get(lab.study).int_at("latest_version") == 2
   })
 }

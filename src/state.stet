@@ -2,10 +2,11 @@
 // see and do what.
 part access
 
+import time
 import server/saved_state { Tx }
 import server/store
 import ./history { History, Proposal }
-import ./review { Amendment, Board, Filing }
+import ./review { Amendment, Board, Filing, Vote }
 
 // Someone has one role, so nobody both runs studies and reviews them. An outsider may do nothing.
 pub type Role = outsider | researcher | reviewer | chair
@@ -62,6 +63,22 @@ pub State is saved_state.Stored {
       filings_stay,
     )
 
+    only_own_vote = amendments.all_changes(before.amendments, (_, was, now) => {
+      changes_only_vote_of(tx.user_id, role, was, now)
+    })
+
+    tx.guard_rule("only a member of the board casts their vote", only_own_vote)
+
+    past_is_fixed = studies.all_changes(before.studies, (_, was, now) => {
+      keeps_the_past(
+        was?.history else History.new(),
+        now?.history else History.new(),
+        time.date(tx.now),
+      )
+    })
+
+    tx.guard_rule("a version is never changed, removed or backdated", past_is_fixed)
+
     few_amendments =
       amendments.all_changes(before.amendments, ((_, number), _, _) => number <= 1_000)
     tx.guard_rule(
@@ -75,6 +92,19 @@ pub State is saved_state.Stored {
       message: "There are too many studies.",
     )
   }
+}
+
+fn changes_only_vote_of(user_id: Str, role: Role, was: Amendment?, now: Amendment?) -> Bool {
+  (earlier, later) = (was?.votes else Map(), now?.votes else Map())
+  (earlier.keys() + later.keys()).all(voter => {
+    earlier.get(voter) == later.get(voter) or (voter == user_id and role is :reviewer | :chair)
+  })
+}
+
+fn keeps_the_past(was: History, now: History, today: time.Date) -> Bool {
+  kept = was.versions.size
+  now.versions.first_items(kept) == was.versions
+    and now.versions[kept..].all(version => version.starts_on >= today)
 }
 
 // There's one chair, so appointing another makes the last one an ordinary reviewer.
@@ -114,4 +144,22 @@ pub fn State.file(edit self, tx: Tx, id: Str, summary: Str, take proposal: Propo
   filing = Filing { number, author: tx.user_id, at: tx.now, summary, proposal }
   @amendments.insert((id, number), review.file(study.history, filing))
   number
+}
+
+pub fn State.vote(edit self, tx: Tx, id: Str, number: Int, vote: Vote) {
+  var study = error.found(@studies.get(id)), amendment = error.found(@amendments.get((id, number)))
+  versions_before = study.history.latest()
+  amendment.vote(edit study.history, @board(), tx.user_id, vote)
+  @amendments.put((id, number), amendment)
+
+  // A study's row has all of its versions, so it's only written when it gains one.
+  if study.history.latest() > versions_before { @studies.put(id, study) }
+}
+
+// Any researcher may withdraw an amendment, since its author may have left.
+pub fn State.withdraw(edit self, tx: Tx, id: Str, number: Int) {
+  @check_researcher(tx)
+  var amendment = error.found(@amendments.get((id, number)))
+  amendment.withdraw(tx.user_id, tx.now)
+  @amendments.put((id, number), amendment)
 }

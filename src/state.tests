@@ -1,8 +1,15 @@
 // These tests break each rule in `State.rules` on purpose. The routes never do, so nothing else
 // would notice if a rule were weakened or removed.
-import ./samples { sample }
+import ./protocol { Protocol }
+import ./samples { march, paying, sample }
 
 fn new_study() -> Study { Study { title: "Texting", history: History.new() } }
+
+fn begun_on(day: Int, protocol: Protocol) -> Study {
+  var study = new_study()
+  study.history.approve(Proposal { based_on: 0, protocol }, 1, :board, march(day))
+  study
+}
 
 fn new_amendment(author: Str, summary: Str = "") -> Amendment {
   proposal = Proposal { based_on: 0, protocol: sample() }
@@ -19,6 +26,7 @@ fn staffed() -> State {
   var state = State {}
   for role in Role.all { state.appoint(role.name, Person { name: role.name, role }) }
   state.studies.put("s", new_study())
+  state.studies.put("begun", begun_on(1, sample()))
   state.amendments.put(("s", 1), new_amendment("researcher"))
   state.amendments.put(("s", 2), withdrawn())
   state
@@ -28,7 +36,7 @@ fn staffed() -> State {
 fn is_allowed(user_id: Str, make_edit: fn(edit State)) -> Bool {
   before = staffed()
   role = if user_id == "office" { office_role } else { 0 }
-  var after = copy before, tx = saved_state.fake_tx(user_id, Moment.epoch(), role)
+  var after = copy before, tx = saved_state.fake_tx(user_id, march(5).start_of_day(), role)
   make_edit(edit after)
   saved_state.run_rules(before, after, edit tx)
   tx.broken_rule is none
@@ -56,7 +64,7 @@ test "there are at most 10,000 studies" {
   total = each(10_000, 10_001)
   expect is_allowed(
     "researcher",
-    state => for i in 1..total { state.studies.put("{i}", new_study()) },
+    state => for i in 2..total { state.studies.put("{i}", new_study()) },
   ) == (total == 10_000)
 }
 
@@ -77,4 +85,19 @@ test "a researcher files an amendment as themselves, and it stays as filed and d
 test "a study has at most 1,000 amendments" {
   expect may_save("researcher", 1_000, new_amendment("researcher"))
   expect not may_save("researcher", 1_001, new_amendment("researcher"))
+}
+
+test "only a member of the board casts their vote" {
+  (user, voter) = (each("chair", "reviewer", "outsider"), each("chair", "reviewer", "outsider"))
+  var amendment = new_amendment("researcher"), history = History.new()
+  vote = Vote { decision: :approve, onto: 0, comment: "", at: Moment.epoch() }
+  amendment.vote(edit history, Board { members: Set.of([voter]), chair: none }, voter, vote)
+  expect may_save(user, 1, amendment) == (user == voter and user != "outsider")
+}
+
+test "a version is never changed, removed or backdated" {
+  expect is_allowed("chair", state => state.studies.put("s", begun_on(5, sample())))
+  expect not is_allowed("chair", state => state.studies.put("s", begun_on(4, sample())))
+  expect not is_allowed("chair", state => state.studies.put("begun", begun_on(1, paying(1))))
+  expect not is_allowed("chair", state => state.studies.put("begun", new_study()))
 }
