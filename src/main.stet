@@ -16,6 +16,7 @@ import ./people
 import ./review
 import ./state { database, office_role }
 import ./studies
+import ./versions
 
 // No route can add a version without going through the vote that review.stet's claims are about.
 claim never uses history.History.approve except [review.Amendment.vote]
@@ -25,6 +26,7 @@ fn add_routes(edit router: http.Router<Text>) {
   people.add_routes(edit router)
   studies.add_routes(edit router)
   amendments.add_routes(edit router)
+  versions.add_routes(edit router)
   router.health("/healthz", () => true)
 }
 

@@ -2,9 +2,9 @@
 import json
 import tasks
 import time
-import server/scenarios { Reply, TestClient, anonymous, as_user }
+import server/scenarios { Reply, TestClient, anonymous, as_user, move_clock }
 import ./protocol { Protocol }
-import ./samples { driving_for, edited, paying, sample, sample_with }
+import ./samples { driving_for, edited, march, paying, sample, sample_with }
 
 fn with_server(scene: fn()) {
   scenarios.run(main, settings: ["OFFICE_NAME=office", "OFFICE_PASSWORD=office password"], scene)
@@ -250,5 +250,55 @@ test "of two rival amendments that are approved at once, only one takes effect" 
 
     expect statuses.sorted() == [200, 409]
     expect lab.ann.get(lab.study).int_at("latest_version") == 2
+  })
+}
+
+fn Lab.governing(self, day: Int) -> Int {
+  @bo.get("{@study}/governing?on={march(day)}").int_at("number")
+}
+
+fn Lab.timeline(self) -> Text { @bo.get("{@study}/timeline").json_at("periods") }
+
+test "each date from the first approval on has one version" with scenarios {
+  with_server(() => {
+    lab = running_lab()
+    for number in 2..=3 {
+      _ = lab.file(number - 1, paying(5_000 + number))
+      _ = lab.vote(lab.cy, number, number - 1)
+    }
+
+    _ = lab.send(lab.ann, Draft { based_on: 1, protocol: driving_for(110), not_before: march(20) })
+    _ = lab.vote(lab.cy, 4, 3)
+
+    expect is_refused(lab.bo.get("{lab.study}/governing?on=2027-02-28"), 404, "not_approved")
+    expect lab.bo.get("{lab.study}/governing?on=2027-02-30").status() == 400
+    expect [1, 2, 19, 20].map(day => lab.governing(day)) == [1, 3, 3, 4]
+    expect lab.bo.get("{lab.study}/governing?on=9999-12-31").int_at("number") == 4
+    expect lab.timeline()
+      == `[{"version":1,"starts_on":"2027-03-01","ends_before":"2027-03-02"},`
+        + `{"version":3,"starts_on":"2027-03-02","ends_before":"2027-03-20"},`
+        + `{"version":4,"starts_on":"2027-03-20","ends_before":null}]`
+
+    expect lab.bo.get("{lab.study}/governing").int_at("number") == 1
+    move_clock(24h)
+    expect lab.bo.get("{lab.study}/governing").int_at("number") == 3
+  })
+}
+
+test "a version shows its merged protocol, and its drift when it was approved" with scenarios {
+  with_server(() => {
+    lab = running_lab()
+    _ = lab.file(1, paying(5_500))
+    _ = lab.file(1, driving_for(110))
+    for number in 2..=3 { _ = lab.vote(lab.cy, number, number - 1) }
+
+    version = lab.bo.get("{lab.study}/versions/3")
+    expect json.decode<Protocol>(version.json_at("protocol"))
+      == edited(driving_for(110), it => it.payment.base_cents = 5_500)
+    expect version.text_at("basis") == "chair" and version.int_at("baseline_version") == 1
+    expect version.int_at("drift.size") == 3
+    for missing in [-1, 0, 4] {
+      expect lab.bo.get("{lab.study}/versions/{missing}").status() == 404
+    }
   })
 }
