@@ -43,6 +43,19 @@ pub fn State.all_people(self, caller: http.SignedIn<Text>) -> Rows<Text, Person>
 pub fn State.all_studies(self, _viewer: Viewer) -> Rows<Text, Study> { @studies.all() }
 pub fn State.study(self, _viewer: Viewer, id: Str) -> Study { error.found(@studies.get(id)) }
 
+pub fn State.amendments_of(self, _viewer: Viewer, id: Str) -> Rows<AmendmentKey, Amendment> {
+  from self
+
+  @amendments.all().under(id)
+}
+
+pub type OpenAmendments = store.Iter<AmendmentKey, Amendment, store.InMemory, store.ByIndex<Moment>>
+
+// Those of every study, oldest first.
+pub fn State.open_amendments(self, _viewer: Viewer) -> OpenAmendments {
+  @amendments.all_by(it => it.open_since)
+}
+
 pub fn State.amendment(self, _viewer: Viewer, id: Str, number: Int) -> Amendment {
   error.found(@amendments.get((id, number)))
 }

@@ -6,7 +6,7 @@ import ./drift { Drift }
 import ./history { History, Proposal, Route }
 import ./merge
 import ./protocol { Protocol }
-import ./review { Amendment, Board, Closing, Decision, Standing, Vote }
+import ./review { Amendment, Board, Closing, Decision, Filing, Standing, Vote }
 import ./state { State, Viewer }
 
 pub type Status =
@@ -32,6 +32,15 @@ fn status_of(amendment: Amendment, history: History, board: Board) -> Status {
   }
 
   if standing.route is :chair { :awaiting_chair } else { :awaiting_board }
+}
+
+// An amendment in a list.
+pub data Listing { study: Text, number: Int, status: Status, summary: Text, filed_at: Moment }
+pub Listing is Json
+
+pub fn listing(id: Str, amendment: Amendment, history: History, board: Board) -> Listing {
+  Filing { number, summary, at, .. } = amendment.filing
+  Listing { study: id, number, status: status_of(amendment, history, board), summary, filed_at: at }
 }
 
 pub data ConflictReply { field: Text, version: Int, amendment: Int }

@@ -4,8 +4,11 @@ import json { Json }
 import time { Date }
 import server/http { Created, Reply, Request, Response, SignedIn }
 import server/verbs { Verbs }
-import ./amendment_replies { AmendmentReply, ConflictReply, amendment_reply, conflicts_of }
+import ./amendment_replies {
+  AmendmentReply, ConflictReply, Listing, amendment_reply, conflicts_of, listing,
+}
 import ./history { Proposal }
+import ./paging { Page, Paging }
 import ./protocol { Flaw, Protocol }
 import ./refusal { Refusal }
 import ./review { Decision, Vote }
@@ -13,6 +16,8 @@ import ./state { database }
 
 pub fn add_routes(edit router: http.Router<Text>) {
   router.write("POST /studies/:id/amendments", file)
+  router.read("GET /agenda", list_open)
+  router.read("GET /studies/:id/amendments", list)
   router.read("GET /studies/:id/amendments/:number", show)
   router.write("POST /studies/:id/amendments/:number/votes", vote)
   router.write("POST /studies/:id/amendments/:number/withdrawal", withdraw)
@@ -52,6 +57,26 @@ fn file(caller: SignedIn<Text>, request: Request, id: Str, new: NewAmendment) ->
     }
 
     Created(amendment_reply(state, viewer, id, number, time.date(tx.now))).respond()
+  })
+}
+
+fn list(caller: SignedIn<Text>, request: Request, id: Str, paging: Paging) -> Page<Listing> {
+  database.read(request, state => {
+    viewer = state.viewer(caller.id)
+    (history, board) = (state.study(viewer, id).history, state.board())
+    Page.of(state.amendments_of(viewer, id).page(paging.from, paging.limit, (_, amendment) => {
+      listing(id, amendment, history, board)
+    }))
+  })
+}
+
+fn list_open(caller: SignedIn<Text>, request: Request, paging: Paging) -> Page<Listing> {
+  database.read(request, state => {
+    viewer = state.viewer(caller.id)
+    board = state.board()
+    Page.of(state.open_amendments(viewer).page(paging.from, paging.limit, ((id, _), amendment) => {
+      listing(id, amendment, state.study(viewer, id).history, board)
+    }))
   })
 }
 

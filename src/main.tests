@@ -302,3 +302,27 @@ test "a version shows its merged protocol, and its drift when it was approved" w
     }
   })
 }
+
+fn statuses(list: Reply) -> List<Text> {
+  List.filled_by(list.int_at("items.size"), i => list.text_at("items.{i}.status"))
+}
+
+test "the agenda has every study's open amendments, oldest first" with scenarios {
+  with_server(() => {
+    lab = running_lab()
+    other = lab.bo.post("/studies", `{"title":"Fatigue"}`).text_at("id")
+    _ = lab.bo.post("/studies/{other}/amendments", json.encode(Draft {
+      based_on: 0,
+      protocol: sample(),
+    }))
+
+    move_clock(1h)
+    for cents in [5_100, 5_200] { _ = lab.file(1, paying(cents)) }
+    _ = lab.vote(lab.cy, 2, 1, "reject")
+
+    expect statuses(lab.cy.get("/agenda")) == ["awaiting_board", "awaiting_chair"]
+    expect lab.cy.get("/agenda").text_at("items.0.study") == other
+    expect statuses(lab.cy.get("{lab.study}/amendments"))
+      == ["approved", "rejected", "awaiting_chair"]
+  })
+}

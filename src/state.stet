@@ -20,11 +20,20 @@ pub data Study { title: Title, history: History }
 // A study's id, and the amendment's number in that study.
 pub type AmendmentKey = (Text, Int)
 
+pub data AmendmentIndexes { open_since: store.Index<Moment> }
+
+pub AmendmentIndexes is store.Indexes<AmendmentKey, Amendment> {
+  fn add_keys(edit self, _key: AmendmentKey, amendment: Amendment) {
+    if amendment.closing is none { @open_since.add(amendment.filing.at) }
+  }
+}
+
 // The tables are private, so a route can only reach a row through access.stet.
 pub type State {
   people: store.Table<Text, Person> = store.Table(),  // by account id
   studies: store.Table<Text, Study> = store.Table(),
-  amendments: store.Table<AmendmentKey, Amendment> = store.Table(),
+  amendments: store.Table<AmendmentKey, Amendment, store.InMemory, AmendmentIndexes> =
+    store.Table(),
 }
 
 pub State is store.Tables
