@@ -1,6 +1,6 @@
 // How much a protocol asks of one participant.
 import json { Json }
-import ./protocol { Block, Distraction, Protocol, Session }
+import ./protocol { Block, Distraction, Name, Protocol, Session, driving_in }
 
 pub const shortest_rest_minutes = 10
 
@@ -20,10 +20,19 @@ pub fn burden_of(study: Protocol) -> Burden {
     sessions: sessions.size,
     driving_minutes: study.driving_minutes(),
     working_minutes: sessions.sum(session => working_minutes(session)),
-    longest_session_minutes: sessions.map(session => working_minutes(session)).max() else 0,
-    longest_stretch_minutes: sessions.map(session => longest_stretch(session)).max() else 0,
+    longest_session_minutes: largest(study, session => working_minutes(session)),
+    longest_stretch_minutes: largest(study, session => longest_stretch(session)),
     distraction_load: study.distractions.values().sum(it => it.minutes * it.intensity),
   }
+}
+
+fn largest(study: Protocol, minutes: pure fn(Session) -> Int) -> Int {
+  claim result >= 0 and every _, session in study.sessions { minutes(session) <= result }
+  claim result == 0 or any _, session in study.sessions { minutes(session) == result }
+
+  var most = 0
+  for _, session in study.sessions { most = max(most, minutes(session)) }
+  most
 }
 
 fn working_minutes(session: Session) -> Int { session.sum(block => block.working()) }
@@ -56,4 +65,100 @@ spec fn work_since_rest(blocks: [Block]) -> Int {
     :drive | :task => earlier + last.minutes
     :rest => if last.minutes >= 10 { 0 } else { earlier }
   }
+}
+
+// ## Reductions
+
+// Whether going from `was` to `now` reduces the burden, and does nothing else. Each session and
+// distraction is compared by itself, since a participant who has only one session left gains
+// nothing from a cut in another.
+pub fn is_reduction(was: Protocol, now: Protocol) -> Bool {
+  claim if result { only_reduces(was, now) }
+
+  was.payment == now.payment
+    and was.recruitment == now.recruitment
+    and has_nothing_heavier(was, now)
+    and not has_nothing_heavier(now, was)
+}
+
+fn has_nothing_heavier(was: Protocol, now: Protocol) -> Bool {
+  claim if result { has_no_higher_burden(was, now) }
+
+  sessions_fit = now.sessions.all((name, session) => {
+    was.sessions.get(name) is some(earlier)
+      and driving_in(session) <= driving_in(earlier)
+      and working_minutes(session) <= working_minutes(earlier)
+      and longest_stretch(session) <= longest_stretch(earlier)
+  })
+
+  distractions_fit = now.distractions.all((name, distraction) => {
+    was.distractions.get(name) is some(earlier)
+      and distraction.intensity <= earlier.intensity
+      and distraction.minutes <= earlier.minutes
+  })
+
+  if not (sessions_fit and distractions_fit) { return false }
+  proof smaller_total(now.sessions, was.sessions, _ => 1)
+  proof smaller_total(now.sessions, was.sessions, session => driving_in(session))
+  proof smaller_total(now.sessions, was.sessions, session => working_minutes(session))
+  proof smaller_total(now.distractions, was.distractions, it => it.minutes * it.intensity)
+  true
+}
+
+// What a participant would ask of a change that nobody has reviewed.
+pub spec fn only_reduces(was: Protocol, now: Protocol) -> Bool {
+  has_no_higher_burden(was, now)
+    and was.payment == now.payment
+    and was.recruitment == now.recruitment
+}
+
+spec fn has_no_higher_burden(was: Protocol, now: Protocol) -> Bool {
+  (before, after) = (burden_of(was), burden_of(now))
+  after.sessions <= before.sessions
+    and after.driving_minutes <= before.driving_minutes
+    and after.working_minutes <= before.working_minutes
+    and after.longest_session_minutes <= before.longest_session_minutes
+    and after.longest_stretch_minutes <= before.longest_stretch_minutes
+    and after.distraction_load <= before.distraction_load
+}
+
+// If each of `small`'s entries has one in `big` that counts for as much, so does their total.
+proof fn smaller_total<V: Key + Copy>(
+  small: Map<Name, V>,
+  big: Map<Name, V>,
+  amount: fn(V) -> Int,
+) {
+  require every _, value in big { amount(value) >= 0 }
+  require every name, value in small {
+    big.get(name) is some(other) and amount(value) <= amount(other)
+  }
+
+  claim small.values().sum(amount) <= big.values().sum(amount)
+
+  smaller_sum(small.entry_list(), big.entry_list(), amount)
+}
+
+proof fn smaller_sum<V: Key + Copy>(
+  small: [MapEntry<Name, V>],
+  big: [MapEntry<Name, V>],
+  amount: fn(V) -> Int,
+) {
+  require every entry in big { amount(entry.value) >= 0 }
+  require every i in 0..small.size {
+    every j in 0..i { small[j].key != small[i].key }
+  }
+
+  require every entry in small {
+    any other in big {
+      other.key == entry.key and amount(entry.value) <= amount(other.value)
+    }
+  }
+
+  claim small.sum(entry => amount(entry.value)) <= big.sum(entry => amount(entry.value))
+
+  last = small.last() else return
+  at = big.find_where(other => other.key == last.key and amount(last.value) <= amount(other.value))
+    else return
+  sum_without(big, at, entry => amount(entry.value))
+  smaller_sum(small[..small.size - 1], big.without(at), amount)
 }

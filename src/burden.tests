@@ -52,3 +52,42 @@ test "the burden agrees with a count of each minute" (sessions: List<Session>) {
   expect (found.longest_session_minutes, found.longest_stretch_minutes)
     == (longest_session, stretch)
 }
+
+fn reduces(change: fn(edit Protocol)) -> Bool { is_reduction(sample(), sample_with(change)) }
+
+test "less driving, more rest, a milder distraction and a halt are reductions" {
+  expect reduces(it => it.sessions["night"] = [drive(20)])
+  expect reduces(it => it.sessions["night"] = [drive(15), rest(10), drive(15), rest(10), drive(10)])
+  expect reduces(it => it.sessions["night"][0].kind = :task)
+  expect reduces(it => it.distractions["texting"].intensity = 2)
+  expect reduces(it => it.distractions["texting"].minutes = 19)
+  expect reduces(it => {
+    it.sessions.clear()
+    it.distractions.clear()
+  })
+}
+
+test "a change that leaves the burden as it was is no reduction" {
+  expect not reduces(_ => {})
+  expect not reduces(it => it.sessions["day"] = [drive(30), task(10), rest(15), drive(30)])
+}
+
+test "a reduction can't bring anything else with it" {
+  extra = each(0..7)
+  expect not reduces(it => {
+    it.sessions["day"] = [drive(5)]
+    match extra {
+      0 => it.sessions["night"] = [drive(20), rest(10), drive(20), rest(10), task(1)]
+      1 => it.sessions["night"] = [drive(20), rest(9), drive(1)]
+      2 => it.sessions["dusk"] = [drive(1)]
+      3 => it.distractions["texting"] = Distraction { intensity: 4, minutes: 1 }
+      4 => it.distractions["texting"] = Distraction { intensity: 1, minutes: 21 }
+      5 => it.payment.base_cents = 4_999
+      else => it.recruitment.min_age = 17
+    }
+  })
+}
+
+test "turning a task into driving is no reduction, even in a shorter session" {
+  expect not reduces(it => it.sessions["day"] = [drive(31), rest(15), drive(30)])
+}

@@ -78,6 +78,8 @@ pub fn Block.working(self) -> Int {
   if @kind is :rest { 0 } else { @minutes }
 }
 
+pub fn driving_in(session: Session) -> Int { session.sum(block => block.driving()) }
+
 pub fn Protocol.driving_minutes(self) -> Int {
-  @sessions.values().sum(session => session.sum(block => block.driving()))
+  @sessions.values().sum(session => driving_in(session))
 }
