@@ -15,13 +15,17 @@ pub type Status =
   | conflict
   | flawed_merge
   | approved
+  | displaced
   | rejected
   | withdrawn
 
 fn status_of(amendment: Amendment, history: History, board: Board) -> Status {
   if amendment.closing is some(closing) {
     return match closing.outcome {
-      :approved(_) => :approved
+      :approved(_) => {
+        version = history.made_by(amendment.filing.number) else panic("an approval makes a version")
+        if history.is_displaced(version) { :displaced } else { :approved }
+      }
       :rejected(_) => :rejected
       :withdrawn => :withdrawn
     }
@@ -35,12 +39,27 @@ fn status_of(amendment: Amendment, history: History, board: Board) -> Status {
 }
 
 // An amendment in a list.
-pub data Listing { study: Text, number: Int, status: Status, summary: Text, filed_at: Moment }
+pub data Listing {
+  study: Text,
+  number: Int,
+  status: Status,
+  urgent: Bool,
+  summary: Text,
+  filed_at: Moment,
+}
+
 pub Listing is Json
 
 pub fn listing(id: Str, amendment: Amendment, history: History, board: Board) -> Listing {
-  Filing { number, summary, at, .. } = amendment.filing
-  Listing { study: id, number, status: status_of(amendment, history, board), summary, filed_at: at }
+  Filing { number, summary, at, is_urgent, .. } = amendment.filing
+  Listing {
+    study: id,
+    number,
+    status: status_of(amendment, history, board),
+    urgent: is_urgent,
+    summary,
+    filed_at: at,
+  }
 }
 
 pub data ConflictReply { field: Text, version: Int, amendment: Int }
@@ -75,10 +94,15 @@ fn review_reply(amendment: Amendment, history: History, board: Board, today: Dat
     return none
   }
 
+  filing = amendment.filing
   ReviewReply {
     onto,
     baseline_version: baseline,
-    starts_on: history.start_for(amendment.filing.proposal, today),
+    starts_on: if filing.is_urgent {
+      time.date(filing.at)
+    } else {
+      history.start_for(filing.proposal, today)
+    },
     quorum: board.quorum(),
     approvals: amendment.count(:approve, onto, board),
     rejections: amendment.count(:reject, onto, board),
@@ -98,9 +122,17 @@ fn closing_reply(closing: Closing, name: Str) -> ClosingReply {
   ClosingReply { by: name, at: closing.at, route }
 }
 
+// An urgent change is based on the version that governed, so those in between hadn't started.
+fn displaced_by(amendment: Amendment, history: History) -> List<Int> {
+  if not amendment.filing.is_urgent { return [] }
+  (base, own) = (amendment.filing.proposal.based_on, amendment.urgent_version(history))
+  history.versions[base..own - 1].map(version => Int(version.amendment))
+}
+
 pub data AmendmentReply {
   number: Int,
   status: Status,
+  urgent: Bool,
   summary: Text,
   author: Text,
   filed_at: Moment,
@@ -112,6 +144,7 @@ pub data AmendmentReply {
   votes: List<VoteReply>,
   closed: ClosingReply?,
   version: Int?,
+  displaced_amendments: List<Int>,
   proposed: Protocol,
 }
 
@@ -127,16 +160,18 @@ pub fn amendment_reply(
   (history, board) = (state.study(viewer, id).history, state.board())
   amendment = state.amendment(viewer, id, number)
   filing = amendment.filing
+  is_unmerged = amendment.closing is none and not filing.is_urgent
   AmendmentReply {
     number,
     status: status_of(amendment, history, board),
+    urgent: filing.is_urgent,
     summary: filing.summary,
     author: state.name_of(viewer, filing.author),
     filed_at: filing.at,
     based_on: filing.proposal.based_on,
     not_before: filing.proposal.not_before,
     changed_fields: history.changes_in(filing.proposal).map(field => field.path()),
-    conflicts: if amendment.closing is none { conflicts_of(filing.proposal, history) } else { [] },
+    conflicts: if is_unmerged { conflicts_of(filing.proposal, history) } else { [] },
     review: review_reply(amendment, history, board, today),
     votes: amendment.votes.map((voter, vote) => {
       Vote { decision, onto, comment, at } = vote
@@ -144,6 +179,7 @@ pub fn amendment_reply(
     }),
     closed: amendment.closing.map(it => closing_reply(it, state.name_of(viewer, it.by))),
     version: history.made_by(number),
+    displaced_amendments: displaced_by(amendment, history),
     proposed: filing.proposal.protocol,
   }
 }

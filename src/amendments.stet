@@ -30,6 +30,7 @@ data NewAmendment is Json {
   based_on: Size,
   protocol: Protocol,
   not_before: Date?,
+  urgent: Bool = false,
 }
 
 // An error like any other, which also names the fields.
@@ -39,7 +40,7 @@ fn file(caller: SignedIn<Text>, request: Request, id: Str, new: NewAmendment) ->
   proposal = Proposal { based_on: new.based_on, protocol: new.protocol, not_before: new.not_before }
   database.write(request, caller, (state, tx) => {
     viewer = state.viewer(tx.user_id)
-    number = state.file(tx, id, new.summary, proposal) catch e {
+    number = state.file(tx, id, new.summary, proposal, new.urgent) catch e {
       match e {
         Refusal(:conflict) => {
           conflicts = conflicts_of(proposal, state.study(viewer, id).history)

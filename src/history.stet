@@ -2,6 +2,7 @@
 // stands for the study before its first approval.
 import time { Date }
 import server/store
+import ./burden
 import ./drift { Drift }
 import ./merge { Field }
 import ./protocol { Protocol }
@@ -13,7 +14,7 @@ pub type Route = chair | board
 pub data Proposal { based_on: Size, protocol: Protocol, not_before: Date? = none }
 
 // What let a version take effect.
-pub type Basis = chair | board
+pub type Basis = chair | board | urgent
 
 // `baseline` is the version that this one's drift was measured from.
 pub data Version {
@@ -75,6 +76,11 @@ pub fn History.start_for(self, proposal: Proposal, today: Date) -> Date {
   }
 
   if proposal.not_before is some(date) and date > start { date } else { start }
+}
+
+// Whether an urgent change came before this version could start, so that it never will.
+pub fn History.is_displaced(self, number: Size) -> Bool {
+  @versions[number..].any(newer => newer.starts_on < @version(number).starts_on)
 }
 
 // ## Merging
@@ -182,12 +188,52 @@ pub fn History.approve(edit self, proposal: Proposal, amendment: Size, by: Route
   if by is :board { @baseline = @latest() }
 }
 
+// An urgent change starts today. It displaces the versions that haven't started, since they were
+// approved without it, and would bring back what it removes.
+pub fn History.apply_urgent(edit self, proposal: Proposal, amendment: Size, today: Date) {
+  claim if fails { identical(self, old self) }
+  claim if succeeds {
+    @adds_one_to(old self) and @adds_reduction_to(old self, today)
+  }
+
+  if proposal.not_before is not none { fail Refusal.urgent_cannot_wait }
+  if @governing(today) != proposal.based_on { fail Refusal.not_governing }
+  if not burden.is_reduction(@version(proposal.based_on).protocol, proposal.protocol) {
+    fail Refusal.not_a_reduction
+  }
+
+  protocol = Frozen.of(proposal.protocol)
+  @versions.push(Version {
+    protocol,
+    starts_on: today,
+    basis: :urgent,
+    baseline: @baseline,
+    amendment,
+  })
+}
+
+// The newest version starts today, only reduces the one that governed today, and is no baseline.
+pub spec fn History.adds_reduction_to(self, before: History, today: Date) -> Bool {
+  added = @versions.last() else return false
+  added.starts_on == today and @baseline == before.baseline and any at, version in before.versions {
+    before.governs(at + 1, today) and burden.only_reduces(version.protocol, added.protocol)
+  }
+}
+
+// Records that the full board has approved an urgent version after the fact.
+pub fn History.ratify(edit self, number: Size) {
+  require number <= @versions.size
+  claim identical(@versions, old @versions) and @baseline == max(old @baseline, number)
+
+  @baseline = max(@baseline, number)
+}
+
 pub spec fn History.adds_one_to(self, before: History) -> Bool {
   @versions.size == before.versions.size + 1
     and every at, version in before.versions { identical(@versions[at], version) }
 }
 
-// With `approve`'s claims, this shows that a day that's over never gets another version.
+// With the claims above, this shows that a day that's over never gets another version.
 pub proof fn earlier_dates_keep_their_version(before: History, after: History, date: Date) {
   require after.adds_one_to(before), date < after.versions[before.versions.size].starts_on
   claim after.governing(date) == before.governing(date)

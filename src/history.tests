@@ -66,3 +66,41 @@ test "a version waits for its date and for the one that it builds on, but is nev
   history.approve(Proposal { ..on(3, sample()), not_before: march(4) }, 4, :chair, march(25))
   expect [19, 20, 25, 26].map(day => history.governing(march(day)) else 0) == [1, 3, 3, 4]
 }
+
+test "an urgent change is compared with the version that governs today, and not a later one" {
+  var history = begun()
+  history.approve(
+    Proposal { ..on(1, driving_for(140)), not_before: march(20) },
+    2,
+    :board,
+    march(2),
+  )
+  expect history.apply_urgent(on(2, driving_for(130)), 3, march(3)) fails :not_governing
+  expect history.apply_urgent(on(1, driving_for(130)), 3, march(3)) fails :not_a_reduction
+  expect history.apply_urgent(on(0, driving_for(90)), 3, march(3)) fails :not_governing
+
+  later = Proposal { ..on(1, driving_for(90)), not_before: march(4) }
+  expect history.apply_urgent(later, 3, march(3)) fails :urgent_cannot_wait
+}
+
+test "a version that was waiting doesn't undo an urgent change" {
+  var history = begun()
+  history.approve(Proposal { ..on(1, paying(5_500)), not_before: march(20) }, 2, :chair, march(2))
+  history.apply_urgent(on(1, driving_for(90)), 3, march(3))
+  expect [2, 3, 20].map(day => history.governing(march(day)) else 0) == [1, 3, 3]
+  expect [1, 2, 3].map(number => history.is_displaced(number)) == [false, true, false]
+
+  history.approve(
+    on(3, edited(driving_for(90), it => it.payment.base_cents = 5_500)),
+    4,
+    :chair,
+    march(3),
+  )
+  expect history.governing(march(4)) == 4
+}
+
+test "an urgent cut leaves no more room for increases" {
+  var history = begun()
+  history.apply_urgent(on(1, driving_for(70)), 2, march(2))
+  expect history.approve(on(2, driving_for(121)), 3, :chair, march(3)) fails :needs_board
+}

@@ -18,8 +18,10 @@ import ./state { database, office_role }
 import ./studies
 import ./versions
 
-// No route can add a version without going through the vote that review.stet's claims are about.
+// No route can change a study's history except by the two functions that review.stet has claims on.
 claim never uses history.History.approve except [review.Amendment.vote]
+claim never uses history.History.ratify except [review.Amendment.vote]
+claim never uses history.History.apply_urgent except [review.file]
 
 fn add_routes(edit router: http.Router<Text>) {
   accounts.add_routes(edit router)

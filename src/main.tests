@@ -104,6 +104,7 @@ data Draft is json.Json {
   protocol: Protocol,
   summary: Text = "A change",
   not_before: time.Date? = none,
+  urgent: Bool = false,
 }
 
 fn Lab.send(self, by: TestClient, draft: Draft) -> Reply {
@@ -324,5 +325,33 @@ test "the agenda has every study's open amendments, oldest first" with scenarios
     expect lab.cy.get("/agenda").text_at("items.0.study") == other
     expect statuses(lab.cy.get("{lab.study}/amendments"))
       == ["approved", "rejected", "awaiting_chair"]
+  })
+}
+
+fn Lab.file_urgent(self, based_on: Int, protocol: Protocol) -> Reply {
+  @send(@bo, Draft { based_on, protocol, urgent: true })
+}
+
+test "an urgent reduction governs at once, displaces what was waiting, and is then reviewed"
+    with scenarios {
+  with_server(() => {
+    lab = running_lab()
+    _ = lab.send(lab.ann, Draft { based_on: 1, protocol: paying(5_500), not_before: march(20) })
+    _ = lab.vote(lab.cy, 2, 1)
+    move_clock(24h)
+    expect is_refused(lab.file_urgent(1, driving_for(101)), 409, "not_a_reduction")
+    expect is_refused(lab.file_urgent(2, driving_for(70)), 409, "not_governing")
+
+    cut = lab.file_urgent(1, driving_for(70))
+    expect cut.int_at("version") == 3 and cut.json_at("displaced_amendments") == "[2]"
+    expect cut.text_at("status") == "awaiting_board" and cut.json_at("conflicts") == "[]"
+    expect cut.text_at("review.starts_on") == "2027-03-02"
+    expect lab.amendment(2).text_at("status") == "displaced"
+    expect [1, 2, 20].map(day => lab.governing(day)) == [1, 3, 3]
+    expect lab.cy.get("/agenda").json_at("items.0.urgent") == "true"
+
+    _ = lab.vote(lab.di, 3, 1)
+    expect lab.vote(lab.ed, 3, 1).text_at("status") == "approved"
+    expect lab.ann.get(lab.study).int_at("baseline_version") == 3
   })
 }

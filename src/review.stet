@@ -26,7 +26,15 @@ pub type Outcome = approved(Route) | rejected(Route) | withdrawn
 // `by` withdrew the amendment, or cast the deciding vote.
 pub data Closing { outcome: Outcome, by: Text, at: Moment }
 
-pub data Filing { number: Size, author: Text, at: Moment, summary: Text, proposal: Proposal }
+// An urgent amendment takes effect as it's filed, and is reviewed afterward.
+pub data Filing {
+  number: Size,
+  author: Text,
+  at: Moment,
+  summary: Text,
+  proposal: Proposal,
+  is_urgent: Bool = false,
+}
 
 // What was filed never changes, so a vote can't come to stand for something else.
 pub type Amendment {
@@ -38,9 +46,18 @@ pub type Amendment {
 
 pub Amendment is store.Row
 
-pub fn file(history: History, take filing: Filing) -> Amendment {
+pub fn file(edit history: History, take filing: Filing) -> Amendment {
+  claim identical(history, old history)
+    or (history.adds_one_to(old history)
+      and history.adds_reduction_to(old history, time.date((old filing).at)))
+
   check_filing(history, filing)
-  _ = history.merged(filing.proposal)  // It's refused if it could never be approved.
+  if filing.is_urgent {
+    history.apply_urgent(filing.proposal, filing.number, time.date(filing.at))
+  } else {
+    _ = history.merged(filing.proposal)  // It's refused if it could never be approved.
+  }
+
   Amendment { filing }
 }
 
@@ -58,6 +75,7 @@ fn check_filing(history: History, filing: Filing) {
 
 pub fn Amendment.withdraw(edit self, by: Str, at: Moment) {
   if @closing is not none { fail Refusal.closed }
+  if @filing.is_urgent { fail Refusal.in_effect }
   @closing = Closing { outcome: :withdrawn, by, at }
 }
 
@@ -66,11 +84,20 @@ pub fn Amendment.withdraw(edit self, by: Str, at: Moment) {
 pub data Standing { protocol: Protocol, onto: Size, baseline: Size, route: Route }
 
 pub fn Amendment.standing(self, history: History, board: Board) -> Standing {
-  protocol = history.merged(@filing.proposal)
-  baseline = history.baseline
+  (protocol, onto, baseline) = if @filing.is_urgent {
+    version = history.version(@urgent_version(history))
+    (@filing.proposal.protocol, @filing.proposal.based_on, version.baseline)
+  } else {
+    (history.merged(@filing.proposal), history.latest(), history.baseline)
+  }
+
   chair_can_decide = not @is_referred and board.chair is some(chair) and chair != @filing.author
   route = if chair_can_decide { history.route_for(protocol, baseline) } else { Route.board }
-  Standing { protocol, onto: history.latest(), baseline, route }
+  Standing { protocol, onto, baseline, route }
+}
+
+pub fn Amendment.urgent_version(self, history: History) -> Size {
+  history.made_by(@filing.number) else panic("an urgent amendment became a version as it was filed")
 }
 
 // A vote lapses when its voter leaves the board, or when another version comes first.
@@ -90,11 +117,21 @@ pub fn Amendment.vote(edit self, edit history: History, board: Board, voter: Str
   }
 
   claim identical(@filing, old @filing)
-  claim identical(history, old history) or (history.adds_one_to(old history) and succeeds)
+  claim identical(history.versions, (old history).versions) or history.adds_one_to(old history)
+
+  // Without a new version, the baseline only moves when a quorum approves an urgent change.
+  claim if history.latest() == (old history).latest()
+      and history.baseline != (old history).baseline {
+    @filing.is_urgent
+      and history.baseline > (old history).baseline
+      and history.version(history.baseline).amendment == @filing.number
+      and @has_quorum(@filing.proposal.based_on, board)
+  }
 
   // A version is added only by a quorum, or by the chair within the limits of the board's last one.
   claim if history.latest() > (old history).latest() and history.versions.last() is some(added) {
     (old history).is_clean_merge(@filing.proposal, added.protocol)
+      and added.starts_on >= time.date(vote.at)
       and if history.baseline == (old history).baseline {
         board.chair == voter
           and vote.decision is :approve
@@ -118,7 +155,10 @@ pub fn Amendment.vote(edit self, edit history: History, board: Board, voter: Str
   if vote.decision is :refer { @is_referred = true }
 
   outcome = @outcome_after(vote, route, board) else return
-  if outcome is :approved(_) {
+  if @filing.is_urgent {
+    // A rejection leaves the lighter version in effect (NOTES.md).
+    if outcome is :approved(:board) { history.ratify(@urgent_version(history)) }
+  } else if outcome is :approved(_) {
     history.approve(@filing.proposal, @filing.number, route, time.date(vote.at))
   }
 

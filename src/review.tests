@@ -18,7 +18,9 @@ fn filing(protocol: Protocol, based_on: Size = 1) -> Filing {
   Filing { number: 2, author: "ann", at: march(2).start_of_day(), summary: "", proposal }
 }
 
-fn Meeting.file(self, protocol: Protocol) -> Amendment { file(@history, filing(protocol)) }
+fn Meeting.file(edit self, protocol: Protocol) -> Amendment {
+  file(edit @history, filing(protocol))
+}
 
 fn Meeting.vote(
   edit self,
@@ -114,21 +116,50 @@ test "a withdrawn amendment takes no votes" {
 }
 
 test "a proposal has to be sound, change something, and start from a version that exists" {
-  history = meeting_of("cy").history
+  var history = meeting_of("cy").history
   expect file(
-    history,
+    edit history,
     filing(sample_with(it => it.recruitment.min_age = 61)),
   ) fails :empty_age_range
-  expect file(history, filing(sample())) fails :no_change
-  expect file(history, filing(paying(1), based_on: 2)) fails :unknown_base
-  expect file(history, filing(paying(1), based_on: 0)) fails :conflict
+  expect file(edit history, filing(sample())) fails :no_change
+  expect file(edit history, filing(paying(1), based_on: 2)) fails :unknown_base
+  expect file(edit history, filing(paying(1), based_on: 0)) fails :conflict
 }
 
 test "a proposal can't wait for more than 366 days" {
-  history = meeting_of("cy").history
+  var history = meeting_of("cy").history
   var late = filing(paying(1))
   late.proposal.not_before = march(2).plus_days(366)
-  _ = file(history, late)
+  _ = file(edit history, late)
   late.proposal.not_before = march(2).plus_days(367)
-  expect file(history, late) fails :too_far_ahead
+  expect file(edit history, late) fails :too_far_ahead
+}
+
+fn Meeting.file_urgent(edit self, protocol: Protocol) -> Amendment {
+  file(edit @history, Filing { ..filing(protocol), number: 9, is_urgent: true })
+}
+
+test "a small urgent change takes effect first, and the chair reviews it afterward" {
+  var meeting = meeting_of("cy di ed"), cut = meeting.file_urgent(driving_for(90))
+  expect meeting.history.governing(march(2)) == 2
+  expect cut.withdraw("ann", Moment.epoch()) fails :in_effect
+  expect meeting.vote(edit cut, "cy") == :approved(:chair)
+  expect (meeting.history.latest(), meeting.history.baseline) == (2, 1)
+}
+
+test "a large urgent change becomes the baseline only if the board approves it" {
+  var meeting = meeting_of("cy di ed"), cut = meeting.file_urgent(driving_for(70))
+  decision = each(Decision.approve, Decision.reject)
+  expect meeting.vote(edit cut, "cy", decision) is none
+  expect meeting.vote(edit cut, "di", decision) is not none
+  expect meeting.history.baseline == if decision is :approve { 2 } else { 1 }
+  expect meeting.history.governing(march(31)) == 2
+}
+
+test "approving an urgent change late doesn't take the baseline back" {
+  var meeting = meeting_of("cy di ed"), cut = meeting.file_urgent(driving_for(70))
+  meeting.history.approve(Proposal { based_on: 2, protocol: driving_for(72) }, 3, :board, march(2))
+  expect meeting.vote(edit cut, "cy") is none
+  expect meeting.vote(edit cut, "di") == :approved(:board)
+  expect meeting.history.baseline == 3
 }

@@ -146,23 +146,30 @@ pub fn State.add_study(edit self, edit tx: Tx, title: Title) -> Text {
 }
 
 // Returns the new amendment's number.
-pub fn State.file(edit self, tx: Tx, id: Str, summary: Str, take proposal: Proposal) -> Int {
+pub fn State.file(
+  edit self,
+  tx: Tx,
+  id: Str,
+  summary: Str,
+  take proposal: Proposal,
+  is_urgent: Bool,
+) -> Int {
   @check_researcher(tx)
-  study = error.found(@studies.get(id))
+  var study = error.found(@studies.get(id))
   number = @amendments.count_under(id) + 1
-  filing = Filing { number, author: tx.user_id, at: tx.now, summary, proposal }
-  @amendments.insert((id, number), review.file(study.history, filing))
+  filing = Filing { number, author: tx.user_id, at: tx.now, summary, proposal, is_urgent }
+  @amendments.insert((id, number), review.file(edit study.history, filing))
+  if is_urgent { @studies.put(id, study) }
   number
 }
 
 pub fn State.vote(edit self, tx: Tx, id: Str, number: Int, vote: Vote) {
   var study = error.found(@studies.get(id)), amendment = error.found(@amendments.get((id, number)))
-  versions_before = study.history.latest()
   amendment.vote(edit study.history, @board(), tx.user_id, vote)
   @amendments.put((id, number), amendment)
 
-  // A study's row has all of its versions, so it's only written when it gains one.
-  if study.history.latest() > versions_before { @studies.put(id, study) }
+  // A study's row has all of its versions, so it's only written by the deciding vote.
+  if amendment.closing is not none { @studies.put(id, study) }
 }
 
 // Any researcher may withdraw an amendment, since its author may have left.

@@ -13,7 +13,8 @@ fn begun_on(day: Int, protocol: Protocol) -> Study {
 
 fn new_amendment(author: Str, summary: Str = "") -> Amendment {
   proposal = Proposal { based_on: 0, protocol: sample() }
-  review.file(History.new(), Filing { number: 1, author, at: Moment.epoch(), summary, proposal })
+  var history = History.new()
+  review.file(edit history, Filing { number: 1, author, at: Moment.epoch(), summary, proposal })
 }
 
 fn withdrawn() -> Amendment {
