@@ -2,6 +2,7 @@
 import json { Json }
 import time { Date }
 import ./burden { Burden, burden_of }
+import ./consent { Form }
 import ./drift { Drift }
 import ./history { History, Proposal, Route }
 import ./merge
@@ -82,6 +83,7 @@ data ReviewReply {
   approvals: Int,
   rejections: Int,
   drift: List<Drift>,
+  forms_to_sign_again: List<Form>,
   burden: Burden,
   protocol: Protocol,
 }
@@ -107,6 +109,11 @@ fn review_reply(amendment: Amendment, history: History, board: Board, today: Dat
     approvals: amendment.count(:approve, onto, board),
     rejections: amendment.count(:reject, onto, board),
     drift: history.drift_from(baseline, protocol),
+    forms_to_sign_again: if onto == 0 {
+      []
+    } else {
+      consent.outdated_forms(history.version(onto).protocol, protocol)
+    },
     burden: burden_of(protocol),
     protocol,
   }

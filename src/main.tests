@@ -180,6 +180,7 @@ test "small amendments go to the chair until together they cross a limit" with s
     expect third.text_at("status") == "awaiting_board"
     expect third.json_at("review.drift.0")
       == `{"measure":"driving_minutes","baseline":100,"proposed":121,"limit":20,"crossed":true}`
+    expect third.json_at("review.forms_to_sign_again") == `["sessions"]`
     expect lab.vote(lab.cy, 4, 3).text_at("status") == "awaiting_board"
     expect lab.vote(lab.di, 4, 3).text_at("closed.route") == "board"
 
