@@ -60,6 +60,16 @@ pub fn State.amendment(self, _viewer: Viewer, id: Str, number: Int) -> Amendment
   error.found(@amendments.get((id, number)))
 }
 
+pub fn State.participants_of(self, _viewer: Viewer, id: Str) -> Rows<(Text, Text), Participant> {
+  from self
+
+  @participants.all().under(id)
+}
+
+pub fn State.participant(self, _viewer: Viewer, id: Str, code: Code) -> Participant {
+  error.found(@participants.get((id, code)))
+}
+
 pub fn State.name_of(self, _viewer: Viewer, user_id: Str) -> Text {
   (@people.get(user_id) else panic("only a person with a row can file or vote")).name
 }

@@ -12,6 +12,7 @@ import server/saved_state
 import ./accounts
 import ./amendments
 import ./history
+import ./participants
 import ./people
 import ./review
 import ./state { database, office_role }
@@ -29,6 +30,7 @@ fn add_routes(edit router: http.Router<Text>) {
   studies.add_routes(edit router)
   amendments.add_routes(edit router)
   versions.add_routes(edit router)
+  participants.add_routes(edit router)
   router.health("/healthz", () => true)
 }
 

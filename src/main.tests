@@ -356,3 +356,53 @@ test "an urgent reduction governs at once, displaces what was waiting, and is th
     expect lab.ann.get(lab.study).int_at("baseline_version") == 3
   })
 }
+
+const all_forms = `["sessions","distractions","payment"]`
+
+fn Lab.sign(self, code: Str, version: Int, forms: Str = all_forms) -> Reply {
+  @bo.post("{@study}/participants/{code}/signings", "\{\"version\":{version},\"forms\":{forms}}")
+}
+
+fn Lab.due(self, day: Int) -> Text {
+  @bo.get("{@study}/consent-due?on={march(day)}").json_at("items")
+}
+
+test "those still in a study sign again just the forms that have changed" with scenarios {
+  with_server(() => {
+    lab = running_lab()
+    for code in ["p1", "p2", "p3"] { expect lab.sign(code, 1).status() == 204 }
+    for _ in 0..2 {
+      expect lab.bo.post("{lab.study}/participants/p3/departure", "").status() == 204
+    }
+
+    _ = lab.file(1, paying(5_500))
+    _ = lab.vote(lab.cy, 2, 1)
+    _ = lab.sign("p1", 2, `["payment"]`)
+
+    expect lab.due(1) == "[]"
+    expect lab.due(2) == `[{"code":"p2","version":2,"must_sign":["payment"]}]`
+    move_clock(24h)
+    expect ["p1", "p2", "p3"].map(code => {
+      lab.bo.get("{lab.study}/participants/{code}").json_at("may_take_part")
+    }) == ["true", "false", "false"]
+  })
+}
+
+test "a signing needs a researcher, a version, a form and someone who hasn't left" with scenarios {
+  with_server(() => {
+    lab = running_lab()
+    for version in [0, 2] {
+      expect is_refused(lab.sign("p1", version), 400, "unknown_version")
+    }
+
+    for forms in ["[]", `["waiver"]`] { expect lab.sign("p1", 1, forms).status() == 400 }
+    expect lab.sign("P1", 1).status() == 404
+    path = "{lab.study}/participants/p1"
+    expect lab.cy.post("{path}/signings", `{"version":1,"forms":["payment"]}`).status() == 403
+    expect lab.bo.get(path).status() == 404
+
+    _ = lab.sign("p1", 1)
+    _ = lab.bo.post("{path}/departure", "")
+    expect is_refused(lab.sign("p1", 1), 409, "has_left")
+  })
+}

@@ -28,7 +28,8 @@ pub type Cents = Int where 0 <= it <= 100_000_000
 // What one participant gets for the whole study. The bonus is the most that they can earn.
 pub data Payment { base_cents: Cents, bonus_cents: Cents }
 
-pub type Headcount = Int where 1 <= it <= 1_000_000
+pub const max_participants = 10_000
+pub type Headcount = Int where 1 <= it <= max_participants
 pub type Age = Int where 0 <= it <= 150
 pub type Names = Set<Name> where it.size <= 20
 

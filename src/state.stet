@@ -5,7 +5,9 @@ part access
 import time
 import server/saved_state { Tx }
 import server/store
+import ./consent { Form, Participant, Signing }
 import ./history { History, Proposal }
+import ./protocol { Name, max_participants }
 import ./review { Amendment, Board, Filing, Vote }
 
 // Someone has one role, so nobody both runs studies and reviews them. An outsider may do nothing.
@@ -28,12 +30,16 @@ pub AmendmentIndexes is store.Indexes<AmendmentKey, Amendment> {
   }
 }
 
+// The researchers' own code for a participant, so that the service holds nobody's name.
+pub type Code = Name
+
 // The tables are private, so a route can only reach a row through access.stet.
 pub type State {
   people: store.Table<Text, Person> = store.Table(),  // by account id
   studies: store.Table<Text, Study> = store.Table(),
   amendments: store.Table<AmendmentKey, Amendment, store.InMemory, AmendmentIndexes> =
     store.Table(),
+  participants: store.Table<(Text, Text), Participant> = store.Table(),  // by study and code
 }
 
 pub State is store.Tables
@@ -48,7 +54,7 @@ pub State is saved_state.Stored {
 
   fn rules(before: State, after: State, edit tx: Tx) {
     // A new table won't compile until it's listed here.
-    State { people, studies, amendments } = after
+    State { people, studies, amendments, participants } = after
     role = before.role_of(tx.user_id)
 
     only_office = people.all_changes(before.people, (_, _, _) => tx.role >= office_role)
@@ -87,6 +93,26 @@ pub State is saved_state.Stored {
     })
 
     tx.guard_rule("a version is never changed, removed or backdated", past_is_fixed)
+
+    signings_stay = participants.all_changes(before.participants, (_, was, now) => {
+      earlier = was else Participant {}
+      role is :researcher
+        and not earlier.has_left
+        and now is some(later)
+        and later.signings.first_items(earlier.signings.size) == earlier.signings
+    })
+
+    tx.guard_rule("a researcher records consent, and only adds to the record", signings_stay)
+
+    few_signings = participants.all_changes(before.participants, ((id, _), _, now) => {
+      participants.count_under(id) <= max_participants and (now?.signings.size else 0) <= 100
+    })
+
+    tx.guard_rule(
+      "the quota of consent",
+      few_signings,
+      message: "The study has too many participants, or this one has signed too often.",
+    )
 
     few_amendments =
       amendments.all_changes(before.amendments, ((_, number), _, _) => number <= 1_000)
@@ -178,4 +204,35 @@ pub fn State.withdraw(edit self, tx: Tx, id: Str, number: Int) {
   var amendment = error.found(@amendments.get((id, number)))
   amendment.withdraw(tx.user_id, tx.now)
   @amendments.put((id, number), amendment)
+}
+
+// A participant's first signing enrolls them.
+pub fn State.record_signing(
+  edit self,
+  tx: Tx,
+  id: Str,
+  code: Code,
+  version: Size,
+  forms: Set<Form>,
+) {
+  @check_researcher(tx)
+  if not 1 <= version <= error.found(@studies.get(id)).history.latest() {
+    fail error.bad_request("The study has no such version.", code: "unknown_version")
+  }
+
+  var participant = @participants.get((id, code)) else Participant {}
+  if participant.has_left {
+    fail error.conflict("This participant has left.", code: "has_left")
+  }
+
+  participant.signings.push(Signing { version, forms, recorded_by: tx.user_id, at: tx.now })
+  @participants.put((id, code), participant)
+}
+
+pub fn State.record_departure(edit self, tx: Tx, id: Str, code: Code) {
+  @check_researcher(tx)
+  participant = error.found(@participants.get((id, code)))
+  if not participant.has_left {
+    @participants.put((id, code), Participant { ..participant, has_left: true })
+  }
 }

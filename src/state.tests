@@ -23,6 +23,17 @@ fn withdrawn() -> Amendment {
   amendment
 }
 
+fn signed(times: Size, form: Form = :payment) -> Participant {
+  signing = Signing {
+    version: 1,
+    forms: Set.of([form]),
+    recorded_by: "researcher",
+    at: Moment.epoch(),
+  }
+
+  Participant { signings: List.filled(times, signing) }
+}
+
 fn staffed() -> State {
   var state = State {}
   for role in Role.all { state.appoint(role.name, Person { name: role.name, role }) }
@@ -30,6 +41,8 @@ fn staffed() -> State {
   state.studies.put("begun", begun_on(1, sample()))
   state.amendments.put(("s", 1), new_amendment("researcher"))
   state.amendments.put(("s", 2), withdrawn())
+  state.participants.put(("s", "p1"), signed(2))
+  state.participants.put(("s", "gone"), Participant { ..signed(2), has_left: true })
   state
 }
 
@@ -101,4 +114,27 @@ test "a version is never changed, removed or backdated" {
   expect not is_allowed("chair", state => state.studies.put("s", begun_on(4, sample())))
   expect not is_allowed("chair", state => state.studies.put("begun", begun_on(1, paying(1))))
   expect not is_allowed("chair", state => state.studies.put("begun", new_study()))
+}
+
+fn may_record(user_id: Str, code: Str, participant: Participant) -> Bool {
+  is_allowed(user_id, state => state.participants.put(("s", code), participant))
+}
+
+test "a researcher records consent, and only adds to the record" {
+  expect may_record("researcher", "p1", signed(3))
+  expect not may_record("chair", "p1", signed(3))
+  expect not may_record("researcher", "p1", signed(1))
+  expect not may_record("researcher", "p1", signed(2, :sessions))
+  expect not may_record("researcher", "gone", signed(2))
+  expect not is_allowed("researcher", state => state.participants.remove(("s", "p1")))
+}
+
+test "a study has at most 10,000 participants, who each sign at most 100 times" {
+  expect may_record("researcher", "p1", signed(100))
+    and not may_record("researcher", "p1", signed(101))
+  total = each(10_000, 10_001)
+  expect is_allowed(
+    "researcher",
+    state => for i in 2..total { state.participants.put(("s", "{i}"), signed(1)) },
+  ) == (total == 10_000)
 }

@@ -1,0 +1,108 @@
+// The routes for recording consent, and for finding who has to sign again.
+import json { Json }
+import server/http { Request, Response, SignedIn }
+import server/verbs { Verbs }
+import ./consent { Form, Participant }
+import ./history { History }
+import ./paging { Page, Paging }
+import ./state { database, Code }
+import ./versions { OnDate, governing_or_404 }
+
+pub fn add_routes(edit router: http.Router<Text>) {
+  router.write("POST /studies/:id/participants/:code/signings", sign)
+  router.write("POST /studies/:id/participants/:code/departure", leave)
+  router.read("GET /studies/:id/participants/:code", show)
+  router.read("GET /studies/:id/consent-due", list_due)
+}
+
+type Forms = Set<Form> where not it.is_empty(), "must name a form"
+data NewSigning is Json { version: Size, forms: Forms }
+
+fn sign(
+  caller: SignedIn<Text>,
+  request: Request,
+  id: Str,
+  code: Code,
+  new: NewSigning,
+) -> Response {
+  database.write(request, caller, (state, tx) => {
+    state.record_signing(tx, id, code, new.version, new.forms)
+    http.empty(204)
+  })
+}
+
+fn leave(caller: SignedIn<Text>, request: Request, id: Str, code: Code) -> Response {
+  database.write(request, caller, (state, tx) => {
+    state.record_departure(tx, id, code)
+    http.empty(204)
+  })
+}
+
+// Someone who has left isn't asked to sign anything.
+fn must_sign(participant: Participant, history: History, version: Size) -> List<Form> {
+  if participant.has_left { return [] }
+  consent.forms_due(participant, history, history.version(version).protocol)
+}
+
+data SigningReply { version: Int, forms: Set<Form>, recorded_by: Text, at: Moment }
+
+// `version` is the one that governs the date that was asked about.
+data ParticipantReply is Json {
+  code: Text,
+  version: Int,
+  may_take_part: Bool,
+  has_left: Bool,
+  must_sign: List<Form>,
+  signings: List<SigningReply>,
+}
+
+fn show(
+  caller: SignedIn<Text>,
+  request: Request,
+  id: Str,
+  code: Code,
+  query: OnDate,
+) -> ParticipantReply {
+  date = query.date()
+  database.read(request, state => {
+    viewer = state.viewer(caller.id)
+    (history, participant) = (state.study(viewer, id).history, state.participant(viewer, id, code))
+    version = governing_or_404(history, date)
+    forms = must_sign(participant, history, version)
+    ParticipantReply {
+      code,
+      version,
+      may_take_part: forms.is_empty() and not participant.has_left,
+      has_left: participant.has_left,
+      must_sign: forms,
+      signings: participant.signings.map(it => SigningReply {
+        version: it.version,
+        forms: it.forms,
+        recorded_by: state.name_of(viewer, it.recorded_by),
+        at: it.at,
+      }),
+    }
+  })
+}
+
+data DueReply is Json { code: Text, version: Int, must_sign: List<Form> }
+
+fn list_due(
+  caller: SignedIn<Text>,
+  request: Request,
+  id: Str,
+  query: OnDate,
+  paging: Paging,
+) -> Page<DueReply> {
+  date = query.date()
+  database.read(request, state => {
+    viewer = state.viewer(caller.id)
+    history = state.study(viewer, id).history
+    version = governing_or_404(history, date)
+    rows = state.participants_of(viewer, id)
+    Page.of(rows.page(paging.from, paging.limit, ((_, code), participant) => {
+      forms = must_sign(participant, history, version)
+      if forms.is_empty() { none } else { DueReply { code, version, must_sign: forms } }
+    }))
+  })
+}
