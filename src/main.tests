@@ -2,7 +2,9 @@
 import json
 import tasks
 import time
-import server/scenarios { Reply, TestClient, anonymous, as_user, move_clock }
+import server/access_test { Customer }
+import server/request_search
+import server/scenarios { Reply, TestClient, anonymous, as_user, move_clock, power_loss, start }
 import ./protocol { Protocol }
 import ./samples { driving_for, edited, march, paying, sample, sample_with }
 
@@ -405,4 +407,104 @@ test "a signing needs a researcher, a version, a form and someone who hasn't lef
     _ = lab.bo.post("{path}/departure", "")
     expect is_refused(lab.sign("p1", 1), 409, "has_left")
   })
+}
+
+// This runs many times, each with a crash, a power loss or a disk fault at another point.
+test "whatever fails, an approval and its version are saved together, and once" with scenarios {
+  with_server(() => {
+    lab = running_lab()
+    _ = lab.file(1, paying(5_500))
+    chair = lab.cy.with_header("idempotency-key", "vote")
+    reply = simulate(() => lab.vote(chair, 2, 1))
+
+    is_approved = lab.amendment(2).text_at("status") == "approved"
+    expect is_approved or reply.end is not :status(200)
+    expect lab.ann.get(lab.study).int_at("latest_version") == if is_approved { 2 } else { 1 }
+
+    expect lab.vote(chair, 2, 1).int_at("version") == 2
+    expect lab.ann.get(lab.study).int_at("latest_version") == 2
+  })
+}
+
+test "a study's whole record outlasts a power loss" with scenarios {
+  with_server(() => {
+    lab = running_lab()
+    _ = lab.sign("p1", 1)
+    _ = lab.file_urgent(1, driving_for(70))
+    _ = lab.vote(lab.di, 2, 1)
+    paths = ["", "/amendments/2", "/versions/2", "/timeline", "/consent-due", "/participants/p1"]
+    before = paths.map(path => lab.ann.get("{lab.study}{path}").body)
+
+    power_loss()
+    start([])
+    expect paths.map(path => lab.ann.get("{lab.study}{path}").body) == before
+  })
+}
+
+fn with_board(scene: fn()) {
+  with_server(() => {
+    office = log_in("office")
+    _ = (hire(office, "cy", "chair"), hire(office, "di", "reviewer"))
+    scene()
+  })
+}
+
+// Sends each route a request that works, and leaves an amendment open on each route of review.
+// The next two tests start from those requests.
+fn set_up_customer(name: Str) -> Customer {
+  office = log_in("office")
+  researcher = hire(office, name, "researcher")
+  (chair, reviewer) = (log_in("cy"), log_in("di"))
+  (stranger, former) = (sign_up("{name}-stranger"), hire(office, "{name}-former", "researcher"))
+  _ = give_role(office, "{name}-former", "outsider")
+  _ = log_in(name).post("/logout", "")
+
+  id = researcher.post("/studies", json.object().put("title", name).finish()).text_at("id")
+  lab = Lab {
+    office,
+    ann: researcher,
+    bo: researcher,
+    cy: chair,
+    di: reviewer,
+    ed: reviewer,
+    study: "/studies/{id}",
+  }
+
+  _ = lab.file(0, sample())
+  for voter in [chair, reviewer] { _ = lab.vote(voter, 1, 0) }
+  for code in ["p1", "p2"] { _ = lab.sign(code, 1) }
+  _ = researcher.post("{lab.study}/participants/p2/departure", "")
+  _ = lab.file_urgent(1, driving_for(90))
+  for cents in [5_100, 9_000, 5_200] { _ = lab.file(1, paying(cents)) }
+  _ = researcher.post("{lab.study}/amendments/5/withdrawal", "")
+  wider = sample_with(it => {
+    it.distractions["radio"] = it.distractions["texting"]
+    it.recruitment.vulnerable_groups = Set.of(["novices", "students"])
+    it.recruitment.channels = Set.of(["email", "posters"])
+  })
+
+  _ = lab.send(researcher, Draft { based_on: 2, protocol: wider, not_before: march(20) })
+
+  closed_routes = "/* except /join /login /logout /healthz"
+  Customer {
+    people: [researcher, stranger, former],
+    staff: [office, chair, reviewer],
+    staff_only: ["PUT /people/:name"],
+    refused: [
+      (stranger, closed_routes),
+      (former, closed_routes),
+      (researcher, "POST /studies/:id/amendments/:number/votes"),
+      (reviewer, "POST /studies/* except /studies/:id/amendments/:number/votes"),
+    ],
+  }
+}
+
+test "each route refuses those whose role doesn't allow it" with scenarios {
+  set_time_limit(5m)
+  access_test.run(with_board, set_up_customer, [:shared("/*")])
+}
+
+// This fails if a generated request breaks a rule in state.stet, panics or gets a 500.
+test "no sequence of requests breaks a rule" (seed: request_search.Seed) with scenarios {
+  request_search.run(with_board, seed, set_up_customer)
 }

@@ -1,0 +1,114 @@
+// Runs generated amendments through a History and through a plain model, which has two fields and
+// writes each day's version in a calendar.
+import ./history { Proposal, Route }
+import ./samples { driving_for, edited, march }
+
+type Steps = Int where -3 <= it <= 3
+type Few = Int where 0 <= it <= 3
+
+// A change is based on the version `behind` the latest. It moves the driving in steps of 5 minutes,
+// and the pay in steps of 500 cents.
+data Change { behind: Few, driving: Steps, pay: Steps, wait_days: Few }
+type Step = approve(Change, Route) | urgent(Change) | next_day
+
+data Terms { driving: Int, pay: Int }
+
+fn Terms.protocol(self) -> Protocol {
+  edited(driving_for(@driving), it => it.payment.base_cents = @pay)
+}
+
+// Between these, the total is the only measure of driving that can cross a limit.
+fn Terms.after(self, change: Change) -> Terms {
+  Terms {
+    driving: (@driving + change.driving * 5).clamp(70, 130),
+    pay: (@pay + change.pay * 500).clamp(500, 10_000),
+  }
+}
+
+const last_day = 31
+
+// `calendar` has a version number for each day of March, at that day's index.
+type Model {
+  versions: List<Terms> = [Terms { driving: 100, pay: 5_000 }],
+  seen: Terms = Terms { driving: 100, pay: 5_000 },
+  calendar: List<Int> = List.filled(last_day + 1, 1),
+  today: Int = 1,
+}
+
+fn Model.add(edit self, terms: Terms, from_day: Int) {
+  @versions.push(terms)
+  for day in from_day..=last_day { @calendar[day] = @versions.size }
+}
+
+fn Model.approve(edit self, based_on: Int, wanted: Terms, by: Route, not_before: Int) -> Bool {
+  (base, since) = (@versions[based_on - 1], @versions[based_on..])
+  var terms = @versions[@versions.size - 1]
+  if wanted.driving != base.driving {
+    if since.any(it => it.driving != base.driving) { return false }
+    terms.driving = wanted.driving
+  }
+
+  if wanted.pay != base.pay {
+    if since.any(it => it.pay != base.pay) { return false }
+    terms.pay = wanted.pay
+  }
+
+  is_large = (terms.driving - @seen.driving).abs() * 5 > @seen.driving
+    or (terms.pay - @seen.pay).abs() * 5 > @seen.pay
+  if by is :board { @seen = terms } else if is_large { return false }
+
+  var start = max(@today + 1, not_before)
+  while @calendar[start] != @versions.size { start += 1 }
+  @add(terms, start)
+  true
+}
+
+fn Model.apply_urgent(edit self, based_on: Int, wanted: Terms) -> Bool {
+  base = @versions[based_on - 1]
+  if @calendar[@today] != based_on or wanted.pay != base.pay or wanted.driving >= base.driving {
+    return false
+  }
+
+  @add(wanted, @today)
+  true
+}
+
+fn take_step(edit history: History, edit model: Model, step: Step) {
+  (:approve(change, _) | :urgent(change)) = step else {
+    model.today += 1
+    return
+  }
+
+  based_on = max(model.versions.size - change.behind, 1)
+  wanted = model.versions[based_on - 1].after(change)
+  var proposal = Proposal { based_on, protocol: wanted.protocol() }, worked = true
+  if step is :approve(_, by) {
+    not_before = model.today + change.wait_days
+    proposal.not_before = march(not_before)
+    history.approve(proposal, 0, by, march(model.today)) catch _ { worked = false }
+    expect worked == model.approve(based_on, wanted, by, not_before)
+  } else {
+    history.apply_urgent(proposal, 0, march(model.today)) catch _ { worked = false }
+    expect worked == model.apply_urgent(based_on, wanted)
+  }
+}
+
+test "a history and its timeline agree with a calendar" (steps: List<Step>) {
+  var history = History.new(), model = Model {}
+  history.approve(Proposal { based_on: 0, protocol: model.seen.protocol() }, 0, :board, march(1))
+  for step in steps.first_items(25) { take_step(edit history, edit model, step) }
+
+  for at, terms in model.versions {
+    expect terms.protocol() == version_reply(history, at + 1).protocol
+  }
+
+  for day in 1..=last_day {
+    date = march(day)
+    covering = periods(history).filter(period => {
+      period.starts_on <= date and not (period.ends_before is some(end) and end <= date)
+    })
+
+    expect covering.map(period => period.version) == [model.calendar[day]]
+    expect history.governing(date) == model.calendar[day]
+  }
+}
