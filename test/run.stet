@@ -1,35 +1,130 @@
-// Checks the built server, for what a simulation can't show: real sockets and files, and speed.
+// Checks the built server, for what a simulation can't show: real sockets and files, and speed. It
+// fills one study to its quotas with the largest protocol, and reads it back after a kill.
+//
 // It runs in an empty folder, with the program's path in PROGRAM, a free port in PORT, and its
 // address in URL.
 import exec
 import json { Json }
 import settings
+import tasks
 import unix
 import web
+import ../src/protocol { Block, Distraction, Name, Payment, Protocol, Recruitment }
 
-data Login is Json { name: Text, password: Text }
-data Joined is Json { token: Text }
+const password = "a long password"
+const versions = 500
+const amendments = 1_000
+const participants = 10_000
 
 // Starts the server, and waits until it says that it's ready.
 fn start() -> exec.Child {
   program = settings.program("PROGRAM") else panic("PROGRAM isn't set")
-  options = exec.Start { output: :pipe, error: :inherit, overrides: exec.any_environment() }
+  options = exec.Start {
+    output: :pipe,
+    overrides: exec.any_environment(),
+    settings: [
+      exec.EnvVar { name: "OFFICE_NAME", value: "office" },
+      exec.EnvVar { name: "OFFICE_PASSWORD", value: "a long password" },
+    ],
+  }
+
   :started(server) = exec.start(program, options) else panic("the server didn't start")
   if Exec.stream(server, :output)?.next() is none { panic("the server didn't start") }
   server
 }
 
-fn main() {
-  url = settings.url("URL") else panic("URL isn't set")
-  api = web.Client { site: web.site(url) }
-  var server = start()
-  login = json.encode(Login { name: "ann", password: "a long password" })
-  _ = api.post_json<Joined>("/join", login)
+data Joined is Json { token: Text }
 
-  // The account is really on the disk.
+fn enter(path: Url, name: Str) -> web.Client {
+  url = settings.url("URL") else panic("URL isn't set")
+  var client = web.Client { site: web.site(url) }
+  login = json.object().put("name", name).put("password", password).finish()
+  client.auth = web.bearer_from_secret(client.post_json<Joined>(path, login).token, url)
+  client
+}
+
+fn send(client: web.Client, method: Str, path: Url, body: Str) -> List<u8> {
+  client.request(path, web.Request { method, body: :bytes("application/json", body) }).body
+}
+
+fn hire(office: web.Client, name: Str, role: Str) -> web.Client {
+  client = enter("/join", name)
+  _ = send(office, "PUT", "/people/{name}", json.object().put("role", role).finish())
+  client
+}
+
+fn largest_protocol(base_cents: Int, last_drive_minutes: Int) -> Protocol {
+  names = List.filled_by(20, i => Name.of(i.zero_pad(40)) else panic("digits are a name"))
+  session = List.filled_by(40, i => {
+    Block { kind: :drive, minutes: if i == 39 { last_drive_minutes } else { 1_440 } }
+  })
+
+  Protocol {
+    sessions: Map.of(names, name => (name, session)),
+    distractions: Map.of(names, name => (name, Distraction { intensity: 5, minutes: 1_000_000 })),
+    payment: Payment { base_cents, bonus_cents: 100_000_000 },
+    recruitment: Recruitment {
+      participants,
+      min_age: 0,
+      max_age: 150,
+      vulnerable_groups: Set.of(names),
+      channels: Set.of(names),
+    },
+  }
+}
+
+data Draft is Json { summary: Text, based_on: Int, protocol: Protocol, urgent: Bool }
+
+fn file(ann: web.Client, id: Str, based_on: Int, protocol: Protocol, urgent: Bool = false) {
+  draft = Draft { summary: "a".repeat(2_000), based_on, protocol, urgent }
+  _ = send(ann, "POST", "/studies/{id}/amendments", json.encode(draft))
+}
+
+fn approve(voter: web.Client, id: Str, number: Int, onto: Int) {
+  ballot = json.object().put("decision", "approve").put("onto", onto).finish()
+  _ = send(voter, "POST", "/studies/{id}/amendments/{number}/votes", ballot)
+}
+
+fn expect_items(client: web.Client, path: Url, count: Int) {
+  found = json.parse(client.get(path).body).at("items").items().count()
+  if found != count { panic("a list has {found} items, and not {count}") }
+}
+
+fn main() {
+  var server = start()
+  office = enter("/login", "office")
+  ann = hire(office, "ann", "researcher")
+  (cy, di) = (hire(office, "cy", "chair"), hire(office, "di", "reviewer"))
+  id = json.parse(send(ann, "POST", "/studies", `{"title":"Largest"}`)).at("id").text()
+
+  for number in 1..=versions {
+    file(ann, id, number - 1, largest_protocol(1_000_000 + number, 1_440))
+    approve(cy, id, number, number - 1)
+    if number == 1 { approve(di, id, 1, 0) }
+  }
+
+  // These are the slowest to check for conflicts, since every version has to be compared in full.
+  for _ in versions + 1..amendments { file(ann, id, 1, largest_protocol(1_000_001, 1_439)) }
+
+  _ = tasks.map_index(
+    20,
+    worker => for code in worker..participants by 20 {
+      signing = `{"version":1,"forms":["sessions","distractions","payment"]}`
+      _ = send(ann, "POST", "/studies/{id}/participants/{code}/signings", signing)
+    },
+  )
+
   _ = exec.stop(server, :kill, 0s)
   server = start()
-  _ = api.post_json<Joined>("/login", login)
+  expect_items(cy, "/agenda?limit=200", 200)
+  expect_items(cy, "/studies/{id}/amendments?limit=200", 200)
+  expect_items(ann, "/studies/{id}/consent-due?limit=200&on=9999-12-31", 200)
+  _ = ann.get("/studies/{id}/timeline")
+
+  // Which version governs depends on whether midnight has passed since the first one.
+  governing = json.parse(ann.get("/studies/{id}/governing").body).at("number").int()
+  expect_items(ann, "/studies/{id}/consent-due?limit=200", if governing == 1 { 0 } else { 200 })
+  file(ann, id, governing, largest_protocol(1_000_000 + governing, 1), urgent: true)
 
   // On Windows, :term is a kill.
   stopped = exec.stop(server, :term, 10s)
