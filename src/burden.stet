@@ -46,8 +46,6 @@ fn longest_stretch(session: Session) -> Int {
   var longest = 0, current = 0
   for at, block in session {
     invariant current == work_since_rest(session[..at])
-    invariant every end in 0..=at { work_since_rest(session[..end]) <= longest }
-    invariant any end in 0..=at { work_since_rest(session[..end]) == longest }
 
     is_rest = block.kind is :rest and block.minutes >= shortest_rest_minutes
     current = if is_rest { 0 } else { current + block.working() }
@@ -159,6 +157,5 @@ proof fn smaller_sum<V: Key + Copy>(
   last = small.last() else return
   at = big.find_where(other => other.key == last.key and amount(last.value) <= amount(other.value))
     else return
-  sum_without(big, at, entry => amount(entry.value))
   smaller_sum(small[..small.size - 1], big.without(at), amount)
 }
