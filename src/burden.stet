@@ -103,6 +103,15 @@ fn has_nothing_heavier(was: Protocol, now: Protocol) -> Bool {
   true
 }
 
+pub fn Burden.is_at_most(self, other: Burden) -> Bool {
+  @sessions <= other.sessions
+    and @driving_minutes <= other.driving_minutes
+    and @working_minutes <= other.working_minutes
+    and @longest_session_minutes <= other.longest_session_minutes
+    and @longest_stretch_minutes <= other.longest_stretch_minutes
+    and @distraction_load <= other.distraction_load
+}
+
 // What a participant would ask of a change that nobody has reviewed.
 pub spec fn only_reduces(was: Protocol, now: Protocol) -> Bool {
   has_no_higher_burden(was, now)
@@ -110,7 +119,7 @@ pub spec fn only_reduces(was: Protocol, now: Protocol) -> Bool {
     and was.recruitment == now.recruitment
 }
 
-spec fn has_no_higher_burden(was: Protocol, now: Protocol) -> Bool {
+pub spec fn has_no_higher_burden(was: Protocol, now: Protocol) -> Bool {
   (before, after) = (burden_of(was), burden_of(now))
   after.sessions <= before.sessions
     and after.driving_minutes <= before.driving_minutes

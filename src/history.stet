@@ -2,7 +2,7 @@
 // stands for the study before its first approval.
 import time { Date }
 import server/store
-import ./burden
+import ./burden { burden_of }
 import ./drift { Drift }
 import ./merge { Field }
 import ./protocol { Protocol }
@@ -189,7 +189,7 @@ pub fn History.approve(edit self, proposal: Proposal, amendment: Size, by: Route
 }
 
 // An urgent change starts today. It displaces the versions that haven't started, since they were
-// approved without it, and would bring back what it removes.
+// approved without it, and would bring back what it removes. So it mustn't be heavier than them.
 pub fn History.apply_urgent(edit self, proposal: Proposal, amendment: Size, today: Date) {
   claim if fails { identical(self, old self) }
   claim if succeeds {
@@ -202,6 +202,12 @@ pub fn History.apply_urgent(edit self, proposal: Proposal, amendment: Size, toda
     fail Refusal.not_a_reduction
   }
 
+  lighter = burden_of(proposal.protocol)
+  waiting = @versions[proposal.based_on..]
+  if not waiting.all(version => lighter.is_at_most(burden_of(version.protocol))) {
+    fail Refusal.undoes_reduction
+  }
+
   protocol = Frozen.of(proposal.protocol)
   @versions.push(Version {
     protocol,
@@ -212,12 +218,23 @@ pub fn History.apply_urgent(edit self, proposal: Proposal, amendment: Size, toda
   })
 }
 
-// The newest version starts today, only reduces the one that governed today, and is no baseline.
+// The newest version starts today, and is no baseline. It only reduces the one that governed today,
+// and leaves no later date with a higher burden than that date would have had.
 pub spec fn History.adds_reduction_to(self, before: History, today: Date) -> Bool {
   added = @versions.last() else return false
-  added.starts_on == today and @baseline == before.baseline and any at, version in before.versions {
+  reduces_today = any at, version in before.versions {
     before.governs(at + 1, today) and burden.only_reduces(version.protocol, added.protocol)
   }
+
+  raises_no_date = every at, version in before.versions {
+    every date: Date {
+      if date >= today and before.governs(at + 1, date) {
+        burden.has_no_higher_burden(version.protocol, added.protocol)
+      }
+    }
+  }
+
+  added.starts_on == today and @baseline == before.baseline and reduces_today and raises_no_date
 }
 
 // Records that the full board has approved an urgent version after the fact.

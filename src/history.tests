@@ -104,3 +104,10 @@ test "an urgent cut leaves no more room for increases" {
   history.apply_urgent(on(1, driving_for(70)), 2, march(2))
   expect history.approve(on(2, driving_for(121)), 3, :chair, march(3)) fails :needs_board
 }
+
+test "a small urgent cut can't cancel a larger one that's waiting" {
+  var history = begun()
+  history.approve(on(1, driving_for(70)), 2, :board, march(2))
+  expect history.apply_urgent(on(1, driving_for(71)), 3, march(2)) fails :undoes_reduction
+  history.apply_urgent(on(1, driving_for(70)), 3, march(2))
+}

@@ -11,6 +11,7 @@ pub table Refusal    | status: u16 | message: error.Sentence {
   urgent_cannot_wait | 400         | "An urgent change starts today, so it can't have not_before."
   not_governing      | 409         | "An urgent change has to be based on the version that governs today."
   not_a_reduction    | 409         | "An urgent change has to reduce the burden, and do nothing else."
+  undoes_reduction   | 409         | "An urgent change can't be heavier than a version that's waiting to start."
   in_effect          | 409         | "An urgent change can't be withdrawn. File an amendment to undo it."
   closed             | 409         | "This amendment has been decided or withdrawn."
   stale_vote         | 409         | "The study has changed since you read this amendment. Read it again."

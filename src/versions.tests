@@ -69,6 +69,7 @@ fn Model.apply_urgent(edit self, based_on: Int, wanted: Terms) -> Bool {
     return false
   }
 
+  if @versions[based_on..].any(waiting => waiting.driving < wanted.driving) { return false }
   @add(wanted, @today)
   true
 }
