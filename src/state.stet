@@ -33,7 +33,7 @@ pub AmendmentIndexes is store.Indexes<AmendmentKey, Amendment> {
 // The researchers' own code for a participant, so that the service holds nobody's name.
 pub type Code = Name
 
-// The tables are private, so a route can only reach a row through access.stet.
+// The tables are private, so a route can only read a row through access.stet.
 pub type State {
   people: store.Table<Text, Person> = store.Table(),  // by account id
   studies: store.Table<Text, Study> = store.Table(),
@@ -103,30 +103,34 @@ pub State is saved_state.Stored {
     })
 
     tx.guard_rule("a researcher records consent, and only adds to the record", signings_stay)
-
-    few_signings = participants.all_changes(before.participants, ((id, _), _, now) => {
-      participants.count_under(id) <= max_participants and (now?.signings.size else 0) <= 100
-    })
-
-    tx.guard_rule(
-      "the quota of consent",
-      few_signings,
-      message: "The study has too many participants, or this one has signed too often.",
-    )
-
-    few_amendments =
-      amendments.all_changes(before.amendments, ((_, number), _, _) => number <= 1_000)
-    tx.guard_rule(
-      "the quota of amendments",
-      few_amendments,
-      message: "The study has too many amendments.",
-    )
-    tx.guard_rule(
-      "the quota of studies",
-      studies.size() <= 10_000,
-      message: "There are too many studies.",
-    )
+    guard_quotas(before, after, edit tx)
   }
+}
+
+// A request may break these, and then gets 409 with the message.
+fn guard_quotas(before: State, after: State, edit tx: Tx) {
+  State { studies, amendments, participants, .. } = after
+  few_signings = participants.all_changes(before.participants, ((id, _), _, now) => {
+    participants.count_under(id) <= max_participants and (now?.signings.size else 0) <= 100
+  })
+
+  tx.guard_rule(
+    "the quota of consent",
+    few_signings,
+    message: "The study has too many participants, or this one has signed too often.",
+  )
+
+  few_amendments = amendments.all_changes(before.amendments, ((_, number), _, _) => number <= 1_000)
+  tx.guard_rule(
+    "the quota of amendments",
+    few_amendments,
+    message: "The study has too many amendments.",
+  )
+  tx.guard_rule(
+    "the quota of studies",
+    studies.size() <= 10_000,
+    message: "There are too many studies.",
+  )
 }
 
 fn changes_only_vote_of(user_id: Str, role: Role, was: Amendment?, now: Amendment?) -> Bool {
