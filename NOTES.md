@@ -8,6 +8,8 @@ SPEC.md leaves these open. Each is followed by what the service does until the o
 - **What is a rest?** One block of at least 10 minutes, or the end of a session. Sessions are taken to be on separate days.
 - **What is a quorum?** More than half of the board, counting the chair, and at least two people. That many have to approve.
 - **What if the review after an urgent change rejects it?** The rejection is recorded, and the lighter version goes on governing until an amendment replaces it. Going back by itself would raise the burden, perhaps to a version that nobody has seen.
+- **What if an urgent change comes while an approved version is waiting to start?** The waiting version is displaced, since it would undo the change, and has to be proposed again. That includes its changes to pay and recruitment. The urgent change is refused if any measure of its burden is above the waiting version's.
+- **Does a version that the board saw and rejected count as the last one it saw?** No. Only one that it approved becomes the baseline.
 - **Whose date is it?** Dates are in UTC.
 
 ## Rules that must always hold
@@ -18,3 +20,18 @@ SPEC.md leaves these open. Each is followed by what the service does until the o
 5. The full board has approved a version only if a quorum of its members voted for that very version, and nobody approves their own amendment.
 6. Nobody counts as having consented to something other than what they signed.
 7. Only people whom the ethics office has let in see or change a study.
+
+## Other rules
+- The service is for one research group and one board. Someone has one role, and the office is trusted to give them out, even to itself. Appointing a chair makes the last one a reviewer. Accounts can't be deleted, since the record refers to them.
+- A field is one session, one distraction, or one item of payment or recruitment. The order of sessions, groups and channels means nothing. Channels have no limit on drift.
+- A field conflicts even if both amendments gave it the same value, or it has been changed back. An amendment can't be edited: withdraw it, and file another on the latest version. Any researcher may withdraw one.
+- A protocol is refused if `min_age` is above `max_age`, or a distraction lasts longer than all of the driving. It may have no sessions, which halts the study.
+- An open amendment's route is worked out again whenever it's read or voted on. It goes to the board if there's no chair, the chair wrote it, or the chair has referred it.
+- A vote lapses when another version comes first, and doesn't count while its voter is off the board. A voter may vote again until the amendment is decided, and only their latest vote is kept.
+- The board has rejected an amendment once so many are against it that the rest are no quorum. Only a vote decides an amendment, and a change of roles doesn't.
+- A first version starts on the day that it's approved, and a later one the next day. It also waits for its `not_before`, which is at most 366 days from filing, and for the version before it. Of two that start on one day, the newer governs all of it.
+- An urgent change has to be based on the version that governs today, and can't be withdrawn. Its later review measures it from the baseline of the day it was filed. A session is heavier if it has more driving, more work or a longer stretch, so a rest may be shortened to 10 minutes.
+- There are three consent forms: `sessions`, `distractions` and `payment`. Any change to what one describes, even a reduction, needs it signed again, unless the participant has signed those same terms before. A study with no distractions needs no form for them, and recruitment has none.
+- Consent can be recorded for any version, including one that hasn't started. A participant's departure is final. Enrollment isn't checked against the protocol's number of participants.
+- Names of sessions, distractions, groups and channels, and participants' codes, are 1 to 40 of a-z, 0-9, _ and -.
+- Quotas: 10,000 studies; 1,000 amendments and 10,000 participants in a study; 100 signings for a participant; 20 each of sessions, distractions, groups and channels; and 40 blocks of up to a day in a session.
