@@ -1,6 +1,6 @@
 // How much a protocol asks of one participant.
 import json { Json }
-import ./protocol { Block, Distraction, Name, Protocol, Session, driving_in }
+import ./protocol { Activity, Block, Distraction, Name, Protocol, Session, driving_in }
 
 pub const shortest_rest_minutes = 10
 
@@ -15,6 +15,14 @@ pub data Burden is Json {
 }
 
 pub fn burden_of(study: Protocol) -> Burden {
+  // The claims on drift and reductions all call this, so only these would notice a mistake in it.
+  claim result.sessions == study.sessions.size
+  claim result.driving_minutes == study.sessions.values().sum(it => time_driving(it))
+  claim result.working_minutes == study.sessions.values().sum(it => time_working(it))
+  claim is_largest(result.longest_session_minutes, study, it => time_working(it))
+  claim is_largest(result.longest_stretch_minutes, study, it => longest_stretch(it))
+  claim result.distraction_load == study.distractions.values().sum(it => it.minutes * it.intensity)
+
   sessions = study.sessions.values()
   Burden {
     sessions: sessions.size,
@@ -26,6 +34,24 @@ pub fn burden_of(study: Protocol) -> Burden {
   }
 }
 
+// The measures as README.md defines them. These don't call the code's helpers, so that a slip in
+// one of those is noticed.
+spec fn time_driving(blocks: [Block]) -> Int { time_spent(blocks, :drive) }
+
+spec fn time_working(blocks: [Block]) -> Int {
+  time_spent(blocks, :drive) + time_spent(blocks, :task)
+}
+
+spec fn time_spent(blocks: [Block], kind: Activity) -> Int {
+  blocks.sum(block => if block.kind == kind { block.minutes } else { 0 })
+}
+
+spec fn is_largest(most: Int, study: Protocol, minutes: fn(Session) -> Int) -> Bool {
+  if study.sessions.is_empty() { return most == 0 }
+  every _, session in study.sessions { minutes(session) <= most }
+    and any _, session in study.sessions { minutes(session) == most }
+}
+
 fn largest(study: Protocol, minutes: pure fn(Session) -> Int) -> Int {
   claim result >= 0 and every _, session in study.sessions { minutes(session) <= result }
   claim result == 0 or any _, session in study.sessions { minutes(session) == result }
@@ -35,7 +61,11 @@ fn largest(study: Protocol, minutes: pure fn(Session) -> Int) -> Int {
   most
 }
 
-fn working_minutes(session: Session) -> Int { session.sum(block => block.working()) }
+fn working_minutes(session: Session) -> Int {
+  claim result == time_working(session)
+
+  session.sum(block => block.working())
+}
 
 // The most minutes of work between two rests. A pause that's too short to be a rest doesn't end a
 // stretch, or add to it.
