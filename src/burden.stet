@@ -101,7 +101,8 @@ spec fn work_since_rest(blocks: [Block]) -> Int {
 // distraction is compared by itself, since a participant who has only one session left gains
 // nothing from a cut in another.
 pub fn is_reduction(was: Protocol, now: Protocol) -> Bool {
-  claim if result { only_reduces(was, now) }
+  claim result == only_reduces(was, now)
+  claim if result { has_no_higher_burden(was, now) }
 
   was.payment == now.payment
     and was.recruitment == now.recruitment
@@ -110,6 +111,7 @@ pub fn is_reduction(was: Protocol, now: Protocol) -> Bool {
 }
 
 fn has_nothing_heavier(was: Protocol, now: Protocol) -> Bool {
+  claim result == makes_none_heavier(was, now)
   claim if result { has_no_higher_burden(was, now) }
 
   sessions_fit = now.sessions.all((name, session) => {
@@ -144,9 +146,47 @@ pub fn Burden.is_at_most(self, other: Burden) -> Bool {
 
 // What a participant would ask of a change that nobody has reviewed.
 pub spec fn only_reduces(was: Protocol, now: Protocol) -> Bool {
-  has_no_higher_burden(was, now)
+  lightens_something(was, now)
+    and makes_none_heavier(was, now)
     and was.payment == now.payment
     and was.recruitment == now.recruitment
+}
+
+spec fn lightens_something(was: Protocol, now: Protocol) -> Bool {
+  lightens_a_session = any name, earlier in was.sessions {
+    if now.sessions.get(name) is some(session) {
+      time_driving(session) < time_driving(earlier)
+        or time_working(session) < time_working(earlier)
+        or longest_stretch(session) < longest_stretch(earlier)
+    } else {
+      true
+    }
+  }
+
+  lightens_a_distraction = any name, earlier in was.distractions {
+    if now.distractions.get(name) is some(distraction) {
+      distraction.intensity < earlier.intensity or distraction.minutes < earlier.minutes
+    } else {
+      true
+    }
+  }
+
+  lightens_a_session or lightens_a_distraction
+}
+
+// No session or distraction is new, or asks more in any way than it did.
+pub spec fn makes_none_heavier(was: Protocol, now: Protocol) -> Bool {
+  every name, session in now.sessions {
+    was.sessions.get(name) is some(earlier)
+      and time_driving(session) <= time_driving(earlier)
+      and time_working(session) <= time_working(earlier)
+      and longest_stretch(session) <= longest_stretch(earlier)
+  }
+    and every name, distraction in now.distractions {
+      was.distractions.get(name) is some(earlier)
+        and distraction.intensity <= earlier.intensity
+        and distraction.minutes <= earlier.minutes
+    }
 }
 
 pub spec fn has_no_higher_burden(was: Protocol, now: Protocol) -> Bool {

@@ -73,7 +73,7 @@ test "a change that leaves the burden as it was is no reduction" {
 }
 
 test "a reduction can't bring anything else with it" {
-  extra = each(0..7)
+  extra = each(0..8)
   expect not reduces(it => {
     it.sessions["day"] = [drive(5)]
     match extra {
@@ -83,7 +83,11 @@ test "a reduction can't bring anything else with it" {
       3 => it.distractions["texting"] = Distraction { intensity: 4, minutes: 1 }
       4 => it.distractions["texting"] = Distraction { intensity: 1, minutes: 21 }
       5 => it.payment.base_cents = 4_999
-      else => it.recruitment.min_age = 17
+      6 => it.recruitment.min_age = 17
+      else => {
+        it.distractions["texting"].minutes = 5
+        it.distractions["radio"] = Distraction { intensity: 1, minutes: 1 }
+      }
     }
   })
 }
