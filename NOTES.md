@@ -8,7 +8,7 @@ SPEC.md leaves these open. Each is followed by what the service does until the o
 - **What is a rest?** One block of at least 10 minutes, or the end of a session. Sessions are taken to be on separate days.
 - **What is a quorum?** More than half of the board, counting the chair, and at least two people. That many have to approve.
 - **What if the review after an urgent change rejects it?** The rejection is recorded, and the lighter version goes on governing until an amendment replaces it. Going back by itself would raise the burden, perhaps to a version that nobody has seen.
-- **What if an urgent change comes while an approved version is waiting to start?** The waiting version is displaced, since it would undo the change, and has to be proposed again. That includes its changes to pay and recruitment. The urgent change is refused if any measure of its burden is above the waiting version's.
+- **What if an urgent change comes while an approved version is waiting to start?** The waiting version is displaced, since it would undo the change, and has to be proposed again. That includes its changes to pay and recruitment. The urgent change is refused if it has a session or a distraction that the waiting version lacks, or has in a lighter form, even if its totals are lower. So it has to include the waiting version's cuts.
 - **Does a version that the board saw and rejected count as the last one it saw?** No. Only one that it approved becomes the baseline.
 - **Whose date is it?** Dates are in UTC.
 

@@ -110,7 +110,7 @@ pub fn is_reduction(was: Protocol, now: Protocol) -> Bool {
     and not has_nothing_heavier(now, was)
 }
 
-fn has_nothing_heavier(was: Protocol, now: Protocol) -> Bool {
+pub fn has_nothing_heavier(was: Protocol, now: Protocol) -> Bool {
   claim result == makes_none_heavier(was, now)
   claim if result { has_no_higher_burden(was, now) }
 
@@ -133,15 +133,6 @@ fn has_nothing_heavier(was: Protocol, now: Protocol) -> Bool {
   proof smaller_total(now.sessions, was.sessions, session => working_minutes(session))
   proof smaller_total(now.distractions, was.distractions, it => it.minutes * it.intensity)
   true
-}
-
-pub fn Burden.is_at_most(self, other: Burden) -> Bool {
-  @sessions <= other.sessions
-    and @driving_minutes <= other.driving_minutes
-    and @working_minutes <= other.working_minutes
-    and @longest_session_minutes <= other.longest_session_minutes
-    and @longest_stretch_minutes <= other.longest_stretch_minutes
-    and @distraction_load <= other.distraction_load
 }
 
 // What a participant would ask of a change that nobody has reviewed.

@@ -2,7 +2,7 @@
 // stands for the study before its first approval.
 import time { Date }
 import server/store
-import ./burden { burden_of }
+import ./burden
 import ./drift { Drift }
 import ./merge { Field }
 import ./protocol { Protocol }
@@ -196,15 +196,16 @@ pub fn History.apply_urgent(edit self, proposal: Proposal, amendment: Size, toda
     @adds_one_to(old self) and @adds_reduction_to(old self, today)
   }
 
+  claim succeeds == (old self).allows_urgent(proposal, today)
+
   if proposal.not_before is not none { fail Refusal.urgent_cannot_wait }
   if @governing(today) != proposal.based_on { fail Refusal.not_governing }
   if not burden.is_reduction(@version(proposal.based_on).protocol, proposal.protocol) {
     fail Refusal.not_a_reduction
   }
 
-  lighter = burden_of(proposal.protocol)
   waiting = @versions[proposal.based_on..]
-  if not waiting.all(version => lighter.is_at_most(burden_of(version.protocol))) {
+  if not waiting.all(version => burden.has_nothing_heavier(version.protocol, proposal.protocol)) {
     fail Refusal.undoes_reduction
   }
 
@@ -218,8 +219,18 @@ pub fn History.apply_urgent(edit self, proposal: Proposal, amendment: Size, toda
   })
 }
 
+pub spec fn History.allows_urgent(self, proposal: Proposal, today: Date) -> Bool {
+  proposal.not_before is none
+    and @governs(proposal.based_on, today)
+    and burden.only_reduces(@versions[proposal.based_on - 1].protocol, proposal.protocol)
+    and every waiting in proposal.based_on..@versions.size {
+      burden.makes_none_heavier(@versions[waiting].protocol, proposal.protocol)
+    }
+}
+
 // The newest version starts today, and is no baseline. It only reduces the one that governed today,
-// and leaves no later date with a higher burden than that date would have had.
+// and gives no later date a session, a distraction or a total that's heavier than it would have
+// had.
 pub spec fn History.adds_reduction_to(self, before: History, today: Date) -> Bool {
   added = @versions.last() else return false
   reduces_today = any at, version in before.versions {
@@ -229,7 +240,8 @@ pub spec fn History.adds_reduction_to(self, before: History, today: Date) -> Boo
   raises_no_date = every at, version in before.versions {
     every date: Date {
       if date >= today and before.governs(at + 1, date) {
-        burden.has_no_higher_burden(version.protocol, added.protocol)
+        burden.makes_none_heavier(version.protocol, added.protocol)
+          and burden.has_no_higher_burden(version.protocol, added.protocol)
       }
     }
   }

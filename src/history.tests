@@ -1,3 +1,4 @@
+import ./protocol { Distraction }
 import ./samples { driving_for, edited, march, paying, sample, sample_with }
 
 fn on(based_on: Size, protocol: Protocol) -> Proposal { Proposal { based_on, protocol } }
@@ -110,4 +111,26 @@ test "a small urgent cut can't cancel a larger one that's waiting" {
   history.approve(on(1, driving_for(70)), 2, :board, march(2))
   expect history.apply_urgent(on(1, driving_for(71)), 3, march(2)) fails :undoes_reduction
   history.apply_urgent(on(1, driving_for(70)), 3, march(2))
+}
+
+// No total of the urgent change is above the waiting version's in any of these.
+test "an urgent cut can't bring back what a waiting version lightens or removes" {
+  waiting = sample_with(it => match each(0..3) {
+    0 => it.distractions["texting"] = Distraction { intensity: 2, minutes: 30 }
+    1 => it.distractions = Map.of_pairs([("radio", Distraction { intensity: 1, minutes: 60 })])
+    else =>
+      it.sessions = Map.of_pairs([("day", it.sessions["night"]), ("night", it.sessions["day"])])
+  })
+
+  var history = begun()
+  history.approve(on(1, waiting), 2, :board, march(2))
+  expect history.apply_urgent(on(1, driving_for(99)), 3, march(2)) fails :undoes_reduction
+
+  // A cut that's lighter than both versions is still open to the researchers.
+  lighter = sample_with(it => {
+    it.sessions["day"] = it.sessions["night"]
+    it.distractions.clear()
+  })
+
+  history.apply_urgent(on(1, lighter), 3, march(2))
 }
