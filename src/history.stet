@@ -65,9 +65,7 @@ spec fn History.governs(self, number: Int, date: Date) -> Bool {
 // Today's participants may have driven already, so an approval waits for tomorrow, unless it's the
 // first. It also waits for the version that it builds on, whose changes it includes.
 pub fn History.start_for(self, proposal: Proposal, today: Date) -> Date {
-  claim result >= today
-  claim if @versions.last() is some(last) { result > today and result >= last.starts_on }
-  claim if proposal.not_before is some(date) { result >= date }
+  claim @is_first_day_for(proposal, today, result)
 
   var start = today
   if @versions.last() is some(last) {
@@ -76,6 +74,19 @@ pub fn History.start_for(self, proposal: Proposal, today: Date) -> Date {
   }
 
   if proposal.not_before is some(date) and date > start { date } else { start }
+}
+
+// A version that's approved today waits as long as it has to, and no longer.
+pub spec fn History.is_first_day_for(self, proposal: Proposal, today: Date, start: Date) -> Bool {
+  @may_start_on(proposal, today, start) and every date: Date {
+    if @may_start_on(proposal, today, date) { start <= date }
+  }
+}
+
+spec fn History.may_start_on(self, proposal: Proposal, today: Date, date: Date) -> Bool {
+  date >= today
+    and date >= (proposal.not_before else today)
+    and if @versions.last() is some(last) { date > today and date >= last.starts_on }
 }
 
 // Whether an urgent change came before this version could start, so that it never will.
@@ -169,8 +180,7 @@ pub fn History.approve(edit self, proposal: Proposal, amendment: Size, by: Route
   claim if succeeds { @adds_one_to(old self) }
   claim if succeeds and @versions.last() is some(added) {
     (old self).is_clean_merge(proposal, added.protocol)
-      and added.starts_on >= today
-      and ((old self).latest() == 0 or added.starts_on > today)
+      and (old self).is_first_day_for(proposal, today, added.starts_on)
       and match by {
         :board => @baseline == @versions.size
         :chair =>

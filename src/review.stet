@@ -131,7 +131,7 @@ pub fn Amendment.vote(edit self, edit history: History, board: Board, voter: Str
   // A version is added only by a quorum, or by the chair within the limits of the board's last one.
   claim if history.latest() > (old history).latest() and history.versions.last() is some(added) {
     (old history).is_clean_merge(@filing.proposal, added.protocol)
-      and added.starts_on >= time.date(vote.at)
+      and (old history).is_first_day_for(@filing.proposal, time.date(vote.at), added.starts_on)
       and if history.baseline == (old history).baseline {
         board.chair == voter
           and vote.decision is :approve

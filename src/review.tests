@@ -109,6 +109,15 @@ test "a small amendment goes to the board if there's no chair, or its author now
   expect meeting.vote(edit small, "ed") == :approved(:board)
 }
 
+test "an approved amendment waits for its date, and the next one waits for it" {
+  var meeting = meeting_of("cy di ed"), dated = filing(paying(5_500))
+  dated.proposal.not_before = march(20)
+  var first = file(edit meeting.history, dated), second = meeting.file(driving_for(110))
+  expect meeting.vote(edit first, "cy") == :approved(:chair)
+  expect meeting.vote(edit second, "cy", onto: 2) == :approved(:chair)
+  expect meeting.history.versions.map(it => it.starts_on) == [march(1), march(20), march(20)]
+}
+
 test "a withdrawn amendment takes no votes" {
   var meeting = meeting_of("cy di ed"), small = meeting.file(driving_for(110))
   small.withdraw("ann", Moment.epoch())
