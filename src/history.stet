@@ -181,10 +181,13 @@ pub fn History.approve(edit self, proposal: Proposal, amendment: Size, by: Route
   claim if succeeds and @versions.last() is some(added) {
     (old self).is_clean_merge(proposal, added.protocol)
       and (old self).is_first_day_for(proposal, today, added.starts_on)
+      and added.amendment == amendment
+      and added.baseline == old @baseline
       and match by {
-        :board => @baseline == @versions.size
-        :chair =>
-          @baseline == old @baseline and (old self).is_near_version(added.protocol, old @baseline)
+        :board => added.basis is :board and @baseline == @versions.size
+        :chair => added.basis is :chair
+          and @baseline == old @baseline
+          and (old self).is_near_version(added.protocol, old @baseline)
       }
   }
 

@@ -74,6 +74,10 @@ fn check_filing(history: History, filing: Filing) {
 }
 
 pub fn Amendment.withdraw(edit self, by: Str, at: Moment) {
+  claim succeeds == ((old @closing) is none and not @filing.is_urgent)
+  claim if succeeds { @closing?.outcome is some(:withdrawn) } else { @closing == old @closing }
+  claim identical(self, Amendment { ..old self, closing: @closing })
+
   if @closing is not none { fail Refusal.closed }
   if @filing.is_urgent { fail Refusal.in_effect }
   @closing = Closing { outcome: :withdrawn, by, at }
@@ -117,7 +121,24 @@ pub fn Amendment.vote(edit self, edit history: History, board: Board, voter: Str
   }
 
   claim identical(@filing, old @filing)
-  claim identical(history.versions, (old history).versions) or history.adds_one_to(old history)
+  claim if fails {
+    identical(self, old self) and identical(history, old history)
+  }
+
+  // An approval adds the amendment's version, unless it's urgent and has one. Nothing else adds
+  // any.
+  claim if succeeds and not @filing.is_urgent and @closing?.outcome is some(:approved(route)) {
+    history.adds_one_to(old history)
+      and history.versions.last() is some(added)
+      and added.amendment == @filing.number
+      and added.baseline == (old history).baseline
+      and match route {
+        :board => added.basis is :board and history.baseline == history.latest()
+        :chair => added.basis is :chair and history.baseline == (old history).baseline
+      }
+  } else {
+    identical(history.versions, (old history).versions)
+  }
 
   // Without a new version, the baseline only moves when a quorum approves an urgent change.
   claim if history.latest() == (old history).latest()
