@@ -119,7 +119,13 @@ pub fn History.conflicts(self, proposal: Proposal) -> List<Conflict> {
 // The protocol that the study would have if the proposal were approved now.
 pub fn History.merged(self, proposal: Proposal) -> Protocol {
   claim if succeeds { @is_clean_merge(proposal, result) and result.flaw() is none }
-  claim if fails Refusal.conflict { @has_conflict(proposal) }
+  claim if @has_conflict(proposal) {
+    fails Refusal.conflict
+  } else if fails {
+    fails Refusal.flawed_merge and any study: Protocol {
+      @is_clean_merge(proposal, study) and study.flaw() is not none
+    }
+  }
 
   study = if proposal.based_on == 0 {
     // Each first proposal sets every field, so two of them always conflict.

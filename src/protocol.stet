@@ -62,6 +62,12 @@ pub table Flaw                 | message: error.Sentence {
 pub fn Flaw.error(self) -> error.Error { error.bad_request(@message, code: "{self}") }
 
 pub fn Protocol.flaw(self) -> Flaw? {
+  claim (result is none)
+    == (@sessions.size <= 20
+      and @distractions.size <= 20
+      and @recruitment.min_age <= @recruitment.max_age
+      and every _, distraction in @distractions { distraction.minutes <= @driving_minutes() })
+
   if @sessions.size > 20 { return :too_many_sessions }
   if @distractions.size > 20 { return :too_many_distractions }
   if @recruitment.min_age > @recruitment.max_age { return :empty_age_range }

@@ -116,13 +116,45 @@ pub fn Amendment.count(self, decision: Decision, onto: Size, board: Board) -> In
 
 // Records the vote. If it decides the amendment, this closes it and adds any new version.
 pub fn Amendment.vote(edit self, edit history: History, board: Board, voter: Str, vote: Vote) {
-  claim if succeeds {
-    board.members.has(voter) and voter != @filing.author and (old @closing) is none
-  }
+  claim succeeds
+    == (board.members.has(voter)
+      and voter != @filing.author
+      and (old @closing) is none
+      and (old self).is_open_onto(vote.onto, old history)
+      and if vote.decision is :refer or (old self).is_for_chair(old history, board) {
+        board.chair == voter
+      })
 
   claim identical(@filing, old @filing)
   claim if fails {
     identical(self, old self) and identical(history, old history)
+  }
+
+  // The vote is recorded as its voter's, and a referral is never taken back.
+  claim if succeeds {
+    @votes.get(voter) == vote
+      and every other: Text {
+        other == voter or @votes.get(other) == (old @votes).get(other)
+      }
+      and @is_referred == (old @is_referred or vote.decision is :refer)
+  }
+
+  // The chair decides alone just what's for the chair, and the board decides the rest.
+  claim if succeeds {
+    outcome = @closing?.outcome
+    if (old self).is_for_chair(old history, board) {
+      board.chair == voter and match vote.decision {
+        :approve => outcome is some(:approved(:chair))
+        :reject => outcome is some(:rejected(:chair))
+        :refer => outcome is none
+      }
+    } else if @has_quorum(vote.onto, board) {
+      outcome is some(:approved(:board))
+    } else if @is_blocked(vote.onto, board) {
+      outcome is some(:rejected(:board))
+    } else {
+      outcome is none
+    }
   }
 
   // An approval adds the amendment's version, unless it's urgent and has one. Nothing else adds
@@ -156,6 +188,7 @@ pub fn Amendment.vote(edit self, edit history: History, board: Board, voter: Str
       and if history.baseline == (old history).baseline {
         board.chair == voter
           and vote.decision is :approve
+          and not @is_referred
           and (old history).is_near_version(added.protocol, history.baseline)
       } else {
         history.baseline == history.latest() and @has_quorum((old history).latest(), board)
@@ -202,14 +235,46 @@ fn Amendment.outcome_after(self, vote: Vote, route: Route, board: Board) -> Outc
   none
 }
 
+// Someone who read the amendment as it merges into the version `onto` is voting on the right thing.
+spec fn Amendment.is_open_onto(self, onto: Int, history: History) -> Bool {
+  if @filing.is_urgent { return onto == @filing.proposal.based_on }
+  onto == history.latest() and history.merged(@filing.proposal) returns _
+}
+
+spec fn Amendment.is_for_chair(self, history: History, board: Board) -> Bool {
+  is_small = if @filing.is_urgent {
+    history.is_near_version(
+      @filing.proposal.protocol,
+      history.version(@urgent_version(history)).baseline,
+    )
+  } else {
+    history.merged(@filing.proposal) returns study
+      and history.is_near_version(study, history.baseline)
+  }
+
+  is_small and not @is_referred and board.chair is some(chair) and chair != @filing.author
+}
+
 // Most of the board, and not one person alone, approved this as it merges into the version `onto`.
 spec fn Amendment.has_quorum(self, onto: Int, board: Board) -> Bool {
-  in_favor = board.members.count(member => {
+  is_quorum(@voters_for(:approve, onto, board), board)
+}
+
+// Someone is against this, and all of the others together would be no quorum.
+spec fn Amendment.is_blocked(self, onto: Int, board: Board) -> Bool {
+  against = @voters_for(:reject, onto, board)
+  against > 0 and not is_quorum(board.members.size - against, board)
+}
+
+spec fn is_quorum(people: Int, board: Board) -> Bool {
+  people >= 2 and people * 2 > board.members.size
+}
+
+spec fn Amendment.voters_for(self, decision: Decision, onto: Int, board: Board) -> Int {
+  board.members.count(member => {
     member != @filing.author
       and @votes.get(member) is some(vote)
-      and vote.decision == :approve
+      and vote.decision == decision
       and vote.onto == onto
   })
-
-  in_favor >= 2 and in_favor * 2 > board.members.size
 }
