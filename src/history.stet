@@ -36,6 +36,11 @@ pub fn History.latest(self) -> Size { @versions.size }
 
 // The version that an amendment became.
 pub fn History.made_by(self, amendment: Int) -> Size? {
+  claim match result {
+    some(number) => @versions.get(number - 1)?.amendment == amendment
+    none => every version in @versions { version.amendment != amendment }
+  }
+
   (try @versions.find_where(version => version.amendment == amendment)) + 1
 }
 
@@ -215,6 +220,7 @@ pub fn History.apply_urgent(edit self, proposal: Proposal, amendment: Size, toda
     @adds_one_to(old self) and @adds_reduction_to(old self, today)
   }
 
+  claim if succeeds { @ends_with_urgent(proposal, amendment) }
   claim succeeds == (old self).allows_urgent(proposal, today)
 
   if proposal.not_before is not none { fail Refusal.urgent_cannot_wait }
@@ -236,6 +242,15 @@ pub fn History.apply_urgent(edit self, proposal: Proposal, amendment: Size, toda
     baseline: @baseline,
     amendment,
   })
+}
+
+// The newest version is this urgent change, and its later review will measure it from the baseline.
+pub spec fn History.ends_with_urgent(self, proposal: Proposal, amendment: Int) -> Bool {
+  @versions.last() is some(added)
+    and added.protocol == proposal.protocol
+    and added.basis is :urgent
+    and added.amendment == amendment
+    and added.baseline == @baseline
 }
 
 pub spec fn History.allows_urgent(self, proposal: Proposal, today: Date) -> Bool {

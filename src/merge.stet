@@ -50,6 +50,13 @@ pub fn differs(a: Protocol, b: Protocol, field: Field) -> Bool {
 
 pub fn changed_fields(base: Protocol, proposed: Protocol) -> List<Field> {
   claim every field: Field { result.has(field) == differs(base, proposed, field) }
+  claim result.is_empty() == (base == proposed) by {
+    if result.is_empty() {
+      fields_cover_a_protocol(base, proposed)
+    } else {
+      prove result.has(result[0])
+    }
+  }
 
   sessions = names_in(base.sessions, proposed.sessions).map(name => Field.session(name))
   distractions =

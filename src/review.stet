@@ -47,9 +47,17 @@ pub type Amendment {
 pub Amendment is store.Row
 
 pub fn file(edit history: History, take filing: Filing) -> Amendment {
-  claim identical(history, old history)
-    or (history.adds_one_to(old history)
-      and history.adds_reduction_to(old history, time.date((old filing).at)))
+  spec filed = old filing
+  claim if succeeds { identical(result, Amendment { filing: filed }) }
+  claim if succeeds and filed.is_urgent {
+    history.adds_one_to(old history)
+      and history.adds_reduction_to(old history, time.date(filed.at))
+      and history.ends_with_urgent(filed.proposal, filed.number)
+  } else {
+    identical(history, old history)
+  }
+
+  claim succeeds == may_file(filed, old history)
 
   check_filing(history, filing)
   if filing.is_urgent {
@@ -73,6 +81,16 @@ fn check_filing(history: History, filing: Filing) {
   }
 }
 
+spec fn may_file(filing: Filing, history: History) -> Bool {
+  Proposal { based_on, protocol, not_before } = filing.proposal
+  today = time.date(filing.at)
+  if based_on > history.versions.size or protocol.flaw() is not none { return false }
+  if based_on > 0 and protocol == history.versions[based_on - 1].protocol { return false }
+  if not_before is some(date) and time.days_between(today, date) > 366 { return false }
+  if filing.is_urgent { return history.allows_urgent(filing.proposal, today) }
+  history.merged(filing.proposal) returns _
+}
+
 pub fn Amendment.withdraw(edit self, by: Str, at: Moment) {
   claim succeeds == ((old @closing) is none and not @filing.is_urgent)
   claim if succeeds { @closing?.outcome is some(:withdrawn) } else { @closing == old @closing }
@@ -90,7 +108,7 @@ pub data Standing { protocol: Protocol, onto: Size, baseline: Size, route: Route
 pub fn Amendment.standing(self, history: History, board: Board) -> Standing {
   (protocol, onto, baseline) = if @filing.is_urgent {
     version = history.version(@urgent_version(history))
-    (@filing.proposal.protocol, @filing.proposal.based_on, version.baseline)
+    (version.protocol.value, @filing.proposal.based_on, version.baseline)
   } else {
     (history.merged(@filing.proposal), history.latest(), history.baseline)
   }
@@ -172,6 +190,18 @@ pub fn Amendment.vote(edit self, edit history: History, board: Board, voter: Str
     identical(history.versions, (old history).versions)
   }
 
+  // The chair alone closes the later review of an urgent change only if it's within the limits.
+  // That leaves the baseline as it was, so a run of small cuts is measured as a whole.
+  claim if succeeds and @filing.is_urgent {
+    match @closing?.outcome {
+      some(:approved(:chair) | :rejected(:chair)) =>
+        @is_small_cut(old history) and identical(history, old history)
+      some(:approved(:board)) => history.made_by(@filing.number) is some(number)
+        and history.baseline == max((old history).baseline, number)
+      else => identical(history, old history)
+    }
+  }
+
   // Without a new version, the baseline only moves when a quorum approves an urgent change.
   claim if history.latest() == (old history).latest()
       and history.baseline != (old history).baseline {
@@ -243,16 +273,20 @@ spec fn Amendment.is_open_onto(self, onto: Int, history: History) -> Bool {
 
 spec fn Amendment.is_for_chair(self, history: History, board: Board) -> Bool {
   is_small = if @filing.is_urgent {
-    history.is_near_version(
-      @filing.proposal.protocol,
-      history.version(@urgent_version(history)).baseline,
-    )
+    @is_small_cut(history)
   } else {
     history.merged(@filing.proposal) returns study
       and history.is_near_version(study, history.baseline)
   }
 
   is_small and not @is_referred and board.chair is some(chair) and chair != @filing.author
+}
+
+// This urgent change's version is within the limits of the baseline of the day that it was filed.
+spec fn Amendment.is_small_cut(self, history: History) -> Bool {
+  history.made_by(@filing.number) is some(number)
+    and history.versions.get(number - 1) is some(version)
+    and history.is_near_version(version.protocol, version.baseline)
 }
 
 // Most of the board, and not one person alone, approved this as it merges into the version `onto`.

@@ -172,3 +172,19 @@ test "approving an urgent change late doesn't take the baseline back" {
   expect meeting.vote(edit cut, "di") == :approved(:board)
   expect meeting.history.baseline == 3
 }
+
+test "small urgent cuts that together cross a limit are reviewed by the board" {
+  var meeting = meeting_of("cy di ed"), first = meeting.file_urgent(driving_for(85))
+  if each(true, false) { expect meeting.vote(edit first, "cy") == :approved(:chair) }
+
+  var second = file(edit meeting.history, Filing {
+    ..filing(driving_for(75), based_on: 2),
+    number: 10,
+    is_urgent: true,
+  })
+
+  decision = each(Decision.approve, Decision.reject)
+  expect meeting.vote(edit second, "cy", decision, onto: 2) is none
+  expect meeting.vote(edit second, "di", decision, onto: 2)
+    == if decision is :approve { Outcome.approved(:board) } else { Outcome.rejected(:board) }
+}
