@@ -68,6 +68,26 @@ test "a new chair takes over from the last" {
   expect state.role_of("bo") == :chair and state.role_of("chair") == :reviewer
 }
 
+type Few = Int where 0 <= it <= 3
+
+test "the board is the reviewers and the last chair" (appointments: List<(Few, Role)>) {
+  var state = State {}, roles = [Role.outsider; 4]
+  for (who, role) in appointments {
+    state.appoint("{who}", Person { name: "{who}", role })
+    for edit held in roles {
+      if held is :chair and role is :chair { held = :reviewer }
+    }
+
+    roles[who] = role
+
+    board = state.board()
+    for id, held in roles {
+      expect board.members.has("{id}") == (held is :reviewer | :chair)
+      expect (board.chair == "{id}") == (held is :chair)
+    }
+  }
+}
+
 test "a researcher adds a study, and nobody removes it" {
   user = each("researcher", "chair", "outsider", "office")
   expect is_allowed(user, state => state.studies.put("new", new_study())) == (user == "researcher")
