@@ -24,6 +24,10 @@ claim never uses history.History.approve except [review.Amendment.vote]
 claim never uses history.History.ratify except [review.Amendment.vote]
 claim never uses history.History.apply_urgent except [review.file]
 
+// Nor can it give those a board, a caller or a time of its own choosing.
+claim never uses review.Amendment.vote except [state.State.vote]
+claim never uses review.file except [state.State.file]
+
 fn add_routes(edit router: http.Router<Text>) {
   accounts.add_routes(edit router)
   people.add_routes(edit router)

@@ -201,6 +201,23 @@ pub fn State.file(
   take proposal: Proposal,
   is_urgent: Bool,
 ) -> Int {
+  // The caller's proposal is filed under a new number, dated now, and all of the outcome is saved.
+  claim if succeeds {
+    (old @amendments).row((id, result)) is none
+      and (old @studies).row(id) is some(was)
+      and after_filing(was.history, Filing {
+        number: result,
+        author: tx.user_id,
+        at: tx.now,
+        summary,
+        proposal: old proposal,
+        is_urgent,
+      }) returns (filed, history)
+      and identical(@amendments.row((id, result)), some(filed))
+      and @studies.row(id) is some(now)
+      and identical(now.history, history)
+  }
+
   @check_researcher(tx)
   var study = error.found(@studies.get(id))
   number = @amendments.count_under(id) + 1
@@ -211,12 +228,45 @@ pub fn State.file(
 }
 
 pub fn State.vote(edit self, tx: Tx, id: Str, number: Int, vote: Vote) {
+  // The caller votes, now, before the board as it's stored, and all of the outcome is saved.
+  proved require vote.at == tx.now
+  claim if (old @studies).row(id) is some(was)
+      and (old @amendments).row((id, number)) is some(open)
+      and after_vote(open, was.history, (old self).board(), tx.user_id, vote) returns (
+        voted,
+        history,
+      ) {
+    succeeds
+      and identical(@amendments.row((id, number)), some(voted))
+      and @studies.row(id) is some(now)
+      and identical(now.history, history)
+  } else {
+    fails
+  }
+
   var study = error.found(@studies.get(id)), amendment = error.found(@amendments.get((id, number)))
   amendment.vote(edit study.history, @board(), tx.user_id, vote)
   @amendments.put((id, number), amendment)
 
   // A study's row has all of its versions, so it's only written by the deciding vote.
   if amendment.closing is not none { @studies.put(id, study) }
+}
+
+// A claim can't call a function that edits its arguments, so it calls these.
+fn after_vote(
+  take amendment: Amendment,
+  take history: History,
+  board: Board,
+  voter: Str,
+  vote: Vote,
+) -> (Amendment, History) {
+  amendment.vote(edit history, board, voter, vote)
+  (amendment, history)
+}
+
+fn after_filing(take history: History, filing: Filing) -> (Amendment, History) {
+  amendment = review.file(edit history, filing)
+  (amendment, history)
 }
 
 // Any researcher may withdraw an amendment, since its author may have left.
