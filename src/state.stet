@@ -58,7 +58,8 @@ pub State is saved_state.Stored {
     role = before.role_of(tx.user_id)
 
     only_office = people.all_changes(before.people, (_, _, _) => tx.role >= office_role)
-    tx.guard_rule("only the ethics office gives out roles", only_office)
+    kept_roles = tx.keeps_rule("only the ethics office gives out roles", only_office)
+    proved require kept_roles
 
     studies_stay = studies.all_changes(before.studies, (_, was, now) => {
       now is not none and (was is not none or role is :researcher)
@@ -73,16 +74,18 @@ pub State is saved_state.Stored {
       (some(earlier), some(later)) => earlier.closing is none and earlier.filing == later.filing
     })
 
-    tx.guard_rule(
+    kept_filings = tx.keeps_rule(
       "a researcher files an amendment as themselves, and it stays as filed and decided",
       filings_stay,
     )
+    proved require kept_filings
 
     only_own_vote = amendments.all_changes(before.amendments, (_, was, now) => {
       changes_only_vote_of(tx.user_id, role, was, now)
     })
 
-    tx.guard_rule("only a member of the board casts their vote", only_own_vote)
+    kept_votes = tx.keeps_rule("only a member of the board casts their vote", only_own_vote)
+    proved require kept_votes
 
     past_is_fixed = studies.all_changes(before.studies, (_, was, now) => {
       keeps_the_past(
@@ -92,7 +95,8 @@ pub State is saved_state.Stored {
       )
     })
 
-    tx.guard_rule("a version is never changed, removed or backdated", past_is_fixed)
+    kept_past = tx.keeps_rule("a version is never changed, removed or backdated", past_is_fixed)
+    proved require kept_past
 
     signings_stay = participants.all_changes(before.participants, (_, was, now) => {
       earlier = was else Participant {}
@@ -102,7 +106,10 @@ pub State is saved_state.Stored {
         and later.signings.first_items(earlier.signings.size) == earlier.signings
     })
 
-    tx.guard_rule("a researcher records consent, and only adds to the record", signings_stay)
+    kept_signings =
+      tx.keeps_rule("a researcher records consent, and only adds to the record", signings_stay)
+    proved require kept_signings
+
     guard_quotas(before, after, edit tx)
   }
 }
