@@ -1,6 +1,6 @@
 // The stored data, and the rules that every change to it has to follow. access.stet says who may
 // see and do what.
-part access
+part access, validity
 
 import time
 import server/saved_state { Tx }
@@ -111,6 +111,10 @@ pub State is saved_state.Stored {
     proved require kept_signings
 
     guard_quotas(before, after, edit tx)
+
+    if not tx.skips_proof {
+      proved require if before.is_valid() { after.is_valid() }
+    }
   }
 }
 
