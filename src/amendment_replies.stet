@@ -89,6 +89,15 @@ data ReviewReply {
 }
 
 fn review_reply(amendment: Amendment, history: History, board: Board, today: Date) -> ReviewReply? {
+  // The forms are those that differ between the protocol that's shown and the version it goes onto.
+  claim if result is some(shown) {
+    if history.versions.get(shown.onto - 1) is some(onto) {
+      consent.lists_what_changed(shown.forms_to_sign_again, onto.protocol, shown.protocol)
+    } else {
+      shown.forms_to_sign_again.is_empty()
+    }
+  }
+
   if amendment.closing is not none { return none }
 
   // The amendment's status says why it can't be merged.

@@ -20,7 +20,16 @@ fn says_the_same(form: Form, a: Protocol, b: Protocol) -> Bool {
 
 // The forms that someone who signed for `signed` has to sign again to take part under `current`.
 pub fn outdated_forms(signed: Protocol, current: Protocol) -> List<Form> {
+  claim lists_what_changed(result, signed, current)
+
   Form.all.filter(form => is_needed(form, current) and not says_the_same(form, signed, current))
+}
+
+pub spec fn lists_what_changed(forms: [Form], signed: Protocol, current: Protocol) -> Bool {
+  forms.has(:sessions) == (signed.sessions != current.sessions)
+    and forms.has(:payment) == (signed.payment != current.payment)
+    and forms.has(:distractions)
+      == (current.distractions.size > 0 and signed.distractions != current.distractions)
 }
 
 // The forms were those of `version`. `recorded_by` is a researcher's account id.
@@ -32,22 +41,9 @@ pub data Participant { signings: List<Signing> = [], has_left: Bool = false }
 // The forms that a participant has yet to sign, to take part under `current`.
 pub fn forms_due(participant: Participant, history: History, current: Protocol) -> List<Form> {
   require every signing in participant.signings { 1 <= signing.version <= history.versions.size }
-  claim result.has(:sessions) == not has_signed(
-    participant,
-    history,
-    :sessions,
-    signed => signed.sessions == current.sessions,
-  )
-  claim result.has(:payment)
-    == not has_signed(participant, history, :payment, signed => signed.payment == current.payment)
-  claim result.has(:distractions)
-    == (current.distractions.size > 0
-      and not has_signed(
-        participant,
-        history,
-        :distractions,
-        signed => signed.distractions == current.distractions,
-      ))
+  claim every form: Form {
+    result.has(form) == is_due(form, participant, history, current)
+  }
 
   Form.all.filter(form => {
     is_needed(form, current) and not participant.signings.any(signing => {
@@ -55,6 +51,43 @@ pub fn forms_due(participant: Participant, history: History, current: Protocol) 
         and says_the_same(form, history.version(signing.version).protocol, current)
     })
   })
+}
+
+pub spec fn is_due(
+  form: Form,
+  participant: Participant,
+  history: History,
+  current: Protocol,
+) -> Bool {
+  match form {
+    :sessions => not has_signed(participant, history, form, it => it.sessions == current.sessions)
+    :payment => not has_signed(participant, history, form, it => it.payment == current.payment)
+    :distractions => current.distractions.size > 0
+      and not has_signed(participant, history, form, it => it.distractions == current.distractions)
+  }
+}
+
+pub spec fn has_consented(participant: Participant, history: History, current: Protocol) -> Bool {
+  not is_due(:sessions, participant, history, current)
+    and not is_due(:distractions, participant, history, current)
+    and not is_due(:payment, participant, history, current)
+}
+
+// What a reviewer is told is enough. Someone who had consented to one version, and signs the listed
+// forms for another, has consented to that one too.
+pub proof fn signing_again_is_enough(
+  participant: Participant,
+  later: Participant,
+  history: History,
+  was: Protocol,
+  signing: Signing,
+) {
+  require has_consented(participant, history, was), later.signings.has(signing)
+  require every earlier in participant.signings { later.signings.has(earlier) }
+  claim if history.versions.get(signing.version - 1) is some(version)
+      and outdated_forms(was, version.protocol).all(form => signing.forms.has(form)) {
+    has_consented(later, history, version.protocol)
+  }
 }
 
 spec fn has_signed(

@@ -61,7 +61,7 @@ pub fn History.governing(self, date: Date) -> Size? {
 }
 
 // A version governs from its start until a newer one starts.
-spec fn History.governs(self, number: Int, date: Date) -> Bool {
+pub spec fn History.governs(self, number: Int, date: Date) -> Bool {
   1 <= number <= @versions.size
     and @versions[number - 1].starts_on <= date
     and every newer in number..@versions.size { date < @versions[newer].starts_on }

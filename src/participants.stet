@@ -1,11 +1,12 @@
 // The routes for recording consent, and for finding who has to sign again.
 import json { Json }
+import time { Date }
 import server/http { Request, Response, SignedIn }
 import server/verbs { Verbs }
 import ./consent { Form, Participant }
 import ./history { History }
 import ./paging { Page, Paging }
-import ./state { database, Code }
+import ./state { database, Code, State, Viewer }
 import ./versions { OnDate, governing_or_404 }
 
 pub fn add_routes(edit router: http.Router<Text>) {
@@ -40,8 +41,23 @@ fn leave(caller: SignedIn<Text>, request: Request, id: Str, code: Code) -> Respo
 
 // Someone who has left isn't asked to sign anything.
 fn must_sign(participant: Participant, history: History, version: Size) -> List<Form> {
+  require 1 <= version <= history.versions.size
+  claim lists_forms_due(result, participant, history, version)
+
   if participant.has_left { return [] }
   consent.forms_due(participant, history, history.version(version).protocol)
+}
+
+spec fn lists_forms_due(
+  forms: [Form],
+  participant: Participant,
+  history: History,
+  number: Int,
+) -> Bool {
+  history.versions.get(number - 1) is some(version) and every form: Form {
+    forms.has(form)
+      == (not participant.has_left and consent.is_due(form, participant, history, version.protocol))
+  }
 }
 
 data SigningReply { version: Int, forms: Set<Form>, recorded_by: Text, at: Moment }
@@ -64,25 +80,43 @@ fn show(
   query: OnDate,
 ) -> ParticipantReply {
   date = query.date()
-  database.read(request, state => {
-    viewer = state.viewer(caller.id)
+  database.read(request, state => participant_reply(state, state.viewer(caller.id), id, code, date))
+}
+
+fn participant_reply(
+  state: State,
+  viewer: Viewer,
+  id: Str,
+  code: Code,
+  date: Date,
+) -> ParticipantReply {
+  // Someone may take part exactly if they're still in the study, and have signed for all that the
+  // version of that date asks of them.
+  claim if succeeds {
     (history, participant) = (state.study(viewer, id).history, state.participant(viewer, id, code))
-    version = governing_or_404(history, date)
-    forms = must_sign(participant, history, version)
-    ParticipantReply {
-      code,
-      version,
-      may_take_part: forms.is_empty() and not participant.has_left,
-      has_left: participant.has_left,
-      must_sign: forms,
-      signings: participant.signings.map(it => SigningReply {
-        version: it.version,
-        forms: it.forms,
-        recorded_by: state.name_of(viewer, it.recorded_by),
-        at: it.at,
-      }),
-    }
-  })
+    history.governs(result.version, date)
+      and lists_forms_due(result.must_sign, participant, history, result.version)
+      and result.may_take_part
+        == (not participant.has_left
+          and consent.has_consented(participant, history, history.version(result.version).protocol))
+  }
+
+  (history, participant) = (state.study(viewer, id).history, state.participant(viewer, id, code))
+  version = governing_or_404(history, date)
+  forms = must_sign(participant, history, version)
+  ParticipantReply {
+    code,
+    version,
+    may_take_part: forms.is_empty() and not participant.has_left,
+    has_left: participant.has_left,
+    must_sign: forms,
+    signings: participant.signings.map(it => SigningReply {
+      version: it.version,
+      forms: it.forms,
+      recorded_by: state.name_of(viewer, it.recorded_by),
+      at: it.at,
+    }),
+  }
 }
 
 data DueReply is Json { code: Text, version: Int, must_sign: List<Form> }

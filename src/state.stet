@@ -297,6 +297,15 @@ pub fn State.record_signing(
   version: Size,
   forms: Set<Form>,
 ) {
+  // It adds just what was asked for, and to nobody else's record.
+  claim if succeeds {
+    earlier = (old @participants).row((id, code))?.signings else []
+    @participants.differs_only_at(old @participants, (id, code))
+      and @participants.row((id, code)) is some(later)
+      and later.signings
+        == earlier + [Signing { version, forms, recorded_by: tx.user_id, at: tx.now }]
+  }
+
   @check_researcher(tx)
   if not 1 <= version <= error.found(@studies.get(id)).history.latest() {
     fail error.bad_request("The study has no such version.", code: "unknown_version")
@@ -312,6 +321,8 @@ pub fn State.record_signing(
 }
 
 pub fn State.record_departure(edit self, tx: Tx, id: Str, code: Code) {
+  claim if succeeds { @participants.row((id, code))?.has_left == true }
+
   @check_researcher(tx)
   participant = error.found(@participants.get((id, code)))
   if not participant.has_left {
