@@ -21,6 +21,10 @@ pub type Status =
   | withdrawn
 
 fn status_of(amendment: Amendment, history: History, board: Board) -> Status {
+  claim (result is :awaiting_chair)
+    == (amendment.closing is none and amendment.is_for_chair(history, board))
+  claim (result is :approved | :displaced) == (amendment.closing?.outcome is some(:approved(_)))
+
   if amendment.closing is some(closing) {
     return match closing.outcome {
       :approved(_) => {
@@ -89,6 +93,20 @@ data ReviewReply {
 }
 
 fn review_reply(amendment: Amendment, history: History, board: Board, today: Date) -> ReviewReply? {
+  // A reviewer reads the protocol that their vote would approve, and that protocol's figures.
+  claim if result is some(shown) {
+    shown.burden == burden_of(shown.protocol)
+      and shown.drift == history.drift_from(shown.baseline_version, shown.protocol)
+      and if amendment.filing.is_urgent {
+        version = history.version(amendment.urgent_version(history))
+        shown.protocol == version.protocol and shown.baseline_version == version.baseline
+      } else {
+        history.is_clean_merge(amendment.filing.proposal, shown.protocol)
+          and shown.onto == history.versions.size
+          and shown.baseline_version == history.baseline
+      }
+  }
+
   // The forms are those that differ between the protocol that's shown and the version it goes onto.
   claim if result is some(shown) {
     if history.versions.get(shown.onto - 1) is some(onto) {

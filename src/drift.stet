@@ -49,6 +49,8 @@ fn amount(measure: Measure, study: Protocol, baseline: Protocol) -> Int {
 pub data Drift is Json { measure: Measure, baseline: Int, proposed: Int, limit: Int, crossed: Bool }
 
 fn drift_in(measure: Measure, baseline: Protocol, proposed: Protocol) -> Drift {
+  claim if result.crossed { result.proposed != result.baseline }
+
   (was, now) = (amount(measure, baseline, baseline), amount(measure, proposed, baseline))
   limit = (was * measure.percent).floor_div(100)
   Drift { measure, baseline: was, proposed: now, limit, crossed: (now - was).abs() > limit }
@@ -56,6 +58,8 @@ fn drift_in(measure: Measure, baseline: Protocol, proposed: Protocol) -> Drift {
 
 // The measures that have moved, for a reviewer to read.
 pub fn report(baseline: Protocol, proposed: Protocol) -> List<Drift> {
+  claim result.any(it => it.crossed) == not is_small(baseline, proposed)
+
   Measure.all.map(it => drift_in(it, baseline, proposed)).filter(it => it.proposed != it.baseline)
 }
 

@@ -271,7 +271,7 @@ spec fn Amendment.is_open_onto(self, onto: Int, history: History) -> Bool {
   onto == history.latest() and history.merged(@filing.proposal) returns _
 }
 
-spec fn Amendment.is_for_chair(self, history: History, board: Board) -> Bool {
+pub spec fn Amendment.is_for_chair(self, history: History, board: Board) -> Bool {
   is_small = if @filing.is_urgent {
     @is_small_cut(history)
   } else {

@@ -81,14 +81,50 @@ TimelineReply is Json
 
 // A version that a newer one replaced before its first day was over has no period.
 fn periods(history: History) -> List<Period> {
+  // A date is in a period just if that version governs it, and no such date is left out.
+  claim every date: Date {
+    every period in result { period.covers(date) == history.governs(period.version, date) }
+  }
+
+  claim every date: Date {
+    if history.versions.first() is some(first) and first.starts_on <= date {
+      any period in result { period.covers(date) }
+    }
+  }
+
   var found = List<Period>()
   for at, version in reverse history.versions {
+    // The last period that was found has the earliest start of the versions that are done.
+    invariant match found.last() {
+      none => at == history.versions.size
+      some(first) => every done in at..history.versions.size {
+        first.starts_on <= history.versions[done].starts_on
+      }
+        and any done in at..history.versions.size {
+          first.starts_on == history.versions[done].starts_on
+        }
+    }
+
+    invariant every date: Date {
+      every period in found { period.covers(date) == history.governs(period.version, date) }
+    }
+
+    invariant every date: Date {
+      if found.last() is some(first) and first.starts_on <= date {
+        any period in found { period.covers(date) }
+      }
+    }
+
     ends_before = found.last()?.starts_on
     if ends_before is some(end) and end <= version.starts_on { continue }
     found.push(Period { version: at + 1, starts_on: version.starts_on, ends_before })
   }
 
   found.reversed()
+}
+
+spec fn Period.covers(self, date: Date) -> Bool {
+  @starts_on <= date and if @ends_before is some(end) { date < end }
 }
 
 fn show_timeline(caller: SignedIn<Text>, request: Request, id: Str) -> TimelineReply {
