@@ -32,6 +32,49 @@ fn State.check_researcher(self, tx: Tx) {
   }
 }
 
+// A route on a study begins with one of these four calls. An outsider gets the same refusal from
+// each in any two states, so the refusal says nothing about what's stored.
+pub fn refusals_reveal_nothing(
+  edit a: State,
+  edit b: State,
+  edit tx: Tx,
+  title: Title,
+  id: Str,
+  code: Code,
+  signing: Signing,
+) -> ProofOnly<Bool> fails nothing {
+  claim result
+
+  if a.role_of(tx.user_id) is not :outsider or b.role_of(tx.user_id) is not :outsider {
+    return proof_only(true)
+  }
+
+  from_a = refusals(edit a, edit tx, title, id, code, signing)
+  from_b = refusals(edit b, edit tx, title, id, code, signing)
+  proof_only(identical(from_a, from_b) and every refusal in from_a { refusal is not none })
+}
+
+fn refusals(
+  edit state: State,
+  edit tx: Tx,
+  title: Title,
+  id: Str,
+  code: Code,
+  signing: Signing,
+) -> [error.Error?; 4] {
+  [
+    refusal_of(() => { _ = state.viewer(tx.user_id) }),
+    refusal_of(() => { _ = state.add_study(edit tx, title) }),
+    refusal_of(() => state.record_signing(tx, id, code, signing.version, signing.forms)),
+    refusal_of(() => state.record_departure(tx, id, code)),
+  ]
+}
+
+fn refusal_of(action: fn() fails error.Error) -> error.Error? {
+  action() catch refusal { return refusal }
+  none
+}
+
 pub type Rows<K: store.SavedKey, V: Copy + Owned> = store.Iter<K, V, store.InMemory>
 
 // The office sees who has which role, but needs a role of its own to see a study.

@@ -5,6 +5,7 @@ import time
 import server/access_test { Customer }
 import server/request_search
 import server/scenarios { Reply, TestClient, anonymous, as_user, move_clock, power_loss, start }
+import server/two_worlds
 import ./protocol { Protocol }
 import ./samples { driving_for, edited, march, paying, sample, sample_with }
 
@@ -438,6 +439,40 @@ test "a study's whole record outlasts a power loss" with scenarios {
     power_loss()
     start([])
     expect paths.map(path => lab.ann.get("{lab.study}{path}").body) == before
+  })
+}
+
+test "an outsider can't tell that a study has an amendment, a version or a participant"
+    with scenarios {
+  set_time_limit(2m)
+  two_worlds.run(with_server, worlds => {
+    lab = new_lab()
+    (zed, former) = (sign_up("zed"), hire(lab.office, "former", "researcher"))
+    _ = give_role(lab.office, "former", "outsider")
+    _ = worlds.secretly(owner: lab.ann, outsiders: [zed, former, anonymous()], () => {
+      filed = lab.file(0, sample())
+      for voter in [lab.di, lab.ed] { _ = lab.vote(voter, 1, 0) }
+      expect lab.sign("p1", 1).status() == 204
+      filed
+    })
+
+    _ = lab.vote(zed, 1, 0)
+    _ = zed.post("{lab.study}/amendments/1/withdrawal", "")
+    _ = zed.post("{lab.study}/participants/p1/departure", "")
+  })
+}
+
+test "someone who has lost their role can't repeat a request to see its reply" with scenarios {
+  with_server(() => {
+    lab = running_lab()
+    (ann, draft) = (
+      lab.ann.with_header("idempotency-key", "once"),
+      Draft { based_on: 1, protocol: paying(5_500) },
+    )
+    for _ in 0..2 { expect lab.send(ann, draft).int_at("number") == 2 }
+
+    _ = give_role(lab.office, "ann", "outsider")
+    expect not lab.send(ann, draft).contains("texting")
   })
 }
 

@@ -68,6 +68,12 @@ pub State is saved_state.Stored {
     kept_studies = tx.keeps_rule("a researcher adds a study, and nobody removes it", studies_stay)
     proved require kept_studies
 
+    only_insiders = studies.all_changes(before.studies, (_, _, _) => role is not :outsider)
+      and amendments.all_changes(before.amendments, (_, _, _) => role is not :outsider)
+
+    kept_outsiders_out = tx.keeps_rule("an outsider changes no study or amendment", only_insiders)
+    proved require kept_outsiders_out
+
     filings_stay = amendments.all_changes(before.amendments, (_, was, now) => match (was, now) {
       (_, none) => false
       (none, some(new)) => role is :researcher and new.filing.author == tx.user_id

@@ -116,6 +116,13 @@ test "a researcher files an amendment as themselves, and it stays as filed and d
   expect not is_allowed("researcher", state => state.amendments.remove(("s", 1)))
 }
 
+test "an outsider changes no study or amendment" {
+  user = each("researcher", "outsider", "office", "")
+  expect is_allowed(user, state => state.studies.put("s", begun_on(5, sample())))
+    == (user == "researcher")
+  expect may_save(user, 1, withdrawn()) == (user == "researcher")
+}
+
 test "a study has at most 1,000 amendments" {
   expect may_save("researcher", 1_000, new_amendment("researcher"))
   expect not may_save("researcher", 1_001, new_amendment("researcher"))
