@@ -290,6 +290,39 @@ test "each date from the first approval on has one version" with scenarios {
   })
 }
 
+test "two small amendments that are approved at once can't cross a limit together" with scenarios {
+  with_server(() => {
+    lab = running_lab()
+    _ = lab.file(1, driving_for(115))
+    _ = lab.file(1, sample_with(it => it.sessions["day"][3].minutes = 40))
+    codes = simulate(only: [], () => tasks.map_index(2, i => lab.vote(lab.cy, 2 + i, 1).status()))
+
+    expect codes.sorted() == [200, 409]
+    for i, code in codes {
+      expect lab.amendment(2 + i).text_at("status")
+        == if code == 200 { "approved" } else { "awaiting_board" }
+    }
+  })
+}
+
+test "an approval, a withdrawal and an urgent cut that race leave the cut in force" with scenarios {
+  with_server(() => {
+    lab = running_lab()
+    _ = lab.file(1, paying(5_500))
+    codes = simulate(only: [], () => tasks.map_index(3, i => match i {
+      0 => lab.vote(lab.cy, 2, 1).status()
+      1 => lab.ann.post("{lab.study}/amendments/2/withdrawal", "").status()
+      else => lab.file_urgent(1, driving_for(90)).status()
+    }))
+
+    expect codes == [200, 409, 201] or codes == [409, 200, 201]
+    (status, cut) = if codes[0] == 200 { ("displaced", 3) } else { ("withdrawn", 2) }
+    expect lab.amendment(2).text_at("status") == status
+    expect lab.amendment(3).int_at("version") == cut
+    expect [1, 2].map(day => lab.governing(day)) == [cut, cut]
+  })
+}
+
 test "a version shows its merged protocol, and its drift when it was approved" with scenarios {
   with_server(() => {
     lab = running_lab()
