@@ -15,13 +15,13 @@ pub data Burden is Json {
 }
 
 pub fn burden_of(study: Protocol) -> Burden {
-  // The claims on drift and reductions all call this, so only these would notice a mistake in it.
+  // The claims on drift all call this, so only these would notice a mistake in it.
   claim result.sessions == study.sessions.size
-  claim result.driving_minutes == study.sessions.values().sum(it => time_driving(it))
-  claim result.working_minutes == study.sessions.values().sum(it => time_working(it))
+  claim result.driving_minutes == total_driving(study)
+  claim result.working_minutes == total_working(study)
   claim is_largest(result.longest_session_minutes, study, it => time_working(it))
   claim is_largest(result.longest_stretch_minutes, study, it => longest_stretch(it))
-  claim result.distraction_load == study.distractions.values().sum(it => it.minutes * it.intensity)
+  claim result.distraction_load == total_load(study)
 
   sessions = study.sessions.values()
   Burden {
@@ -36,6 +36,18 @@ pub fn burden_of(study: Protocol) -> Burden {
 
 // The measures as README.md defines them. These don't call the code's helpers, so that a slip in
 // one of those is noticed.
+spec fn total_driving(study: Protocol) -> Int {
+  study.sessions.values().sum(it => time_driving(it))
+}
+
+spec fn total_working(study: Protocol) -> Int {
+  study.sessions.values().sum(it => time_working(it))
+}
+
+spec fn total_load(study: Protocol) -> Int {
+  study.distractions.values().sum(it => it.minutes * it.intensity)
+}
+
 spec fn time_driving(blocks: [Block]) -> Int { time_spent(blocks, :drive) }
 
 spec fn time_working(blocks: [Block]) -> Int {
@@ -129,8 +141,8 @@ pub fn has_nothing_heavier(was: Protocol, now: Protocol) -> Bool {
 
   if not (sessions_fit and distractions_fit) { return false }
   proof smaller_total(now.sessions, was.sessions, _ => 1)
-  proof smaller_total(now.sessions, was.sessions, session => driving_in(session))
-  proof smaller_total(now.sessions, was.sessions, session => working_minutes(session))
+  proof smaller_total(now.sessions, was.sessions, it => time_driving(it))
+  proof smaller_total(now.sessions, was.sessions, it => time_working(it))
   proof smaller_total(now.distractions, was.distractions, it => it.minutes * it.intensity)
   true
 }
@@ -181,13 +193,14 @@ pub spec fn makes_none_heavier(was: Protocol, now: Protocol) -> Bool {
 }
 
 pub spec fn has_no_higher_burden(was: Protocol, now: Protocol) -> Bool {
-  (before, after) = (burden_of(was), burden_of(now))
-  after.sessions <= before.sessions
-    and after.driving_minutes <= before.driving_minutes
-    and after.working_minutes <= before.working_minutes
-    and after.longest_session_minutes <= before.longest_session_minutes
-    and after.longest_stretch_minutes <= before.longest_stretch_minutes
-    and after.distraction_load <= before.distraction_load
+  now.sessions.size <= was.sessions.size
+    and total_driving(now) <= total_driving(was)
+    and total_working(now) <= total_working(was)
+    and total_load(now) <= total_load(was)
+    and every _, session in now.sessions {
+      any _, earlier in was.sessions { time_working(session) <= time_working(earlier) }
+        and any _, earlier in was.sessions { longest_stretch(session) <= longest_stretch(earlier) }
+    }
 }
 
 // If each of `small`'s entries has one in `big` that counts for as much, so does their total.
