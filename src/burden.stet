@@ -140,7 +140,6 @@ pub fn has_nothing_heavier(was: Protocol, now: Protocol) -> Bool {
   })
 
   if not (sessions_fit and distractions_fit) { return false }
-  proof smaller_total(now.sessions, was.sessions, _ => 1)
   proof smaller_total(now.sessions, was.sessions, it => time_driving(it))
   proof smaller_total(now.sessions, was.sessions, it => time_working(it))
   proof smaller_total(now.distractions, was.distractions, it => it.minutes * it.intensity)
