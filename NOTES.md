@@ -16,10 +16,12 @@ SPEC.md leaves these open. Each is followed by what the service does until the o
 1. Small amendments that together cross a limit always go to the full board.
 2. Two amendments to the same field never merge silently.
 3. Exactly one approved version governs any date from a study's first approval on, and a day that's over never gets another.
-4. An urgent change skips prior review only by reducing burden.
+4. An urgent change skips prior review only by reducing burden, and makes no session or distraction heavier on any later date.
 5. The full board has approved a version only if a quorum of its members voted for that very version, and nobody approves their own amendment.
 6. Nobody counts as having consented to something other than what they signed.
 7. Only people whom the ethics office has let in see or change a study.
+8. Each approved or urgent amendment has exactly one version, and no other amendment has any.
+9. The chair alone never decides an amendment that was referred to the board, or closes the review of an urgent change that's past a limit.
 
 ## Other rules
 - The service is for one research group and one board. Someone has one role, and the office is trusted to give them out, even to itself. Appointing a chair makes the last one a reviewer. Accounts can't be deleted, since the record refers to them.

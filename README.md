@@ -81,17 +81,45 @@ The *baseline* is the last version that the full board approved. The chair may a
 | Maximum age | 10% |
 | Minimum age, a new or more intense distraction, or a new vulnerable group | any change |
 
-An `urgent` change governs from today, and is reviewed afterward by the same limits. It has to lighten or remove a session or a distraction, make none heavier, and leave pay and recruitment alone. NOTES.md has the finer rules and the open questions.
+An `urgent` change governs from today, and is reviewed afterward by the same limits. It has to lighten or remove a session or a distraction, make none heavier, and leave pay and recruitment alone. It displaces any version that's waiting to start, so none may be heavier than in that one either. NOTES.md has the finer rules and the open questions.
 
 ## What's proved, and what's tested
-**Proved,** for the functions that file an amendment and take a vote, which are the only ways to add a version:
-- A vote adds a version only if it's the chair's and the version is within the limits of the baseline, or if most of the board, and at least two, approved it as merged into the latest version. Only such a quorum moves the baseline, and an author can't vote.
+### Proved
+**Burden.** Each of its six measures is what the table above says, and a version counts as small exactly when it's within those limits.
+
+**Votes.** Filing an amendment and taking a vote are the only ways to make a version. Each acts as the caller, at the time of the write, and saves all of its outcome.
+- The board is exactly those who are reviewers or the chair when the vote is cast. Only they vote, and never on their own amendment.
+- The chair decides alone exactly when the merged version is within the limits of the baseline, the amendment hasn't been referred, and the chair didn't write it. A referral can't be taken back.
+- Otherwise a vote approves it exactly when most of the board, and at least two, have approved it as merged into the latest version. It rejects it exactly when so many are against it that the rest are no quorum. Only a quorum's approval moves the baseline.
+- An approval adds one version, unless the change was urgent and has one already. No other vote adds any. The protocol and burden that a reviewer is shown are those of the version that they'd approve.
 - That version is the latest one with just the amendment's changes, and none of those is to a field that has changed since the version that the amendment was based on.
-- Exactly one version governs each date from the first one's start. A new version never starts before today, and leaves earlier dates as they were.
-- An urgent change raises no measure of burden for today or any later date, and keeps today's pay and recruitment.
+- The functions that decide on a filing or a vote accept every one that meets the rules here and in NOTES.md.
 
-It's also proved that the longest stretch of a session is calculated correctly, and that a needed form is due exactly when the participant hasn't signed it for a version in which it says the same.
+**Dates.**
+- A vote's version starts on the first day that it may: not before its `not_before` or the version before it, and not before tomorrow, or today if it's the first.
+- Exactly one version governs each date from the first one's start, and the timeline gives the same one. A day that's over never gets another.
 
-**Checked on every write:** only the office gives out roles, only researchers file amendments and record consent, people cast only their own votes, and no version, filing, decision or signing is changed or removed.
+**Urgent changes.**
+- One lightens or removes a session or a distraction of today's version, and keeps its pay and recruitment. On no date from today on does it bring in a session or a distraction, make one heavier, or raise a total.
+- The chair alone may close its later review only if it's within the limits of the baseline of the day that it was filed. Neither filing one nor the chair's review moves the baseline, so a run of small cuts is measured as a whole.
 
-**Only tested:** the burden's totals, which the proofs take as given; that an urgent change really lightens something; how its later review is routed; that good amendments do get approved, and rejections are counted properly; finding who is on the board, and today's date; who may read; the timeline and the other replies; and what survives races, crashes and disk faults.
+**Consent.**
+- A needed form is due exactly when the participant hasn't left, and hasn't signed it for a version in which it says the same. `may_take_part` is true exactly when they haven't left and none is due under the version that governs the date.
+- The forms that a reviewer is told must be signed again are exactly the needed ones that differ from the version in `review.onto`. Someone who had consented to that version needs no others.
+
+**Every route, including any that's added.**
+- Only the office gives out roles, only researchers add studies, file amendments and record consent, people cast only their own votes, and an outsider changes no study or amendment. No version, filing, decision or signing is changed or removed. These are checked on each write as well.
+- There's at most one chair. Each approved or urgent amendment has exactly one version, and there are no other versions. Each signing is for a version that exists. These hold for a store that began empty, and aren't checked as the server runs.
+
+**Outsiders.** The checks that begin each route on a study refuse anyone who has no role, in words that don't depend on what's stored.
+
+### Where the proofs stop
+They cover calls that return, and take the store, sign-in and the clock on trust. Most begin after a handler has read the request, and end before the reply becomes JSON.
+
+**Checked on each write, and not proved:** the quotas in NOTES.md.
+
+**Only tested:**
+- that handlers pass on what the request said, and that each route makes its check of the caller first;
+- that `on` is today by default, and which participants the pages of `consent-due` list;
+- the figures in a drift report, the names of conflicting fields, whether an approval shows as `displaced`, and the rest of the replies;
+- what survives races, crashes and disk faults, and a study at its largest.
