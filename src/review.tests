@@ -188,3 +188,17 @@ test "small urgent cuts that together cross a limit are reviewed by the board" {
   expect meeting.vote(edit second, "di", decision, onto: 2)
     == if decision is :approve { Outcome.approved(:board) } else { Outcome.rejected(:board) }
 }
+
+test "on a board of one or two, the chair's rejection doesn't close a large urgent change" {
+  var meeting = meeting_of(each("cy", "cy di")), cut = meeting.file_urgent(driving_for(70))
+  expect meeting.vote(edit cut, "cy", :reject) is none
+
+  meeting.board = board_of("cy di")
+  expect meeting.vote(edit cut, "di", each(Decision.approve, Decision.reject)) == :rejected(:board)
+}
+
+test "on a board of two, the chair can't reject alone what they referred" {
+  var meeting = meeting_of("cy di"), small = meeting.file(driving_for(110))
+  expect meeting.vote(edit small, "cy", :refer) is none
+  expect meeting.vote(edit small, "cy", :reject) is none
+}
