@@ -175,6 +175,11 @@ pub fn Amendment.vote(edit self, edit history: History, board: Board, voter: Str
     }
   }
 
+  // However small the board is, nobody closes alone what isn't for the chair.
+  claim if succeeds and @closing is not none and not (old self).is_for_chair(old history, board) {
+    board.members.count(member => @has_taken_a_side(member, vote.onto)) >= 2
+  }
+
   // An approval adds the amendment's version, unless it's urgent and has one. Nothing else adds
   // any.
   claim if succeeds and not @filing.is_urgent and @closing?.outcome is some(:approved(route)) {
@@ -287,6 +292,13 @@ spec fn Amendment.is_small_cut(self, history: History) -> Bool {
   history.made_by(@filing.number) is some(number)
     and history.versions.get(number - 1) is some(version)
     and history.is_near_version(version.protocol, version.baseline)
+}
+
+spec fn Amendment.has_taken_a_side(self, member: Text, onto: Int) -> Bool {
+  member != @filing.author
+    and @votes.get(member) is some(vote)
+    and vote.onto == onto
+    and vote.decision is :approve | :reject
 }
 
 // Most of the board, and not one person alone, approved this as it merges into the version `onto`.
