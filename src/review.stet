@@ -254,7 +254,8 @@ pub fn Amendment.vote(edit self, edit history: History, board: Board, voter: Str
   @closing = Closing { outcome, by: voter, at: vote.at }
 }
 
-// The board has rejected an amendment once so many are against it that the rest are no quorum.
+// The board has rejected an amendment once so many are against it that the rest are no quorum. On a
+// small board one person is that many, so it also waits for a second to vote.
 fn Amendment.outcome_after(self, vote: Vote, route: Route, board: Board) -> Outcome? {
   if route is :chair {
     return match vote.decision {
@@ -264,9 +265,10 @@ fn Amendment.outcome_after(self, vote: Vote, route: Route, board: Board) -> Outc
     }
   }
 
-  if @count(:approve, vote.onto, board) >= board.quorum() { return :approved(:board) }
-  against = @count(:reject, vote.onto, board)
-  if against > 0 and board.members.size - against < board.quorum() { return :rejected(:board) }
+  (in_favor, against) = (@count(:approve, vote.onto, board), @count(:reject, vote.onto, board))
+  if in_favor + against < 2 { return none }
+  if in_favor >= board.quorum() { return :approved(:board) }
+  if board.members.size - against < board.quorum() { return :rejected(:board) }
   none
 }
 
@@ -306,10 +308,12 @@ spec fn Amendment.has_quorum(self, onto: Int, board: Board) -> Bool {
   is_quorum(@voters_for(:approve, onto, board), board)
 }
 
-// Someone is against this, and all of the others together would be no quorum.
+// Two people have voted, and someone is against this, and all of the others would be no quorum.
 spec fn Amendment.is_blocked(self, onto: Int, board: Board) -> Bool {
   against = @voters_for(:reject, onto, board)
-  against > 0 and not is_quorum(board.members.size - against, board)
+  against > 0
+    and against + @voters_for(:approve, onto, board) >= 2
+    and not is_quorum(board.members.size - against, board)
 }
 
 spec fn is_quorum(people: Int, board: Board) -> Bool {
