@@ -202,3 +202,9 @@ test "on a board of two, the chair can't reject alone what they referred" {
   expect meeting.vote(edit small, "cy", :refer) is none
   expect meeting.vote(edit small, "cy", :reject) is none
 }
+
+test "an author who has joined the board isn't waited for, since they can't vote" {
+  var meeting = meeting_of("ann cy di"), cut = meeting.file_urgent(driving_for(70))
+  expect meeting.vote(edit cut, "cy") is none
+  expect meeting.vote(edit cut, "di", :reject) == :rejected(:board)
+}
