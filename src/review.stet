@@ -180,6 +180,16 @@ pub fn Amendment.vote(edit self, edit history: History, board: Board, voter: Str
     board.members.count(member => @has_taken_a_side(member, vote.onto)) >= 2
   }
 
+  // Nor is it left open once two or more have voted, and nobody else can.
+  claim if succeeds
+      and board.members.count(member => @has_taken_a_side(member, vote.onto)) >= 2
+      and every member in board.members {
+        member == @filing.author or @has_taken_a_side(member, vote.onto)
+      }
+      and not (old self).is_for_chair(old history, board) {
+    @closing is not none
+  }
+
   // An approval adds the amendment's version, unless it's urgent and has one. Nothing else adds
   // any.
   claim if succeeds and not @filing.is_urgent and @closing?.outcome is some(:approved(route)) {
