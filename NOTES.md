@@ -30,7 +30,7 @@ SPEC.md leaves these open. Each is followed by what the service does until the o
 - A protocol is refused if `min_age` is above `max_age`, or a distraction lasts longer than all of the driving. It may have no sessions, which halts the study.
 - An open amendment's route is worked out again whenever it's read or voted on. It goes to the board if there's no chair, the chair wrote it, or the chair has referred it.
 - A vote lapses when another version comes first, and doesn't count while its voter is off the board. A voter may vote again until the amendment is decided, and only their latest vote is kept.
-- The board has rejected an amendment once so many are against it that the rest are no quorum, and at least two have approved or rejected it. Only a vote decides an amendment, and a change of roles doesn't.
+- The board has rejected an amendment once so many are against it that the rest are no quorum, and at least two have approved or rejected it. An author who has joined the board counts toward its size, but isn't one of the rest. Only a vote decides an amendment, and a change of roles doesn't.
 - A first version starts on the day that it's approved, and a later one the next day. It also waits for its `not_before`, which is at most 366 days from filing, and for the version before it. Of two that start on one day, the newer governs all of it.
 - An urgent change has to be based on the version that governs today, and can't be withdrawn. Its later review measures it from the baseline of the day it was filed. A session is heavier if it has more driving, more work or a longer stretch, so a rest may be shortened to 10 minutes.
 - There are three consent forms: `sessions`, `distractions` and `payment`. Any change to what one describes, even a reduction, needs it signed again, unless the participant has signed those same terms before. A study with no distractions needs no form for them, and recruitment has none.

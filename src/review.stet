@@ -253,6 +253,7 @@ pub fn Amendment.vote(edit self, edit history: History, board: Board, voter: Str
   @votes[voter] = vote
   if vote.decision is :refer { @is_referred = true }
 
+  proof sides_add_up(self, vote.onto, board)
   outcome = @outcome_after(vote, route, board) else return
   if @filing.is_urgent {
     // A rejection leaves the lighter version in effect (NOTES.md).
@@ -278,7 +279,9 @@ fn Amendment.outcome_after(self, vote: Vote, route: Route, board: Board) -> Outc
   (in_favor, against) = (@count(:approve, vote.onto, board), @count(:reject, vote.onto, board))
   if in_favor + against < 2 { return none }
   if in_favor >= board.quorum() { return :approved(:board) }
-  if board.members.size - against < board.quorum() { return :rejected(:board) }
+
+  may_vote = board.members.size - if board.members.has(@filing.author) { 1 } else { 0 }
+  if may_vote - against < board.quorum() { return :rejected(:board) }
   none
 }
 
@@ -313,17 +316,30 @@ spec fn Amendment.has_taken_a_side(self, member: Text, onto: Int) -> Bool {
     and vote.decision is :approve | :reject
 }
 
+proof fn sides_add_up(amendment: Amendment, onto: Int, board: Board) {
+  spec sides = board.members.count(member => amendment.has_taken_a_side(member, onto))
+  spec author = amendment.filing.author
+  claim sides
+    == amendment.voters_for(:approve, onto, board) + amendment.voters_for(:reject, onto, board)
+  claim if every member in board.members {
+    member == author or amendment.has_taken_a_side(member, onto)
+  } {
+    sides == board.members.size - if board.members.has(author) { 1 } else { 0 }
+  }
+}
+
 // Most of the board, and not one person alone, approved this as it merges into the version `onto`.
 spec fn Amendment.has_quorum(self, onto: Int, board: Board) -> Bool {
   is_quorum(@voters_for(:approve, onto, board), board)
 }
 
-// Two people have voted, and someone is against this, and all of the others would be no quorum.
+// Two people have voted, someone is against this, and the others who may vote would be no quorum.
 spec fn Amendment.is_blocked(self, onto: Int, board: Board) -> Bool {
   against = @voters_for(:reject, onto, board)
+  may_vote = board.members.size - if board.members.has(@filing.author) { 1 } else { 0 }
   against > 0
     and against + @voters_for(:approve, onto, board) >= 2
-    and not is_quorum(board.members.size - against, board)
+    and not is_quorum(may_vote - against, board)
 }
 
 spec fn is_quorum(people: Int, board: Board) -> Bool {
