@@ -134,3 +134,13 @@ test "an urgent cut can't bring back what a waiting version lightens or removes"
 
   history.apply_urgent(on(1, lighter), 3, march(2))
 }
+
+test "a version that was replaced before it could start doesn't stop an urgent cut" {
+  var history = begun()
+  history.approve(Proposal { ..on(1, driving_for(85)), not_before: march(20) }, 2, :chair, march(2))
+  history.approve(on(2, driving_for(95)), 3, :chair, march(3))
+  expect history.apply_urgent(on(1, driving_for(96)), 4, march(4)) fails :undoes_reduction
+
+  history.apply_urgent(on(1, driving_for(90)), 4, march(4))
+  expect [3, 4, 20].map(day => history.governing(march(day)) else 0) == [1, 4, 4]
+}
