@@ -253,12 +253,17 @@ pub spec fn History.ends_with_urgent(self, proposal: Proposal, amendment: Int) -
     and added.baseline == @baseline
 }
 
+// It reduces today's version, and is no heavier than what any later date would have had.
 pub spec fn History.allows_urgent(self, proposal: Proposal, today: Date) -> Bool {
   proposal.not_before is none
     and @governs(proposal.based_on, today)
     and burden.only_reduces(@versions[proposal.based_on - 1].protocol, proposal.protocol)
-    and every waiting in proposal.based_on..@versions.size {
-      burden.makes_none_heavier(@versions[waiting].protocol, proposal.protocol)
+    and every at, version in @versions {
+      every date: Date {
+        if date > today and @governs(at + 1, date) {
+          burden.makes_none_heavier(version.protocol, proposal.protocol)
+        }
+      }
     }
 }
 

@@ -69,7 +69,7 @@ fn Model.apply_urgent(edit self, based_on: Int, wanted: Terms) -> Bool {
     return false
   }
 
-  if @versions[based_on..].any(waiting => waiting.driving < wanted.driving) { return false }
+  if @calendar[@today..].any(it => @versions[it - 1].driving < wanted.driving) { return false }
   @add(wanted, @today)
   true
 }
