@@ -81,7 +81,7 @@ The *baseline* is the last version that the full board approved. The chair may a
 | Maximum age | 10% |
 | Minimum age, a new or more intense distraction, or a new vulnerable group | any change |
 
-An `urgent` change governs from today, and is reviewed afterward by the same limits. It has to lighten or remove a session or a distraction, make none heavier, and leave pay and recruitment alone. It displaces any version that's waiting to start, so none may be heavier than in that one either. NOTES.md has the finer rules and the open questions.
+An `urgent` change governs from today, and is reviewed afterward by the same limits. It has to lighten or remove a session or a distraction, make none heavier, and leave pay and recruitment alone. It displaces the versions that are waiting to start, so none may be heavier than in any later period of the timeline either. NOTES.md has the finer rules and the open questions.
 
 ## What's proved, and what's tested
 ### Proved

@@ -213,7 +213,8 @@ pub fn History.approve(edit self, proposal: Proposal, amendment: Size, by: Route
 }
 
 // An urgent change starts today. It displaces the versions that haven't started, since they were
-// approved without it, and would bring back what it removes. So it mustn't be heavier than them.
+// approved without it, and would bring back what it removes. So it mustn't be heavier than any
+// of them that would have governed a date.
 pub fn History.apply_urgent(edit self, proposal: Proposal, amendment: Size, today: Date) {
   claim if fails { identical(self, old self) }
   claim if succeeds {
@@ -229,9 +230,12 @@ pub fn History.apply_urgent(edit self, proposal: Proposal, amendment: Size, toda
     fail Refusal.not_a_reduction
   }
 
-  waiting = @versions[proposal.based_on..]
-  if not waiting.all(version => burden.has_nothing_heavier(version.protocol, proposal.protocol)) {
-    fail Refusal.undoes_reduction
+  for at in proposal.based_on..@versions.size {
+    waiting = @versions[at]
+    will_govern = @governing(waiting.starts_on) == at + 1
+    if will_govern and not burden.has_nothing_heavier(waiting.protocol, proposal.protocol) {
+      fail Refusal.undoes_reduction
+    }
   }
 
   protocol = Frozen.of(proposal.protocol)
