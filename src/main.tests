@@ -7,7 +7,7 @@ import server/request_search
 import server/scenarios { Reply, TestClient, anonymous, as_user, move_clock, power_loss, start }
 import server/two_worlds
 import ./protocol { Protocol }
-import ./samples { driving_for, edited, march, paying, sample, sample_with }
+import ./samples { driving_for, edited, halted, march, paying, sample, sample_with }
 
 fn with_server(scene: fn()) {
   scenarios.run(main, settings: ["OFFICE_NAME=office", "OFFICE_PASSWORD=office password"], scene)
@@ -390,6 +390,20 @@ test "an urgent reduction governs at once, displaces what was waiting, and is th
     _ = lab.vote(lab.di, 3, 1)
     expect lab.vote(lab.ed, 3, 1).text_at("status") == "approved"
     expect lab.ann.get(lab.study).int_at("baseline_version") == 3
+  })
+}
+
+test "a study that has had 1,000 amendments can be halted, and the halt reviewed" with scenarios {
+  with_server(() => {
+    lab = running_lab()
+    for _ in 2..=1_000 { expect lab.file(1, paying(5_500)).status() == 201 }
+    expect lab.file_urgent(1, driving_for(90)).status() == 409
+
+    expect lab.file_urgent(1, halted()).status() == 201
+    expect lab.governing(1) == 2
+    expect is_refused(lab.file_urgent(2, halted()), 400, "no_change")
+    _ = lab.vote(lab.di, 1_001, 1)
+    expect lab.vote(lab.ed, 1_001, 1).text_at("status") == "approved"
   })
 }
 

@@ -42,5 +42,12 @@ pub fn driving_for(minutes: Int) -> Protocol {
 
 pub fn paying(cents: Int) -> Protocol { sample_with(it => it.payment.base_cents = cents) }
 
+pub fn halted() -> Protocol {
+  sample_with(it => {
+    it.sessions.clear()
+    it.distractions.clear()
+  })
+}
+
 // A date in March 2027, when scenes begin.
 pub fn march(day: Int) -> time.Date { time.Date.of(2027, 3, day) else panic("March has 31 days") }
