@@ -91,6 +91,18 @@ spec fn may_file(filing: Filing, history: History) -> Bool {
   history.merged(filing.proposal) returns _
 }
 
+// Whatever is waiting to start, a study that has a session today can be halted.
+pub proof fn a_halt_is_always_open(filing: Filing, history: History) {
+  require filing.is_urgent, filing.proposal.not_before is none
+  require history.governs(filing.proposal.based_on, time.date(filing.at))
+  spec running = history.versions[filing.proposal.based_on - 1].protocol.value
+  claim if running.flaw() is none
+      and running.sessions.size > 0
+      and filing.proposal.protocol == Protocol { ..running, sessions: Map(), distractions: Map() } {
+    may_file(filing, history)
+  }
+}
+
 pub fn Amendment.withdraw(edit self, by: Str, at: Moment) {
   claim succeeds == ((old @closing) is none and not @filing.is_urgent)
   claim if succeeds { @closing?.outcome is some(:withdrawn) } else { @closing == old @closing }

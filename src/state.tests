@@ -48,7 +48,10 @@ fn staffed() -> State {
 
 // Whether the rules let this user make the edit. Each user is named after their role.
 fn is_allowed(user_id: Str, make_edit: fn(edit State)) -> Bool {
-  before = staffed()
+  is_allowed_from(staffed(), user_id, make_edit)
+}
+
+fn is_allowed_from(before: State, user_id: Str, make_edit: fn(edit State)) -> Bool {
   role = if user_id == "office" { office_role } else { 0 }
   var after = copy before, tx = saved_state.fake_tx(user_id, march(5).start_of_day(), role)
   make_edit(edit after)
@@ -126,6 +129,31 @@ test "an outsider changes no study or amendment" {
 test "a study has at most 1,000 amendments" {
   expect may_save("researcher", 1_000, new_amendment("researcher"))
   expect not may_save("researcher", 1_001, new_amendment("researcher"))
+}
+
+test "the rules let any study that has a session be halted, whatever came before" (
+  running: Protocol,
+  earlier_amendments: Size,
+) {
+  if running.flaw() is not none or running.sessions.is_empty() { return }
+  var before = staffed()
+  before.studies.put("begun", begun_on(1, running))
+
+  var study = begun_on(1, running)
+  protocol = Protocol { ..running, sessions: Map(), distractions: Map() }
+  halt = review.file(edit study.history, Filing {
+    number: Size.of(earlier_amendments + 1) else return,
+    author: "researcher",
+    at: march(5).start_of_day(),
+    summary: "",
+    proposal: Proposal { based_on: 1, protocol },
+    is_urgent: true,
+  })
+
+  expect is_allowed_from(before, "researcher", state => {
+    state.studies.put("begun", study)
+    state.amendments.put(("begun", halt.filing.number), halt)
+  })
 }
 
 test "only a member of the board casts their vote" {
