@@ -36,6 +36,9 @@ pub data Filing {
   is_urgent: Bool = false,
 }
 
+// A halt stops the study at once, so no quota may refuse it.
+pub fn Filing.is_halt(self) -> Bool { @is_urgent and @proposal.protocol.sessions.is_empty() }
+
 // What was filed never changes, so a vote can't come to stand for something else.
 pub type Amendment {
   pub readonly filing: Filing,
@@ -95,6 +98,7 @@ spec fn may_file(filing: Filing, history: History) -> Bool {
 pub proof fn a_halt_is_always_open(filing: Filing, history: History) {
   require filing.is_urgent, filing.proposal.not_before is none
   require history.governs(filing.proposal.based_on, time.date(filing.at))
+
   spec running = history.versions[filing.proposal.based_on - 1].protocol.value
   claim if running.flaw() is none
       and running.sessions.size > 0

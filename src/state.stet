@@ -137,7 +137,11 @@ fn guard_quotas(before: State, after: State, edit tx: Tx) {
     message: "The study has too many participants, or this one has signed too often.",
   )
 
-  few_amendments = amendments.all_changes(before.amendments, ((_, number), _, _) => number <= 1_000)
+  // Halts can't pile up, since only an approval gives a halted study a session to remove.
+  few_amendments = amendments.all_changes(before.amendments, ((_, number), _, now) => {
+    number <= 1_000 or now?.filing.is_halt() == true
+  })
+
   tx.guard_rule(
     "the quota of amendments",
     few_amendments,
