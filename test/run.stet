@@ -1,5 +1,6 @@
 // Checks the built server, for what a simulation can't show: real sockets and files, and speed. It
-// fills one study to its quotas with the largest protocol, and reads it back after a kill.
+// fills one study to its quotas with the largest protocol, and reads it back after a kill. Then it
+// fills a small store, and halts a study there.
 //
 // It runs in an empty folder, with the program's path in PROGRAM, a free port in PORT, and its
 // address in URL.
@@ -17,7 +18,7 @@ const amendments = 1_000
 const participants = 10_000
 
 // Starts the server, and waits until it says that it's ready.
-fn start() -> exec.Child {
+fn start(extra: List<exec.EnvVar> = []) -> exec.Child {
   program = settings.program("PROGRAM") else panic("PROGRAM isn't set")
   options = exec.Start {
     output: :pipe,
@@ -25,7 +26,7 @@ fn start() -> exec.Child {
     settings: [
       exec.EnvVar { name: "OFFICE_NAME", value: "office" },
       exec.EnvVar { name: "OFFICE_PASSWORD", value: "a long password" },
-    ],
+    ] + extra,
   }
 
   :started(server) = exec.start(program, options) else panic("the server didn't start")
@@ -90,12 +91,20 @@ fn expect_items(client: web.Client, path: Url, count: Int) {
   if found != count { panic("a list has {found} items, and not {count}") }
 }
 
-fn main() {
-  var server = start()
+// Returns a researcher, the chair and a reviewer.
+fn hire_lab() -> (web.Client, web.Client, web.Client) {
   office = enter("/login", "office")
-  ann = hire(office, "ann", "researcher")
-  (cy, di) = (hire(office, "cy", "chair"), hire(office, "di", "reviewer"))
-  id = json.parse(send(ann, "POST", "/studies", `{"title":"Largest"}`)).at("id").text()
+  (hire(office, "ann", "researcher"), hire(office, "cy", "chair"), hire(office, "di", "reviewer"))
+}
+
+fn add_study(ann: web.Client) -> Text {
+  json.parse(send(ann, "POST", "/studies", `{"title":"Largest"}`)).at("id").text()
+}
+
+fn check_largest_study() {
+  var server = start()
+  (ann, cy, di) = hire_lab()
+  id = add_study(ann)
 
   for number in 1..=versions {
     file(ann, id, number - 1, largest_protocol(1_000_000 + number, 1_440))
@@ -131,4 +140,45 @@ fn main() {
   if stopped is not :exited(0) and Process.system() is not :windows {
     panic("the server didn't stop cleanly")
   }
+}
+
+// Files first proposals in these studies, until the store has refused ten in a row.
+fn fill_store(ann: web.Client, ids: [Text]) {
+  draft = Draft { summary: "a", based_on: 0, protocol: largest_protocol(1, 1_440), urgent: false }
+  request = web.Request { method: "POST", body: :bytes("application/json", json.encode(draft)) }
+  var refused = 0
+  for id in ids {
+    for _ in 0..amendments {
+      match ann.send("/studies/{id}/amendments", request).status() {
+        some(201) => refused = 0
+        some(507) => refused += 1
+        else => panic("a filing was neither saved nor refused for lack of room")
+      }
+
+      if refused == 10 { return }
+    }
+  }
+
+  panic("the store never filled")
+}
+
+fn check_halt_in_full_store() {
+  server = start([
+    exec.EnvVar { name: "DATA", value: "small" },
+    exec.EnvVar { name: "STET_MEMORY", value: "128M" },
+  ])
+
+  (ann, cy, di) = hire_lab()
+  (id, running) = (add_study(ann), largest_protocol(1, 1_440))
+  file(ann, id, 0, running)
+  for voter in [cy, di] { approve(voter, id, 1, 0) }
+
+  fill_store(ann, List.filled_by(20, _ => add_study(ann)))
+  file(ann, id, 1, Protocol { ..running, sessions: Map(), distractions: Map() }, urgent: true)
+  _ = exec.stop(server, :kill, 0s)
+}
+
+fn main() {
+  check_largest_study()
+  check_halt_in_full_store()
 }
