@@ -101,7 +101,7 @@ An `urgent` change governs from today, and is reviewed afterward by the same lim
 
 **Urgent changes.**
 - One lightens or removes a session or a distraction of today's version, and keeps its pay and recruitment. On no date from today on does it bring in a session or a distraction, make one heavier, or raise a total.
-- No waiting version can stop a halt, which removes every session and distraction. That the quotas don't is only tested.
+- No waiting version can stop a halt, which removes every session and distraction. That the quotas don't is only tested, as is a short halt in a store whose memory is full.
 - Its later review is decided as above, but on its own version and not a merge. The chair alone may close it only if it's within the limits of the baseline of the day that it was filed. Neither filing one nor the chair's review moves the baseline, so a run of small cuts is measured as a whole.
 
 **Consent.**

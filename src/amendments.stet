@@ -57,6 +57,7 @@ fn file(caller: SignedIn<Text>, request: Request, id: Str, new: NewAmendment) ->
       }
     }
 
+    if state.amendment(viewer, id, number).filing.is_halt() { tx.allow_when_full() }
     Created(amendment_reply(state, viewer, id, number, time.date(tx.now))).respond()
   })
 }

@@ -36,7 +36,7 @@ pub data Filing {
   is_urgent: Bool = false,
 }
 
-// A halt stops the study at once, so no quota may refuse it.
+// A halt stops the study at once, so it's exempt from the quota, and may use the store's reserve.
 pub fn Filing.is_halt(self) -> Bool { @is_urgent and @proposal.protocol.sessions.is_empty() }
 
 // What was filed never changes, so a vote can't come to stand for something else.

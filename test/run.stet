@@ -169,12 +169,19 @@ fn check_halt_in_full_store() {
   ])
 
   (ann, cy, di) = hire_lab()
-  (id, running) = (add_study(ann), largest_protocol(1, 1_440))
+  id = add_study(ann)
+  var running = largest_protocol(1, 1_440)
+  running.recruitment.vulnerable_groups.clear()
+  running.recruitment.channels.clear()
   file(ann, id, 0, running)
   for voter in [cy, di] { approve(voter, id, 1, 0) }
 
   fill_store(ann, List.filled_by(20, _ => add_study(ann)))
-  file(ann, id, 1, Protocol { ..running, sessions: Map(), distractions: Map() }, urgent: true)
+
+  // The store's reserve only takes a change that adds little, so this is short.
+  protocol = Protocol { ..running, sessions: Map(), distractions: Map() }
+  halt = Draft { summary: "Stop", based_on: 1, protocol, urgent: true }
+  _ = send(ann, "POST", "/studies/{id}/amendments", json.encode(halt))
   _ = exec.stop(server, :kill, 0s)
 }
 
