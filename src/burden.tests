@@ -1,4 +1,4 @@
-import ./samples { drive, rest, sample, sample_with, task }
+import ./samples { drive, halted, rest, sample, sample_with, task }
 
 expect burden_of(sample()) == Burden {
   sessions: 2,
@@ -17,12 +17,7 @@ expect longest_stretch([drive(5), rest(20), drive(25)]) == 25
 expect longest_stretch([rest(20)]) == 0
 
 test "a study with no sessions has no burden" {
-  halted = sample_with(it => {
-    it.sessions.clear()
-    it.distractions.clear()
-  })
-
-  expect json.encode(burden_of(halted)).count(":0") == 6
+  expect json.encode(burden_of(halted())).count(":0") == 6
 }
 
 test "the burden agrees with a count of each minute" (sessions: List<Session>) {

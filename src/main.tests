@@ -227,6 +227,33 @@ test "an amendment to a field that another has changed has to be proposed again"
   })
 }
 
+test "a reviewer sees what changes, when it would start, and the votes so far" with scenarios {
+  with_server(() => {
+    lab = running_lab()
+    filed = lab.send(lab.ann, Draft { based_on: 1, protocol: paying(5_500), not_before: march(20) })
+    expect filed.json_at("changed_fields") == `["payment.base_cents"]`
+    expect filed.text_at("review.starts_on") == "2027-03-20"
+    expect lab.vote(lab.cy, 2, 1, "refer").text_at("status") == "awaiting_board"
+
+    ballot = `{"decision":"reject","onto":1,"comment":"Too much"}`
+    voted = lab.di.post("{lab.study}/amendments/2/votes", ballot)
+    expect (voted.int_at("review.approvals"), voted.int_at("review.rejections")) == (0, 1)
+    expect voted.text_at("votes.1.voter") == "di" and voted.text_at("votes.1.comment") == "Too much"
+  })
+}
+
+test "an amendment that doesn't fit with a parallel one takes no votes" with scenarios {
+  with_server(() => {
+    lab = running_lab()
+    _ = lab.file(1, sample_with(it => it.recruitment.min_age = 50))
+    _ = lab.file(1, sample_with(it => it.recruitment.max_age = 40))
+    for voter in [lab.di, lab.ed] { _ = lab.vote(voter, 2, 1) }
+
+    expect lab.amendment(3).text_at("status") == "flawed_merge"
+    expect is_refused(lab.vote(lab.di, 3, 2), 409, "flawed_merge")
+  })
+}
+
 test "only those on the board now vote, and not on their own amendments" with scenarios {
   with_server(() => {
     lab = running_lab()
@@ -435,6 +462,28 @@ test "those still in a study sign again just the forms that have changed" with s
     expect ["p1", "p2", "p3"].map(code => {
       lab.bo.get("{lab.study}/participants/{code}").json_at("may_take_part")
     }) == ["true", "false", "false"]
+  })
+}
+
+test "a signing covers just the forms that it names, on the date that's asked about"
+    with scenarios {
+  with_server(() => {
+    lab = running_lab()
+    _ = lab.file(1, paying(5_500))
+    _ = lab.vote(lab.cy, 2, 1)
+    path = "{lab.study}/participants/p1"
+
+    _ = lab.sign("p1", 1, `["payment"]`)
+    expect lab.bo.get(path).json_at("must_sign") == `["sessions","distractions"]`
+    _ = lab.sign("p1", 1, `["sessions","distractions"]`)
+    expect lab.bo.get(path).json_at("may_take_part") == "true"
+
+    tomorrow = lab.bo.get("{path}?on={march(2)}")
+    expect tomorrow.int_at("version") == 2 and tomorrow.json_at("must_sign") == `["payment"]`
+    expect tomorrow.json_at("may_take_part") == "false" and tomorrow.json_at("has_left") == "false"
+
+    _ = lab.bo.post("{path}/departure", "")
+    expect lab.bo.get(path).json_at("has_left") == "true"
   })
 }
 
