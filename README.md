@@ -90,7 +90,8 @@ An `urgent` change governs from today, and is reviewed afterward by the same lim
 **Votes.** Filing an amendment and taking a vote are the only ways to make a version. Each acts as the caller, at the time of the write, and saves all of its outcome.
 - The board is exactly those who are reviewers or the chair when the vote is cast. Only they vote, and never on their own amendment.
 - The chair decides alone exactly when the merged version is within the limits of the baseline, the amendment hasn't been referred, and the chair didn't write it. A referral can't be taken back.
-- Otherwise a vote approves it exactly when most of the board, and at least two, have approved it as merged into the latest version. It rejects it exactly when at least two have voted, and so many are against it that the rest who may vote are no quorum. So one person's vote never decides for the board, however small it is, and if two or more may vote, the last one's approval or rejection leaves it decided. Only a quorum's approval moves the baseline.
+- Otherwise a vote approves it exactly when most of the board, and at least two, have approved it as merged into the latest version. It rejects it exactly when at least two have approved or rejected it, and so many are against it that the rest who may vote are no quorum. Only a quorum's approval moves the baseline.
+- One person never decides for the board, however small it is. If two or more may vote, the amendment is decided by the time that they've all approved or rejected it as merged into the latest version.
 - An approval adds one version, unless the change was urgent and has one already. No other vote adds any. The protocol and burden that a reviewer is shown are those of the version that they'd approve.
 - That version is the latest one with just the amendment's changes, and none of those is to a field that has changed since the version that the amendment was based on.
 - The functions that decide on a filing or a vote accept every one that meets the rules here and in NOTES.md.

@@ -196,7 +196,7 @@ pub fn Amendment.vote(edit self, edit history: History, board: Board, voter: Str
     board.members.count(member => @has_taken_a_side(member, vote.onto)) >= 2
   }
 
-  // Nor is it left open once two or more have voted, and nobody else can.
+  // It isn't left open once two or more have voted, and nobody else can.
   claim if succeeds
       and board.members.count(member => @has_taken_a_side(member, vote.onto)) >= 2
       and every member in board.members {
