@@ -7,7 +7,10 @@ import server/request_search
 import server/scenarios { Reply, TestClient, anonymous, as_user, move_clock, power_loss, start }
 import server/two_worlds
 import ./protocol { Protocol }
-import ./samples { driving_for, edited, halted, march, paying, sample, sample_with }
+import ./samples {
+  driving_for, edited, halted, march, night_study, on_day, paying, sample, sample_with,
+  without_sessions,
+}
 
 fn with_server(scene: fn()) {
   scenarios.run(main, settings: ["OFFICE_NAME=office", "OFFICE_PASSWORD=office password"], scene)
@@ -161,10 +164,10 @@ fn Lab.vote(self, by: TestClient, number: Int, onto: Int, decision: Str = "appro
   by.post("{@study}/amendments/{number}/votes", ballot)
 }
 
-// The board approved the sample as amendment 1 and version 1, on March 1.
-fn running_lab() -> Lab {
+// The board approved `first` as amendment 1 and version 1, on March 1.
+fn running_lab(first: Protocol = sample()) -> Lab {
   lab = new_lab()
-  _ = lab.file(0, sample())
+  _ = lab.file(0, first)
   expect lab.vote(lab.di, 1, 0).text_at("status") == "awaiting_board"
   expect lab.vote(lab.ed, 1, 0).int_at("version") == 1
   lab
@@ -417,6 +420,92 @@ test "an urgent reduction governs at once, displaces what was waiting, and is th
     _ = lab.vote(lab.di, 3, 1)
     expect lab.vote(lab.ed, 3, 1).text_at("status") == "approved"
     expect lab.ann.get(lab.study).int_at("baseline_version") == 3
+  })
+}
+
+// Files a change to the latest version, and has each of `voters` vote on it. Returns its status.
+fn Lab.decide(
+  self,
+  protocol: Protocol,
+  voters: [TestClient],
+  decision: Str = "approve",
+  day: Int = 0,
+) -> Text {
+  latest = @ann.get(@study).int_at("latest_version")
+  number =
+    @send(@ann, Draft { based_on: latest, protocol, not_before: on_day(day) }).int_at("number")
+  for voter in voters { _ = @vote(voter, number, latest, decision) }
+  @status(number)
+}
+
+fn Lab.status(self, number: Int) -> Text { @amendment(number).text_at("status") }
+fn Lab.version(self, number: Int) -> Reply { @bo.get("{@study}/versions/{number}") }
+
+// Each period of the timeline, as its version, its first day and its protocol.
+fn Lab.periods(self) -> List<(Int, Int, Protocol)> {
+  timeline = @bo.get("{@study}/timeline")
+  List.filled_by(timeline.int_at("periods.size"), i => {
+    number = timeline.int_at("periods.{i}.version")
+    start = json.decode<time.Date>(timeline.json_at("periods.{i}.starts_on"))
+    protocol = json.decode<Protocol>(@version(number).json_at("protocol"))
+    (number, Int(time.days_between(on_day(0), start)), protocol)
+  })
+}
+
+fn for_adults(study: Protocol) -> Protocol {
+  edited(study, it => {
+    it.recruitment.min_age = 18
+    it.recruitment.vulnerable_groups.clear()
+  })
+}
+
+test "an urgent cut carries forward the pay and recruitment that the board approved"
+    with scenarios {
+  with_server(() => {
+    lab = running_lab(night_study())
+    expect lab.decide(for_adults(night_study(cents: 9_000)), [lab.di, lab.ed]) == "approved"
+    cut = lab.file_urgent(1, night_study(49))
+    expect lab.periods()
+      == [(3, 0, night_study(49)), (4, 1, for_adults(night_study(49, cents: 9_000)))]
+    expect cut.int_at("version") == 3 and cut.json_at("displaced_amendments") == "[]"
+    expect lab.status(2) == "approved"
+
+    carried = lab.version(4)
+    expect carried.text_at("basis") == "carried"
+    expect (carried.int_at("amendment"), carried.int_at("baseline_version")) == (3, 2)
+
+    for voter in [lab.di, lab.ed] { _ = lab.vote(voter, 3, 1) }
+    expect lab.status(3) == "approved" and lab.ann.get(lab.study).int_at("baseline_version") == 3
+  })
+}
+
+test "a cut carries each change of pay to its date, and so does a halt after it" with scenarios {
+  with_server(() => {
+    lab = running_lab(night_study())
+    _ = lab.decide(night_study(cents: 6_500), [lab.cy], day: 10)
+    _ = lab.decide(night_study(55, cents: 6_500), [lab.cy], day: 15)
+    _ = lab.decide(night_study(55, cents: 7_000), [lab.cy], day: 20)
+
+    cut = lab.file_urgent(1, night_study(49))
+    expect lab.periods() == [
+      (5, 0, night_study(49)),
+      (6, 10, night_study(49, cents: 6_500)),
+      (7, 20, night_study(49, cents: 7_000)),
+    ]
+    expect cut.text_at("status") == "awaiting_chair"
+      and cut.json_at("displaced_amendments") == "[3]"
+    expect [2, 3, 4].map(number => lab.status(number)) == ["approved", "displaced", "approved"]
+
+    halt = lab.file_urgent(5, without_sessions(night_study()))
+    expect lab.periods() == [
+      (8, 0, without_sessions(night_study())),
+      (9, 10, without_sessions(night_study(cents: 6_500))),
+      (10, 20, without_sessions(night_study(cents: 7_000))),
+    ]
+    expect halt.json_at("displaced_amendments") == "[]"
+    _ = lab.vote(lab.cy, 5, 1)
+    expect [2, 3, 4, 5].map(number => lab.status(number))
+      == ["approved", "displaced", "approved", "approved"]
   })
 }
 

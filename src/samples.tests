@@ -51,3 +51,27 @@ pub fn halted() -> Protocol {
 
 // A date in March 2027, when scenes begin.
 pub fn march(day: Int) -> time.Date { time.Date.of(2027, 3, day) else panic("March has 31 days") }
+
+// Scenes begin on day 0.
+pub fn on_day(day: Int) -> time.Date { march(1).plus_days(day) else panic("it's in the calendar") }
+
+// A study that recruits minors, and has one session: a drive, a rest and another drive.
+pub fn night_study(
+  first: Int = 50,
+  pause: Int = 30,
+  second: Int = 50,
+  cents: Int = 6_000,
+) -> Protocol {
+  sample_with(it => {
+    it.sessions.clear()
+    it.sessions["night"] = [drive(first), rest(pause), drive(second)]
+    it.distractions["texting"].minutes = 10
+    it.payment.base_cents = cents
+    it.recruitment.min_age = 16
+    it.recruitment.vulnerable_groups = Set.of(["minors"])
+  })
+}
+
+pub fn without_sessions(study: Protocol) -> Protocol {
+  Protocol { ..study, sessions: Map(), distractions: Map() }
+}
