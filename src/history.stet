@@ -223,6 +223,7 @@ pub fn History.apply_urgent(edit self, proposal: Proposal, amendment: Size, toda
 
   claim if succeeds { @ends_with_urgent(proposal, amendment) }
   claim succeeds == (old self).allows_urgent(proposal, today)
+  claim @keeps_terms_of(old self)
 
   if proposal.not_before is not none { fail Refusal.urgent_cannot_wait }
   if @governing(today) != proposal.based_on { fail Refusal.not_governing }
@@ -290,6 +291,20 @@ pub spec fn History.adds_reduction_to(self, before: History, today: Date) -> Boo
   }
 
   added.starts_on == today and @baseline == before.baseline and reduces_today and raises_no_date
+}
+
+// Each date has the pay and recruitment that it had before.
+pub spec fn History.keeps_terms_of(self, before: History) -> Bool {
+  every date: Date {
+    every was_at, was in before.versions {
+      every at, version in @versions {
+        if before.governs(was_at + 1, date) and @governs(at + 1, date) {
+          version.protocol.payment == was.protocol.payment
+            and version.protocol.recruitment == was.protocol.recruitment
+        }
+      }
+    }
+  }
 }
 
 // Records that the full board has approved an urgent version after the fact.

@@ -9,7 +9,9 @@ type Few = Int where 0 <= it <= 3
 // A change is based on the version `behind` the latest. It moves the driving in steps of 5 minutes,
 // and the pay in steps of 500 cents.
 data Change { behind: Few, driving: Steps, pay: Steps, wait_days: Few }
-type Step = approve(Change, Route) | urgent(Change) | next_day
+
+// Few drawn urgent changes are accepted, so `cut` takes some minutes off today's version.
+type Step = approve(Change, Route) | urgent(Change) | cut(Few) | next_day
 
 data Terms { driving: Int, pay: Int }
 
@@ -70,17 +72,26 @@ fn Model.apply_urgent(edit self, based_on: Int, wanted: Terms) -> Bool {
   }
 
   if @calendar[@today..].any(it => @versions[it - 1].driving < wanted.driving) { return false }
+  pay_on = @calendar.map(it => @versions[it - 1].pay)
   @add(wanted, @today)
+  for day in @today + 1..=last_day {
+    if pay_on[day] != pay_on[day - 1] { @add(Terms { ..wanted, pay: pay_on[day] }, day) }
+  }
+
   true
 }
 
 fn take_step(edit history: History, edit model: Model, step: Step) {
-  (:approve(change, _) | :urgent(change)) = step else {
-    model.today += 1
-    return
+  (based_on, change) = match step {
+    :approve(change, _) | :urgent(change) => (max(model.versions.size - change.behind, 1), change)
+    :cut(steps) =>
+      (model.calendar[model.today], Change { behind: 0, driving: -steps, pay: 0, wait_days: 0 })
+    :next_day => {
+      model.today += 1
+      return
+    }
   }
 
-  based_on = max(model.versions.size - change.behind, 1)
   wanted = model.versions[based_on - 1].after(change)
   var proposal = Proposal { based_on, protocol: wanted.protocol() }, worked = true
   if step is :approve(_, by) {
@@ -99,6 +110,7 @@ test "a history and its timeline agree with a calendar" (steps: List<Step>) {
   history.approve(Proposal { based_on: 0, protocol: model.seen.protocol() }, 0, :board, march(1))
   for step in steps.first_items(25) { take_step(edit history, edit model, step) }
 
+  expect history.latest() == model.versions.size
   for at, terms in model.versions {
     expect terms.protocol() == version_reply(history, at + 1).protocol
   }
