@@ -8,7 +8,6 @@ SPEC.md leaves these open. Each is followed by what the service does until the o
 - **What is a rest?** One block of at least 10 minutes, or the end of a session. Sessions are taken to be on separate days. Rests have no measure of their own, so an urgent cut may also shorten one to 10 minutes, lengthen one, or drop one if the session's longest stretch doesn't grow. The alternative is to count less rest as heavier.
 - **What is a quorum?** More than half of the board, counting the chair, and at least two people. That many have to approve.
 - **What if the review after an urgent change rejects it?** The rejection is recorded, and the lighter version goes on governing until an amendment replaces it. Going back by itself would raise the burden, perhaps to a version that nobody has seen.
-- **What if an urgent change comes while an approved version is waiting to start?** The waiting version is displaced, since it would undo the change, and has to be proposed again. That includes its changes to pay and recruitment, so a cut of one minute cancels the board's decision to stop recruiting minors from tomorrow. The alternatives are to refuse such a cut, or to carry the waiting changes forward. The urgent change is refused if it has a session or a distraction that a waiting version in the timeline lacks, or has in a lighter form, even if its totals are lower. So it has to include the waiting version's cuts.
 - **Does a version that the board saw and rejected count as the last one it saw?** No. Only one that it approved becomes the baseline.
 - **Is a displaced version still the last one that the board saw?** Yes. If the board approves 200 minutes from June, and an urgent cut from 100 to 99 displaces that, the chair alone may approve 215 from tomorrow. The alternative is to send everything to the board until it has approved another version.
 - **What if the board approves an urgent cut after the chair has undone it?** The cut becomes the baseline, and the chair's version stays, though it may be past a limit from there. The alternative is to keep amendments from the chair while a cut awaits the board.
@@ -21,11 +20,11 @@ SPEC.md leaves these open. Each is followed by what the service does until the o
 1. Small amendments that together cross a limit always go to the full board.
 2. Two amendments to the same field never merge silently.
 3. Exactly one approved version governs any date from a study's first approval on, and a day that's over never gets another.
-4. An urgent change skips prior review only by reducing burden, and makes no session or distraction heavier on any later date.
+4. An urgent change skips prior review only by reducing burden. It makes no session or distraction heavier on any date, and never alters the pay or recruitment of any date.
 5. The full board has approved a version only if a quorum of its members voted for that very version, and nobody approves their own amendment.
 6. Nobody counts as having consented to something other than what they signed.
 7. Only people whom the ethics office has let in see or change a study.
-8. Each approved or urgent amendment has exactly one version, and no other amendment has any.
+8. Each approved or urgent amendment has exactly one version, apart from those that an urgent one carried, and no other amendment has any.
 9. The chair alone never decides an amendment that was referred to the board, or closes the review of an urgent change that's past a limit, however small the board is.
 
 ## Other rules
@@ -38,6 +37,9 @@ SPEC.md leaves these open. Each is followed by what the service does until the o
 - The board has rejected an amendment once so many are against it that the rest are no quorum, and at least two have approved or rejected it. An author who has joined the board counts toward its size, but isn't one of the rest. Only a vote decides an amendment, and a change of roles doesn't.
 - A first version starts on the day that it's approved, and a later one the next day. It also waits for its `not_before`, which is at most 366 days from filing, and for the version before it. Of two that start on one day, the newer governs all of it.
 - An urgent change has to be based on the version that governs today, and can't be withdrawn. Its later review measures it from the baseline of the day it was filed. A session is heavier if it has more driving, more work or a longer stretch.
+- An urgent change is refused if it has a session or a distraction that a waiting version in the timeline lacks, or has in a lighter form, even if its totals are lower. So it has to include the waiting version's cuts.
+- Carried versions are numbered after the urgent one, by date, and have its `amendment` and `baseline_version`. Later approvals merge into them and wait for them, and another urgent change carries them again. An open amendment that's based on a waiting version conflicts with the urgent one in any field where those differ, even if the field was then carried.
+- An amendment whose changes were only to pay or recruitment stays `approved` when an urgent change comes before it. One that was stored as `displaced` before urgent changes carried anything stays so.
 - There are three consent forms: `sessions`, `distractions` and `payment`. Any change to what one describes, even a reduction, needs it signed again, unless the participant has signed those same terms before. A study with no distractions needs no form for them, and recruitment has none.
 - Consent can be recorded for any version, including one that hasn't started. A participant's departure is final. Enrollment isn't checked against the protocol's number of participants.
 - Names of sessions, distractions, groups and channels, and participants' codes, are 1 to 40 of a-z, 0-9, _ and -.

@@ -66,7 +66,7 @@ Anyone with a role may read everything. Lists take `limit`, and `from` with the 
 | `POST …/participants/:code/departure` | researcher | Records that they've finished or withdrawn |
 | `GET …/participants/:code?on=`, `…/consent-due?on=` | | Whether one may take part, and everyone who has forms to sign |
 
-An amendment's `status` is `awaiting_chair`, `awaiting_board`, `conflict`, `flawed_merge` (it doesn't fit with a parallel change), `approved`, `displaced` (an urgent change came before it could start), `rejected` or `withdrawn`.
+An amendment's `status` is `awaiting_chair`, `awaiting_board`, `conflict`, `flawed_merge` (it doesn't fit with a parallel change), `approved`, `displaced` (an urgent change dropped its changes to sessions or distractions before they could start), `rejected` or `withdrawn`.
 
 ## Limits
 The *baseline* is the last version that the full board approved. The chair may approve a version only if each measure is within this much of the baseline's, up or down.
@@ -81,7 +81,9 @@ The *baseline* is the last version that the full board approved. The chair may a
 | Maximum age | 10% |
 | Minimum age, a new or more intense distraction, or a new vulnerable group | any change |
 
-An `urgent` change governs from today, and is reviewed afterward by the same limits. It has to lighten or remove a session or a distraction, make none heavier, and leave pay and recruitment alone. It displaces the versions that are waiting to start, so none may be heavier than in any later period of the timeline either. NOTES.md has the finer rules and the open questions.
+An `urgent` change governs from today, and is reviewed afterward by the same limits. It has to lighten or remove a session or a distraction, make none heavier, and leave pay and recruitment alone. It drops the changes to sessions and distractions that are waiting to start, so none may be heavier than in any later period of the timeline either. Waiting changes to pay and recruitment keep their dates: on each one a version starts whose `basis` is `carried`, with the urgent change's sessions and distractions. Those need no vote, and never become the baseline.
+
+NOTES.md has the finer rules and the open questions.
 
 ## What's proved, and what's tested
 ### Proved

@@ -160,7 +160,12 @@ fn closing_reply(closing: Closing, name: Str) -> ClosingReply {
 fn displaced_by(amendment: Amendment, history: History) -> List<Int> {
   if not amendment.filing.is_urgent { return [] }
   (base, own) = (amendment.filing.proposal.based_on, amendment.urgent_version(history))
-  history.versions[base..own - 1].map(version => Int(version.amendment))
+  var displaced = List<Int>()
+  for number in base + 1..own {
+    if history.is_displaced(number) { displaced.push(history.version(number).amendment) }
+  }
+
+  displaced
 }
 
 pub data AmendmentReply {

@@ -13,16 +13,19 @@ pub type Route = chair | board
 // `protocol` is the whole study as its author wants it, starting from the version `based_on`.
 pub data Proposal { based_on: Size, protocol: Protocol, not_before: Date? = none }
 
-// What let a version take effect.
-pub type Basis = chair | board | urgent
+// What let a version take effect. A `carried` one has an urgent change's sessions and distractions,
+// with the pay and recruitment that had been approved for a later date.
+pub type Basis = chair | board | urgent | carried
 
-// `baseline` is the version that this one's drift was measured from.
+// `baseline` is the version that this one's drift was measured from. `carries_forward` is true of
+// an urgent version, unless it was stored by a release that dropped waiting versions whole.
 pub data Version {
   protocol: Frozen<Protocol>,
   starts_on: Date,
   basis: Basis,
   baseline: Size,
   amendment: Size,
+  carries_forward: Bool = false,
 }
 
 // `baseline` is the last version that the full board approved.
@@ -34,10 +37,11 @@ pub History is store.Row
 pub fn History.new() -> History { History {} }
 pub fn History.latest(self) -> Size { @versions.size }
 
-// The version that an amendment became.
+// The version that an amendment became, and not one that it carried.
 pub fn History.made_by(self, amendment: Int) -> Size? {
   claim match result {
     some(number) => @versions.get(number - 1)?.amendment == amendment
+      and every at in 0..number - 1 { @versions[at].amendment != amendment }
     none => every version in @versions { version.amendment != amendment }
   }
 
@@ -94,9 +98,22 @@ spec fn History.may_start_on(self, proposal: Proposal, today: Date, date: Date) 
     and if @versions.last() is some(last) { date > today and date >= last.starts_on }
 }
 
-// Whether an urgent change came before this version could start, so that it never will.
+// Whether the version governs any date, and wasn't replaced before its first day was over.
+fn History.is_in_timeline(self, number: Size) -> Bool {
+  @governing(@version(number).starts_on) == number
+}
+
+// The urgent version that came before this one could start, so that it never will.
+fn History.overtaken_by(self, number: Size) -> read Version? {
+  start = @version(number).starts_on
+  @versions[number..].first_where(newer => newer.basis is :urgent and newer.starts_on < start)
+}
+
+// Whether an urgent change dropped something that this version changed.
 pub fn History.is_displaced(self, number: Size) -> Bool {
-  @versions[number..].any(newer => newer.starts_on < @version(number).starts_on)
+  urgent = @overtaken_by(number) else return false
+  (was, now) = (@version(number - 1).protocol, @version(number).protocol)
+  not urgent.carries_forward or was.sessions != now.sessions or was.distractions != now.distractions
 }
 
 // ## Merging
@@ -212,16 +229,15 @@ pub fn History.approve(edit self, proposal: Proposal, amendment: Size, by: Route
   if by is :board { @baseline = @latest() }
 }
 
-// An urgent change starts today. It displaces the versions that haven't started, since they were
-// approved without it, and would bring back what it removes. So it mustn't be heavier than any
-// of them that would have governed a date.
+// An urgent change starts today. The versions that haven't started were approved without it, and
+// would bring back what it removes, so it replaces their sessions and distractions. It mustn't be
+// heavier than any of them that would have governed a date.
 pub fn History.apply_urgent(edit self, proposal: Proposal, amendment: Size, today: Date) {
   claim if fails { identical(self, old self) }
   claim if succeeds {
-    @adds_one_to(old self) and @adds_reduction_to(old self, today)
+    @adds_urgent_to(old self, proposal, amendment) and @adds_reduction_to(old self, today)
   }
 
-  claim if succeeds { @ends_with_urgent(proposal, amendment) }
   claim succeeds == (old self).allows_urgent(proposal, today)
   claim @keeps_terms_of(old self)
 
@@ -232,30 +248,81 @@ pub fn History.apply_urgent(edit self, proposal: Proposal, amendment: Size, toda
   }
 
   for at in proposal.based_on..@versions.size {
-    waiting = @versions[at]
-    will_govern = @governing(waiting.starts_on) == at + 1
-    if will_govern and not burden.has_nothing_heavier(waiting.protocol, proposal.protocol) {
+    if @is_in_timeline(at + 1)
+        and not burden.has_nothing_heavier(@versions[at].protocol, proposal.protocol) {
       fail Refusal.undoes_reduction
     }
   }
 
-  protocol = Frozen.of(proposal.protocol)
-  @versions.push(Version {
-    protocol,
+  @versions.append(@with_carried(proposal.based_on, Version {
+    protocol: Frozen.of(proposal.protocol),
     starts_on: today,
     basis: :urgent,
     baseline: @baseline,
     amendment,
-  })
+    carries_forward: true,
+  }))
 }
 
-// The newest version is this urgent change, and its later review will measure it from the baseline.
-pub spec fn History.ends_with_urgent(self, proposal: Proposal, amendment: Int) -> Bool {
-  @versions.last() is some(added)
-    and added.protocol == proposal.protocol
-    and added.basis is :urgent
-    and added.amendment == amendment
-    and added.baseline == @baseline
+// Returns `urgent`, which replaces the version `current`, and then a version for each later date on
+// which the timeline's pay or recruitment changes.
+fn History.with_carried(self, current: Size, urgent: Version) -> List<Version> {
+  var added: List<Version> = [urgent]
+  for at in current..@versions.size {
+    Version { protocol, starts_on, .. } = @versions[at]
+    if not @is_in_timeline(at + 1) or has_same_terms(added[added.size - 1].protocol, protocol) {
+      continue
+    }
+
+    Protocol { sessions, distractions, .. } = urgent.protocol.value
+    added.push(Version {
+      protocol: Frozen.of(Protocol { ..protocol.value, sessions, distractions }),
+      starts_on,
+      basis: :carried,
+      baseline: urgent.baseline,
+      amendment: urgent.amendment,
+      carries_forward: false,
+    })
+  }
+
+  added
+}
+
+fn has_same_terms(a: Protocol, b: Protocol) -> Bool {
+  a.payment == b.payment and a.recruitment == b.recruitment
+}
+
+// The new versions are this urgent change and those that it carries. Its later review will measure
+// it from the baseline.
+pub spec fn History.adds_urgent_to(
+  self,
+  before: History,
+  proposal: Proposal,
+  amendment: Int,
+) -> Bool {
+  @adds_to(before)
+    and @versions.get(before.versions.size) is some(urgent)
+    and urgent.protocol == proposal.protocol
+    and urgent.basis is :urgent
+    and urgent.carries_forward
+    and urgent.amendment == amendment
+    and urgent.baseline == @baseline
+    and every at in before.versions.size + 1..@versions.size {
+      is_carried(@versions[at], urgent, @versions[at - 1])
+    }
+}
+
+// It has the urgent version's sessions and distractions, and changes the pay or the recruitment.
+spec fn is_carried(version: Version, urgent: Version, previous: Version) -> Bool {
+  version.basis is :carried
+    and version.amendment == urgent.amendment
+    and version.baseline == urgent.baseline
+    and version.protocol.sessions == urgent.protocol.sessions
+    and version.protocol.distractions == urgent.protocol.distractions
+    and version.starts_on > urgent.starts_on
+    and version.starts_on > previous.starts_on
+    and (version.protocol.payment != previous.protocol.payment
+      or version.protocol.recruitment != previous.protocol.recruitment)
 }
 
 // It reduces today's version, and is no heavier than what any later date would have had.
@@ -272,25 +339,27 @@ pub spec fn History.allows_urgent(self, proposal: Proposal, today: Date) -> Bool
     }
 }
 
-// The newest version starts today, and is no baseline. It only reduces the one that governed today,
-// and gives no later date a session, a distraction or a total that's heavier than it would have
-// had.
+// The first new version starts today, and only reduces the one that governed today. No new version
+// is the baseline, or has a session, a distraction or a total that's heavier than any date from
+// today on would have had.
 pub spec fn History.adds_reduction_to(self, before: History, today: Date) -> Bool {
-  added = @versions.last() else return false
+  urgent = @versions.get(before.versions.size) else return false
   reduces_today = any at, version in before.versions {
-    before.governs(at + 1, today) and burden.only_reduces(version.protocol, added.protocol)
+    before.governs(at + 1, today) and burden.only_reduces(version.protocol, urgent.protocol)
   }
 
   raises_no_date = every at, version in before.versions {
     every date: Date {
       if date >= today and before.governs(at + 1, date) {
-        burden.makes_none_heavier(version.protocol, added.protocol)
-          and burden.has_no_higher_burden(version.protocol, added.protocol)
+        every added in before.versions.size..@versions.size {
+          burden.makes_none_heavier(version.protocol, @versions[added].protocol)
+            and burden.has_no_higher_burden(version.protocol, @versions[added].protocol)
+        }
       }
     }
   }
 
-  added.starts_on == today and @baseline == before.baseline and reduces_today and raises_no_date
+  urgent.starts_on == today and @baseline == before.baseline and reduces_today and raises_no_date
 }
 
 // Each date has the pay and recruitment that it had before.
@@ -316,12 +385,20 @@ pub fn History.ratify(edit self, number: Size) {
 }
 
 pub spec fn History.adds_one_to(self, before: History) -> Bool {
-  @versions.size == before.versions.size + 1
+  @adds_to(before) and @versions.size == before.versions.size + 1
+}
+
+pub spec fn History.adds_to(self, before: History) -> Bool {
+  @versions.size > before.versions.size
     and every at, version in before.versions { identical(@versions[at], version) }
 }
 
 // With the claims above, this shows that a day that's over never gets another version.
 pub proof fn earlier_dates_keep_their_version(before: History, after: History, date: Date) {
-  require after.adds_one_to(before), date < after.versions[before.versions.size].starts_on
+  require after.adds_to(before)
+  require every at in before.versions.size..after.versions.size {
+    date < after.versions[at].starts_on
+  }
+
   claim after.governing(date) == before.governing(date)
 }

@@ -84,20 +84,67 @@ test "an urgent change is compared with the version that governs today, and not 
   expect history.apply_urgent(later, 3, march(3)) fails :urgent_cannot_wait
 }
 
-test "a version that was waiting doesn't undo an urgent change" {
+test "a version that was waiting doesn't undo an urgent change, and keeps its pay" {
+  var history = begun()
+  waiting = edited(driving_for(110), it => it.payment.base_cents = 5_500)
+  history.approve(Proposal { ..on(1, waiting), not_before: march(20) }, 2, :chair, march(2))
+  history.apply_urgent(on(1, driving_for(90)), 3, march(3))
+  expect [2, 3, 19, 20].map(day => history.governing(march(day)) else 0) == [1, 3, 3, 4]
+  expect [1, 2, 3, 4].map(number => history.is_displaced(number)) == [false, true, false, false]
+  expect history.version(4).protocol.value
+    == edited(driving_for(90), it => it.payment.base_cents = 5_500)
+}
+
+test "a later approval merges into a carried version, and waits for it" {
   var history = begun()
   history.approve(Proposal { ..on(1, paying(5_500)), not_before: march(20) }, 2, :chair, march(2))
   history.apply_urgent(on(1, driving_for(90)), 3, march(3))
-  expect [2, 3, 20].map(day => history.governing(march(day)) else 0) == [1, 3, 3]
-  expect [1, 2, 3].map(number => history.is_displaced(number)) == [false, true, false]
 
+  rival = on(3, edited(driving_for(90), it => it.payment.base_cents = 5_100))
+  expect history.conflicts(rival) == [Conflict { field: :base_cents, version: 4 }]
+
+  history.approve(on(3, driving_for(95)), 4, :chair, march(3))
+  expect [19, 20].map(day => history.governing(march(day)) else 0) == [3, 5]
+  expect history.version(5).protocol.value
+    == edited(driving_for(95), it => it.payment.base_cents = 5_500)
+}
+
+test "a change of pay that was undone before it could start is neither carried nor displaced" {
+  var history = begun()
+  history.approve(on(1, paying(5_500)), 2, :chair, march(2))
+  history.approve(on(2, sample()), 3, :chair, march(2))
+  history.apply_urgent(on(1, driving_for(90)), 4, march(2))
+  expect history.latest() == 4 and not history.is_displaced(2) and not history.is_displaced(3)
+}
+
+test "a waiting change to a distraction is displaced" {
+  var history = begun()
   history.approve(
-    on(3, edited(driving_for(90), it => it.payment.base_cents = 5_500)),
-    4,
+    on(1, sample_with(it => it.distractions["texting"].minutes = 21)),
+    2,
     :chair,
-    march(3),
+    march(2),
   )
-  expect history.governing(march(4)) == 4
+  history.apply_urgent(on(1, driving_for(90)), 3, march(2))
+  expect history.latest() == 3 and history.is_displaced(2)
+}
+
+test "a change of pay that an earlier release displaced stays so, and isn't carried later" {
+  var history = begun()
+  history.approve(Proposal { ..on(1, paying(5_500)), not_before: march(20) }, 2, :chair, march(2))
+  protocol = Frozen.of(driving_for(90))
+  history.versions.push(Version {
+    protocol,
+    starts_on: march(3),
+    basis: :urgent,
+    baseline: 1,
+    amendment: 3,
+  })
+
+  expect history.is_displaced(2)
+
+  history.apply_urgent(on(3, driving_for(85)), 4, march(4))
+  expect history.latest() == 4 and history.is_displaced(2)
 }
 
 test "an urgent cut leaves no more room for increases" {

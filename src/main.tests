@@ -346,10 +346,10 @@ test "an approval, a withdrawal and an urgent cut that race leave the cut in for
     }))
 
     expect codes == [200, 409, 201] or codes == [409, 200, 201]
-    (status, cut) = if codes[0] == 200 { ("displaced", 3) } else { ("withdrawn", 2) }
+    (status, cut, next) = if codes[0] == 200 { ("approved", 3, 4) } else { ("withdrawn", 2, 2) }
     expect lab.amendment(2).text_at("status") == status
     expect lab.amendment(3).int_at("version") == cut
-    expect [1, 2].map(day => lab.governing(day)) == [cut, cut]
+    expect [1, 2].map(day => lab.governing(day)) == [cut, next]
   })
 }
 
@@ -403,7 +403,7 @@ test "an urgent reduction governs at once, displaces what was waiting, and is th
     with scenarios {
   with_server(() => {
     lab = running_lab()
-    _ = lab.send(lab.ann, Draft { based_on: 1, protocol: paying(5_500), not_before: march(20) })
+    _ = lab.send(lab.ann, Draft { based_on: 1, protocol: driving_for(110), not_before: march(20) })
     _ = lab.vote(lab.cy, 2, 1)
     move_clock(24h)
     expect is_refused(lab.file_urgent(1, driving_for(101)), 409, "not_a_reduction")

@@ -53,9 +53,9 @@ pub fn file(edit history: History, take filing: Filing) -> Amendment {
   spec filed = old filing
   claim if succeeds { identical(result, Amendment { filing: filed }) }
   claim if succeeds and filed.is_urgent {
-    history.adds_one_to(old history)
+    history.adds_urgent_to(old history, filed.proposal, filed.number)
       and history.adds_reduction_to(old history, time.date(filed.at))
-      and history.ends_with_urgent(filed.proposal, filed.number)
+      and history.keeps_terms_of(old history)
   } else {
     identical(history, old history)
   }

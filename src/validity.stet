@@ -6,6 +6,7 @@ spec fn State.is_valid(self) -> Bool {
   @has_one_chair_at_most()
     and @versions_have_amendments()
     and @amendments_have_versions()
+    and @baselines_are_not_carried()
     and @signings_have_versions()
 }
 
@@ -19,15 +20,22 @@ spec fn State.has_one_chair_at_most(self) -> Bool {
   }
 }
 
-// Each version comes from an amendment of its own, which was approved or is urgent.
+// Each version comes from an amendment that was approved or is urgent. It's that amendment's first,
+// unless an urgent one carried it.
 spec fn State.versions_have_amendments(self) -> Bool {
   every id: Text {
     if @studies.row(id) is some(study) {
       every at, version in study.history.versions {
         @amendments.row((id, version.amendment)) is some(amendment)
           and took_effect(amendment)
-          and every earlier in 0..at {
-            study.history.versions[earlier].amendment != version.amendment
+          and if version.basis is :carried {
+            amendment.filing.is_urgent and any earlier in 0..at {
+              study.history.versions[earlier].amendment == version.amendment
+            }
+          } else {
+            every earlier in 0..at {
+              study.history.versions[earlier].amendment != version.amendment
+            }
           }
       }
     }
@@ -43,6 +51,14 @@ spec fn State.amendments_have_versions(self) -> Bool {
         and if took_effect(amendment) {
           any version in study.history.versions { version.amendment == key.1 }
         }
+    }
+  }
+}
+
+spec fn State.baselines_are_not_carried(self) -> Bool {
+  every id: Text {
+    if @studies.row(id) is some(study) {
+      study.history.versions.get(study.history.baseline - 1)?.basis is not some(:carried)
     }
   }
 }
