@@ -1,6 +1,6 @@
 // Checks the built server, for what a simulation can't show: real sockets and files, and speed. It
 // fills one study to its quotas with the largest protocol, and reads it back after a kill. Then it
-// fills a small store, and halts a study there.
+// fills a small store, and halts studies there.
 //
 // It runs in an empty folder, with the program's path in PROGRAM, a free port in PORT, and its
 // address in URL.
@@ -8,6 +8,7 @@ import exec
 import json { Json }
 import settings
 import tasks
+import time
 import unix
 import web
 import ../src/protocol { Block, Distraction, Name, Payment, Protocol, Recruitment }
@@ -74,7 +75,13 @@ fn largest_protocol(base_cents: Int, last_drive_minutes: Int) -> Protocol {
   }
 }
 
-data Draft is Json { summary: Text, based_on: Int, protocol: Protocol, urgent: Bool }
+data Draft is Json {
+  summary: Text,
+  based_on: Int,
+  protocol: Protocol,
+  urgent: Bool,
+  not_before: time.Date? = none,
+}
 
 fn file(ann: web.Client, id: Str, based_on: Int, protocol: Protocol, urgent: Bool = false) {
   draft = Draft { summary: "a".repeat(2_000), based_on, protocol, urgent }
@@ -162,26 +169,47 @@ fn fill_store(ann: web.Client, ids: [Text]) {
   panic("the store never filled")
 }
 
+fn recruiting_anyone(base_cents: Int) -> Protocol {
+  var study = largest_protocol(base_cents, 1_440)
+  study.recruitment.vulnerable_groups.clear()
+  study.recruitment.channels.clear()
+  study
+}
+
+// Adds a study that runs `recruiting_anyone(1)`, and has the board approve each of `waiting` from
+// that many days ahead. Returns its id.
+fn study_with(ann: web.Client, board: [web.Client], waiting: [(Int, Protocol)]) -> Text {
+  id = add_study(ann)
+  for based_on, (days, protocol) in [(0, recruiting_anyone(1))] + waiting {
+    not_before = time.date(Clock.now()).plus_days(days)
+    draft = Draft { summary: "a", based_on, protocol, urgent: false, not_before }
+    _ = send(ann, "POST", "/studies/{id}/amendments", json.encode(draft))
+    for voter in board { approve(voter, id, based_on + 1, based_on) }
+  }
+
+  id
+}
+
 fn check_halt_in_full_store() {
   server = start([
     exec.EnvVar { name: "DATA", value: "small" },
     exec.EnvVar { name: "STET_MEMORY", value: "128M" },
   ])
 
+  // These start in two days or more, so it doesn't matter if midnight passes.
   (ann, cy, di) = hire_lab()
-  id = add_study(ann)
-  var running = largest_protocol(1, 1_440)
-  running.recruitment.vulnerable_groups.clear()
-  running.recruitment.channels.clear()
-  file(ann, id, 0, running)
-  for voter in [cy, di] { approve(voter, id, 1, 0) }
-
+  board = [cy, di]
+  raises = List.filled_by(3, i => (2 + i, recruiting_anyone(100 * (i + 1))))
+  ids = [study_with(ann, board, []), study_with(ann, board, raises)]
   fill_store(ann, List.filled_by(20, _ => add_study(ann)))
 
   // The store's reserve only takes a change that adds little, so this is short.
-  protocol = Protocol { ..running, sessions: Map(), distractions: Map() }
-  halt = Draft { summary: "Stop", based_on: 1, protocol, urgent: true }
-  _ = send(ann, "POST", "/studies/{id}/amendments", json.encode(halt))
+  protocol = Protocol { ..recruiting_anyone(1), sessions: Map(), distractions: Map() }
+  halt = Draft { summary: "a".repeat(500), based_on: 1, protocol, urgent: true }
+  for id in ids {
+    _ = send(ann, "POST", "/studies/{id}/amendments", json.encode(halt))
+  }
+
   _ = exec.stop(server, :kill, 0s)
 }
 
