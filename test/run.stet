@@ -159,6 +159,7 @@ fn fill_store(ann: web.Client, ids: [Text]) {
       match ann.send("/studies/{id}/amendments", request).status() {
         some(201) => refused = 0
         some(507) => refused += 1
+        some(409) => break  // It has reached its quota.
         else => panic("a filing was neither saved nor refused for lack of room")
       }
 
@@ -190,23 +191,43 @@ fn study_with(ann: web.Client, board: [web.Client], waiting: [(Int, Protocol)]) 
   id
 }
 
+// Whatever is waiting: nothing, a few changes or many, on one date or on as many as there can be,
+// and with the least recruitment or the most. Each is large enough to go to the board, and starts
+// in two days or more, so it doesn't matter if midnight passes.
+fn waiting_cases() -> List<List<(Int, Protocol)>> {
+  var cases = List<List<(Int, Protocol)>>()
+  for (count, days_apart) in [(0, 0), (1, 0), (3, 1), (20, 0), (20, 1), (100, 0), (365, 1)] {
+    for study in [recruiting_anyone(1), largest_protocol(1, 1_440)] {
+      cases.push(List.filled_by(count, i => {
+        payment = Payment { ..study.payment, base_cents: if i % 2 == 0 { 100 } else { 200 } }
+        (2 + i * days_apart, Protocol { ..without_sessions(study), payment })
+      }))
+    }
+  }
+
+  cases
+}
+
+fn without_sessions(study: Protocol) -> Protocol {
+  Protocol { ..study, sessions: Map(), distractions: Map() }
+}
+
 fn check_halt_in_full_store() {
   server = start([
     exec.EnvVar { name: "DATA", value: "small" },
     exec.EnvVar { name: "STET_MEMORY", value: "128M" },
   ])
 
-  // These start in two days or more, so it doesn't matter if midnight passes.
   (ann, cy, di) = hire_lab()
   board = [cy, di]
-  raises = List.filled_by(3, i => (2 + i, recruiting_anyone(100 * (i + 1))))
-  ids = [study_with(ann, board, []), study_with(ann, board, raises)]
-  fill_store(ann, List.filled_by(20, _ => add_study(ann)))
+  ids = waiting_cases().map(waiting => study_with(ann, board, waiting))
+  spare = List.filled_by(20, _ => add_study(ann))
 
   // The store's reserve only takes a change that adds little, so this is short.
-  protocol = Protocol { ..recruiting_anyone(1), sessions: Map(), distractions: Map() }
+  protocol = without_sessions(recruiting_anyone(1))
   halt = Draft { summary: "a".repeat(500), based_on: 1, protocol, urgent: true }
   for id in ids {
+    fill_store(ann, spare)  // again, in case the last halt freed some memory
     _ = send(ann, "POST", "/studies/{id}/amendments", json.encode(halt))
   }
 
