@@ -43,4 +43,4 @@ SPEC.md leaves these open. Each is followed by what the service does until the o
 - There are three consent forms: `sessions`, `distractions` and `payment`. Any change to what one describes, even a reduction, needs it signed again, unless the participant has signed those same terms before. A study with no distractions needs no form for them, and recruitment has none.
 - Consent can be recorded for any version, including one that hasn't started. A participant's departure is final. Enrollment isn't checked against the protocol's number of participants.
 - Names of sessions, distractions, groups and channels, and participants' codes, are 1 to 40 of a-z, 0-9, _ and -.
-- Quotas: 10,000 studies; 1,000 amendments and 10,000 participants in a study; 100 signings for a participant; 20 each of sessions, distractions, groups and channels; and 40 blocks of up to a day in a session. Withdrawn amendments count. An urgent change that removes every session is taken even past the quota. It's taken when the store's memory is full too, if the request is short: a summary of 500 bytes fits, and one of 2,000 doesn't.
+- Quotas: 10,000 studies; 1,000 amendments and 10,000 participants in a study; 100 signings for a participant; 20 each of sessions, distractions, groups and channels; and 40 blocks of up to a day in a session. Withdrawn amendments count. An urgent change that removes every session is taken even past the quota. It's taken when the store's memory is full too, if the request is short: a summary of 500 bytes fits, and one of 2,000 may not. Room is kept for the versions that it has to carry. Saving it also takes some working memory, so give the server at least 512 MB.

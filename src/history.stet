@@ -254,38 +254,44 @@ pub fn History.apply_urgent(edit self, proposal: Proposal, amendment: Size, toda
     }
   }
 
-  @versions.append(@with_carried(proposal.based_on, Version {
+  urgent = Version {
     protocol: Frozen.of(proposal.protocol),
     starts_on: today,
     basis: :urgent,
     baseline: @baseline,
     amendment,
     carries_forward: true,
-  }))
-}
-
-// Returns `urgent`, which replaces the version `current`, and then a version for each later date on
-// which the timeline's pay or recruitment changes.
-fn History.with_carried(self, current: Size, urgent: Version) -> List<Version> {
-  var added: List<Version> = [urgent]
-  for at in current..@versions.size {
-    Version { protocol, starts_on, .. } = @versions[at]
-    if not @is_in_timeline(at + 1) or has_same_terms(added[added.size - 1].protocol, protocol) {
-      continue
-    }
-
-    Protocol { sessions, distractions, .. } = urgent.protocol.value
-    added.push(Version {
-      protocol: Frozen.of(Protocol { ..protocol.value, sessions, distractions }),
-      starts_on,
-      basis: :carried,
-      baseline: urgent.baseline,
-      amendment: urgent.amendment,
-      carries_forward: false,
-    })
   }
 
-  added
+  carried = @new_terms_after(proposal.based_on).map(waiting => urgent.carrying(waiting))
+  @versions.push(urgent)
+  @versions.append(carried)
+}
+
+// The versions after `current` at which the timeline's pay or recruitment changes, by date.
+pub fn History.new_terms_after(self, current: Size) -> List<Version> {
+  var found = List<Version>()
+  running = @versions.get(current - 1) else return []
+  for at in current..@versions.size {
+    previous = found.last() else running
+    if @is_in_timeline(at + 1) and not has_same_terms(previous.protocol, @versions[at].protocol) {
+      found.push(@versions[at])
+    }
+  }
+
+  found
+}
+
+// This urgent version, with the pay, the recruitment and the start of `waiting`.
+fn Version.carrying(self, waiting: Version) -> Version {
+  Protocol { payment, recruitment, .. } = waiting.protocol.value
+  Version {
+    ..self,
+    protocol: Frozen.of(Protocol { ..@protocol.value, payment, recruitment }),
+    starts_on: waiting.starts_on,
+    basis: :carried,
+    carries_forward: false,
+  }
 }
 
 fn has_same_terms(a: Protocol, b: Protocol) -> Bool {

@@ -17,7 +17,37 @@ pub type Role = outsider | researcher | reviewer | chair
 pub data Person { name: Text, role: Role }
 
 pub type Title = Text where not it.is_blank() and it.size <= 200, "must have 1 to 200 bytes"
-pub data Study { title: Title, history: History }
+
+// A full store only takes a halt that adds little, however many versions it has to carry. So
+// `room_for_halt` is padding that takes up at least as much as those would, until a halt frees it.
+pub data Study { title: Title, history: History, room_for_halt: Frozen<List<u8>>? = none }
+
+pub Study is store.Row {
+  version = 2
+
+  // This can't know the date, so it makes room for a halt of the first version.
+  fn upgrade(take old: StudyV1) -> Study {
+    Study { room_for_halt: room_to_halt(old.history, 1), title: old.title, history: old.history }
+  }
+}
+
+data StudyV1 { title: Title, history: History }
+pub StudyV1 is store.Row
+
+// The sizes are in bytes of memory, and test/run.stet checks that they're enough. The last term is
+// for the list of versions, which may move to a larger block.
+fn room_to_halt(history: History, current: Size) -> Frozen<List<u8>> {
+  carried = history.new_terms_after(current).sum(version => {
+    recruitment = version.protocol.recruitment
+    1_000 + 128 * (recruitment.vulnerable_groups.size + recruitment.channels.size)
+  })
+
+  Frozen.of(List.filled(carried + 32 * history.latest(), u8(0)))
+}
+
+fn Study.make_room(edit self, now: Moment) {
+  @room_for_halt = room_to_halt(@history, @history.governing(time.date(now)) else 1)
+}
 
 // A study's id, and the amendment's number in that study.
 pub type AmendmentKey = (Text, Int)
@@ -243,8 +273,13 @@ pub fn State.file(
   var study = error.found(@studies.get(id))
   number = @amendments.count_under(id) + 1
   filing = Filing { number, author: tx.user_id, at: tx.now, summary, proposal, is_urgent }
+  is_halt = filing.is_halt()
   @amendments.insert((id, number), review.file(edit study.history, filing))
-  if is_urgent { @studies.put(id, study) }
+  if is_urgent {
+    if is_halt { study.room_for_halt = none } else { study.make_room(tx.now) }
+    @studies.put(id, study)
+  }
+
   number
 }
 
@@ -270,7 +305,10 @@ pub fn State.vote(edit self, tx: Tx, id: Str, number: Int, vote: Vote) {
   @amendments.put((id, number), amendment)
 
   // A study's row has all of its versions, so it's only written by the deciding vote.
-  if amendment.closing is not none { @studies.put(id, study) }
+  if amendment.closing is not none {
+    study.make_room(tx.now)
+    @studies.put(id, study)
+  }
 }
 
 // A claim can't call a function that edits its arguments, so it calls these.

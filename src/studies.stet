@@ -15,7 +15,7 @@ data NewStudy is Json { title: Title }
 data StudyReply is Json { id: Text, title: Text, latest_version: Int, baseline_version: Int }
 
 fn study_reply(id: Str, study: Study) -> StudyReply {
-  Study { title, history } = study
+  Study { title, history, .. } = study
   StudyReply { id, title, latest_version: history.latest(), baseline_version: history.baseline }
 }
 

@@ -196,7 +196,7 @@ fn study_with(ann: web.Client, board: [web.Client], waiting: [(Int, Protocol)]) 
 // in two days or more, so it doesn't matter if midnight passes.
 fn waiting_cases() -> List<List<(Int, Protocol)>> {
   var cases = List<List<(Int, Protocol)>>()
-  for (count, days_apart) in [(0, 0), (1, 0), (3, 1), (20, 0), (20, 1), (100, 0), (365, 1)] {
+  for (count, days_apart) in [(0, 0), (1, 0), (3, 1), (20, 0), (20, 1), (127, 0), (365, 1)] {
     for study in [recruiting_anyone(1), largest_protocol(1, 1_440)] {
       cases.push(List.filled_by(count, i => {
         payment = Payment { ..study.payment, base_cents: if i % 2 == 0 { 100 } else { 200 } }
@@ -215,13 +215,13 @@ fn without_sessions(study: Protocol) -> Protocol {
 fn check_halt_in_full_store() {
   server = start([
     exec.EnvVar { name: "DATA", value: "small" },
-    exec.EnvVar { name: "STET_MEMORY", value: "128M" },
+    exec.EnvVar { name: "STET_MEMORY", value: "512M" },
   ])
 
   (ann, cy, di) = hire_lab()
   board = [cy, di]
   ids = waiting_cases().map(waiting => study_with(ann, board, waiting))
-  spare = List.filled_by(20, _ => add_study(ann))
+  spare = List.filled_by(40, _ => add_study(ann))
 
   // The store's reserve only takes a change that adds little, so this is short.
   protocol = without_sessions(recruiting_anyone(1))
