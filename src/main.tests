@@ -8,7 +8,7 @@ import server/scenarios { Reply, TestClient, anonymous, as_user, move_clock, pow
 import server/two_worlds
 import ./protocol { Protocol }
 import ./samples {
-  driving_for, edited, halted, march, night_study, on_day, paying, sample, sample_with,
+  drive, driving_for, edited, halted, march, night_study, on_day, paying, sample, sample_with,
   without_sessions,
 }
 
@@ -476,6 +476,7 @@ test "an urgent cut carries forward the pay and recruitment that the board appro
 
     for voter in [lab.di, lab.ed] { _ = lab.vote(voter, 3, 1) }
     expect lab.status(3) == "approved" and lab.ann.get(lab.study).int_at("baseline_version") == 3
+    expect lab.file(4, night_study(49, cents: 6_001)).text_at("status") == "awaiting_board"
   })
 }
 
@@ -506,6 +507,85 @@ test "a cut carries each change of pay to its date, and so does a halt after it"
     _ = lab.vote(lab.cy, 5, 1)
     expect [2, 3, 4, 5].map(number => lab.status(number))
       == ["approved", "displaced", "approved", "approved"]
+  })
+}
+
+test "once a cut has come before the board's version, the board takes the next amendment"
+    with scenarios {
+  with_server(() => {
+    lab = running_lab(night_study())
+    _ = lab.decide(night_study(100, 30, 100), [lab.di, lab.ed], day: 150)
+    _ = lab.file_urgent(1, night_study(49))
+    for voter in [lab.di, lab.ed] { _ = lab.vote(voter, 3, 1, "reject") }
+    expect lab.status(3) == "rejected" and lab.ann.get(lab.study).int_at("latest_version") == 3
+
+    expect lab.file(3, night_study(107, 30, 108)).text_at("status") == "awaiting_board"
+    expect lab.vote(lab.cy, 4, 3).text_at("status") == "awaiting_board"
+    expect lab.vote(lab.di, 4, 3).text_at("status") == "approved"
+    expect lab.file(4, night_study(107, 30, 108, 6_100)).text_at("status") == "awaiting_chair"
+  })
+}
+
+test "the chair can't undo a cut that the board has yet to review" with scenarios {
+  with_server(() => {
+    lab = running_lab(night_study())
+    expect lab.file(1, night_study(cents: 6_100)).text_at("status") == "awaiting_chair"
+    cut = lab.file_urgent(1, edited(night_study(), it => it.sessions["night"] = [drive(50)]))
+    expect cut.text_at("status") == "awaiting_board"
+    expect lab.file(2, night_study()).text_at("status") == "awaiting_board"
+    expect lab.vote(lab.cy, 4, 2).text_at("status") == "awaiting_board"
+
+    // Another study's amendment isn't held up.
+    other = Lab {
+      ..lab,
+      study: "/studies/{lab.bo.post("/studies", `{"title":"Fatigue"}`).text_at("id")}",
+    }
+
+    _ = other.decide(sample(), [lab.di, lab.ed])
+    _ = other.file(1, paying(5_100))
+    expect statuses(lab.cy.get("/agenda"))
+      == ["awaiting_board", "awaiting_board", "awaiting_board", "awaiting_chair"]
+    expect statuses(lab.cy.get("{lab.study}/amendments"))
+      == ["approved", "awaiting_board", "awaiting_board", "awaiting_board"]
+
+    for voter in [lab.di, lab.ed] { _ = lab.vote(voter, 3, 1, "reject") }
+    expect [2, 4].map(number => lab.status(number)) == ["awaiting_chair", "awaiting_chair"]
+  })
+}
+
+test "a field that the board rejected a change to is the board's, until it approves one"
+    with scenarios {
+  with_server(() => {
+    lab = running_lab(night_study())
+    _ = lab.decide(night_study(cents: 5_000), [lab.cy], "refer")
+    for voter in [lab.di, lab.ed] { _ = lab.vote(voter, 2, 1, "reject") }
+
+    expect lab.file(1, night_study(cents: 5_001)).text_at("status") == "awaiting_board"
+    larger = edited(night_study(), it => it.recruitment.participants = 44)
+    expect lab.file(1, larger).text_at("status") == "awaiting_chair"
+
+    for voter in [lab.di, lab.ed] { _ = lab.vote(voter, 3, 1) }
+    expect lab.status(3) == "approved"
+    expect lab.file(2, night_study(cents: 5_100)).text_at("status") == "awaiting_chair"
+  })
+}
+
+test "of the board's rejection and the chair's approval that race, only one decides"
+    with scenarios {
+  with_server(() => {
+    lab = running_lab()
+    for cents in [1_000, 4_900] { _ = lab.file(1, paying(cents)) }
+    _ = lab.vote(lab.di, 2, 1, "reject")
+    _ = simulate(only: [], () => tasks.map_index(2, i => {
+      if i == 0 {
+        lab.vote(lab.ed, 2, 1, "reject").status()
+      } else {
+        lab.vote(lab.cy, 3, 1).status()
+      }
+    }))
+
+    found = [2, 3].map(number => lab.status(number))
+    expect found == ["rejected", "awaiting_board"] or found == ["conflict", "approved"]
   })
 }
 
