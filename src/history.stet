@@ -116,12 +116,37 @@ pub fn History.is_displaced(self, number: Size) -> Bool {
   not urgent.carries_forward or was.sessions != now.sessions or was.distractions != now.distractions
 }
 
+// An urgent change came before the last version that the board approved could start.
+pub spec fn History.has_overtaken_board(self) -> Bool {
+  any at, approved in @versions {
+    approved.basis is :board
+      and every newer in at + 1..@versions.size { @versions[newer].basis is not :board }
+      and any newer in at + 1..@versions.size {
+        @versions[newer].basis is :urgent and @versions[newer].starts_on < approved.starts_on
+      }
+  }
+}
+
 // ## Merging
 
 // A first proposal has no changes to list, since all of it is new.
 pub fn History.changes_in(self, proposal: Proposal) -> List<Field> {
   if proposal.based_on == 0 { return [] }
   merge.changed_fields(@version(proposal.based_on).protocol, proposal.protocol)
+}
+
+pub spec fn History.is_changed_by(self, field: Field, proposal: Proposal) -> Bool {
+  @versions.get(proposal.based_on - 1) is some(base)
+    and merge.differs(base.protocol, proposal.protocol, field)
+}
+
+// The board approved a version after `number` that changed the field.
+pub spec fn History.board_changed_after(self, number: Int, field: Field) -> Bool {
+  any at in 1..@versions.size {
+    at >= number
+      and @versions[at].basis is :board
+      and merge.differs(@versions[at - 1].protocol, @versions[at].protocol, field)
+  }
 }
 
 // `version` is the first to have changed the field.

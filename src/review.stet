@@ -2,6 +2,7 @@
 import time
 import server/store
 import ./history { History, Proposal, Route }
+import ./merge { Field }
 import ./protocol { Protocol }
 import ./refusal { Refusal }
 
@@ -316,6 +317,23 @@ pub spec fn Amendment.is_for_chair(self, history: History, board: Board) -> Bool
   }
 
   is_small and not @is_referred and board.chair is some(chair) and chair != @filing.author
+}
+
+// Whether this keeps an ordinary amendment in its study from the chair: it's an urgent change that
+// awaits the board, or the board rejected it and has approved no change to a shared field since.
+pub spec fn Amendment.holds_back(self, proposal: Proposal, history: History, board: Board) -> Bool {
+  if @filing.is_urgent {
+    return @closing is none and not @is_for_chair(history, board)
+  }
+
+  @closing is some(closing)
+    and closing.outcome is :rejected(:board)
+    and @votes.get(closing.by) is some(deciding)
+    and any field: Field {
+      history.is_changed_by(field, @filing.proposal)
+        and history.is_changed_by(field, proposal)
+        and not history.board_changed_after(deciding.onto, field)
+    }
 }
 
 // This urgent change's version is within the limits of the baseline of the day that it was filed.

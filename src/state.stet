@@ -74,6 +74,8 @@ pub type State {
 
 pub State is store.Tables
 
+pub fn State.new() -> State { State {} }
+
 pub const database = saved_state.Database<State>.new()
 
 // The role of the ethics office's account in server/members.
@@ -300,6 +302,14 @@ pub fn State.vote(edit self, tx: Tx, id: Str, number: Int, vote: Vote) {
     fails
   }
 
+  // The chair alone neither overturns the board nor gets ahead of it.
+  claim if succeeds
+      and @amendments.row((id, number)) is some(voted)
+      and voted.closing?.outcome is some(:approved(:chair) | :rejected(:chair))
+      and not voted.filing.is_urgent {
+    not (old self).keeps_for_board(id, voted.filing.proposal)
+  }
+
   var study = error.found(@studies.get(id)), amendment = error.found(@amendments.get((id, number)))
   amendment.vote(edit study.history, @board(), tx.user_id, vote)
   @amendments.put((id, number), amendment)
@@ -308,6 +318,15 @@ pub fn State.vote(edit self, tx: Tx, id: Str, number: Int, vote: Vote) {
   if amendment.closing is not none {
     study.make_room(tx.now)
     @studies.put(id, study)
+  }
+}
+
+// Whether an ordinary amendment to this study has to go to the board, however small it is.
+spec fn State.keeps_for_board(self, id: Str, proposal: Proposal) -> Bool {
+  study = @studies.row(id) else return false
+  study.history.has_overtaken_board() or any number: Int {
+    @amendments.row((id, number)) is some(other)
+      and other.holds_back(proposal, study.history, @board())
   }
 }
 
