@@ -9,9 +9,6 @@ SPEC.md leaves these open. Each is followed by what the service does until the o
 - **What is a quorum?** More than half of the board, counting the chair, and at least two people. That many have to approve.
 - **What if the review after an urgent change rejects it?** The rejection is recorded, and the lighter version goes on governing until an amendment replaces it. Going back by itself would raise the burden, perhaps to a version that nobody has seen.
 - **Does a version that the board saw and rejected count as the last one it saw?** No. Only one that it approved becomes the baseline.
-- **Is a displaced version still the last one that the board saw?** Yes. If the board approves 200 minutes from June, and an urgent cut from 100 to 99 displaces that, the chair alone may approve 215 from tomorrow. The alternative is to send everything to the board until it has approved another version.
-- **What if the board approves an urgent cut after the chair has undone it?** The cut becomes the baseline, and the chair's version stays, though it may be past a limit from there. The alternative is to keep amendments from the chair while a cut awaits the board.
-- **May the chair approve what the board rejected, if it's filed again?** Yes, if it's within the limits. A referral belongs to one amendment.
 - **Should a version with a distant `not_before` hold up later ones?** It does, for up to 366 days, even if they're the board's and to other fields. Only an urgent change gets ahead of it.
 - **Is consent on a past date an audit?** No. `on` picks the version, and all signings and any departure count, even if they were recorded after that date.
 - **Whose date is it?** Dates are in UTC.
@@ -26,6 +23,7 @@ SPEC.md leaves these open. Each is followed by what the service does until the o
 7. Only people whom the ethics office has let in see or change a study.
 8. Each approved or urgent amendment has exactly one version, apart from those that an urgent one carried, and no other amendment has any.
 9. The chair alone never decides an amendment that was referred to the board, or closes the review of an urgent change that's past a limit, however small the board is.
+10. The chair alone never decides an ordinary amendment that one of README.md's three holds sends to the board.
 
 ## Other rules
 - The service is for one research group and one board. Someone has one role, and the office is trusted to give them out, even to itself. Appointing a chair makes the last one a reviewer. Accounts can't be deleted, since the record refers to them.
@@ -33,6 +31,8 @@ SPEC.md leaves these open. Each is followed by what the service does until the o
 - A field conflicts even if both amendments gave it the same value, or it has been changed back. An amendment can't be edited: withdraw it, and file another on the latest version. Any researcher may withdraw one.
 - A protocol is refused if `min_age` is above `max_age`, or a distraction lasts longer than all of the driving. It may have no sessions, which halts the study.
 - An open amendment's route is worked out again whenever it's read or voted on. It goes to the board if there's no chair, the chair wrote it, or the chair has referred it.
+- A hold applies to stored studies too, and to amendments that were filed before it began. An amendment that the board approves under a hold becomes the baseline, like any other. The chair's own rejection holds nothing, and nor does the board's rejection of an urgent change or of a first proposal.
+- A displaced version that the board approved stays the baseline. If the board approves an urgent cut late, the cut becomes the baseline unless a newer version is. Any version that the chair has approved since stays, though it may be past a limit from there.
 - A vote lapses when another version comes first, and doesn't count while its voter is off the board. A voter may vote again until the amendment is decided, and only their latest vote is kept.
 - The board has rejected an amendment once so many are against it that the rest are no quorum, and at least two have approved or rejected it. An author who has joined the board counts toward its size, but isn't one of the rest. Only a vote decides an amendment, and a change of roles doesn't.
 - A first version starts on the day that it's approved, and a later one the next day. It also waits for its `not_before`, which is at most 366 days from filing, and for the version before it. Of two that start on one day, the newer governs all of it.

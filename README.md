@@ -81,6 +81,11 @@ The *baseline* is the last version that the full board approved. The chair may a
 | Maximum age | 10% |
 | Minimum age, a new or more intense distraction, or a new vulnerable group | any change |
 
+An *ordinary* amendment is one that isn't urgent. Three *holds* send it to the board, however small it is:
+- while an urgent change in its study is `awaiting_board`;
+- once an urgent change has come before a version that the board approved could start, until the board next approves an ordinary amendment in that study;
+- if it shares a changed field with an ordinary amendment that the board rejected, until the board approves an ordinary amendment to that field.
+
 An `urgent` change governs from today, and is reviewed afterward by the same limits. It has to lighten or remove a session or a distraction, make none heavier, and leave pay and recruitment alone. It drops the changes to sessions and distractions that are waiting to start, so none may be heavier than in any later period of the timeline either. Waiting changes to pay and recruitment keep their dates: on each one a version starts whose `basis` is `carried`, with the urgent change's sessions and distractions. Those need no vote, and never become the baseline.
 
 NOTES.md has the finer rules and the open questions.

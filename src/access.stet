@@ -86,6 +86,14 @@ pub fn State.all_people(self, caller: http.SignedIn<Text>) -> Rows<Text, Person>
 pub fn State.all_studies(self, _viewer: Viewer) -> Rows<Text, Study> { @studies.all() }
 pub fn State.study(self, _viewer: Viewer, id: Str) -> Study { error.found(@studies.get(id)) }
 
+// What a study's amendments are routed by.
+pub data Routing { history: History, board: Board, holds: Holds }
+
+pub fn State.routing(self, viewer: Viewer, id: Str) -> Routing {
+  history = @study(viewer, id).history
+  Routing { holds: @holds(id, history), board: @board(), history }
+}
+
 pub fn State.amendments_of(self, _viewer: Viewer, id: Str) -> Rows<AmendmentKey, Amendment> {
   from self
 

@@ -8,7 +8,7 @@ import ./history { History, Proposal, Route }
 import ./merge
 import ./protocol { Protocol }
 import ./review { Amendment, Board, Closing, Decision, Filing, Standing, Vote }
-import ./state { State, Viewer }
+import ./state { Routing, State, Viewer }
 
 pub type Status =
   | awaiting_chair
@@ -20,11 +20,13 @@ pub type Status =
   | rejected
   | withdrawn
 
-fn status_of(amendment: Amendment, history: History, board: Board) -> Status {
+fn status_of(amendment: Amendment, routing: Routing) -> Status {
   claim (result is :awaiting_chair)
-    == (amendment.closing is none and amendment.is_for_chair(history, board))
+    == (amendment.closing is none
+      and amendment.is_for_chair(routing.history, routing.board, routing.holds))
   claim (result is :approved | :displaced) == (amendment.closing?.outcome is some(:approved(_)))
 
+  Routing { history, board, holds } = routing
   if amendment.closing is some(closing) {
     return match closing.outcome {
       :approved(_) => {
@@ -36,11 +38,15 @@ fn status_of(amendment: Amendment, history: History, board: Board) -> Status {
     }
   }
 
-  standing = amendment.standing(history, board) catch refusal {
+  standing = amendment.standing(history) catch refusal {
     return if refusal is :conflict { :conflict } else { :flawed_merge }
   }
 
-  if standing.route is :chair { :awaiting_chair } else { :awaiting_board }
+  if amendment.route(standing, history, board, holds) is :chair {
+    :awaiting_chair
+  } else {
+    :awaiting_board
+  }
 }
 
 // An amendment in a list.
@@ -55,12 +61,12 @@ pub data Listing {
 
 pub Listing is Json
 
-pub fn listing(id: Str, amendment: Amendment, history: History, board: Board) -> Listing {
+pub fn listing(id: Str, amendment: Amendment, routing: Routing) -> Listing {
   Filing { number, summary, at, is_urgent, .. } = amendment.filing
   Listing {
     study: id,
     number,
-    status: status_of(amendment, history, board),
+    status: status_of(amendment, routing),
     urgent: is_urgent,
     summary,
     filed_at: at,
@@ -119,9 +125,7 @@ fn review_reply(amendment: Amendment, history: History, board: Board, today: Dat
   if amendment.closing is not none { return none }
 
   // The amendment's status says why it can't be merged.
-  Standing { protocol, onto, baseline, .. } = amendment.standing(history, board) catch _ {
-    return none
-  }
+  Standing { protocol, onto, baseline } = amendment.standing(history) catch _ { return none }
 
   filing = amendment.filing
   ReviewReply {
@@ -196,13 +200,14 @@ pub fn amendment_reply(
   number: Int,
   today: Date,
 ) -> AmendmentReply {
-  (history, board) = (state.study(viewer, id).history, state.board())
+  routing = state.routing(viewer, id)
+  Routing { history, board, .. } = routing
   amendment = state.amendment(viewer, id, number)
   filing = amendment.filing
   is_unmerged = amendment.closing is none and not filing.is_urgent
   AmendmentReply {
     number,
-    status: status_of(amendment, history, board),
+    status: status_of(amendment, routing),
     urgent: filing.is_urgent,
     summary: filing.summary,
     author: state.name_of(viewer, filing.author),

@@ -12,7 +12,7 @@ import ./paging { Page, Paging }
 import ./protocol { Flaw, Protocol }
 import ./refusal { Refusal }
 import ./review { Decision, Vote }
-import ./state { database }
+import ./state { database, Routing }
 
 pub fn add_routes(edit router: http.Router<Text>) {
   router.write("POST /studies/:id/amendments", file)
@@ -65,19 +65,18 @@ fn file(caller: SignedIn<Text>, request: Request, id: Str, new: NewAmendment) ->
 fn list(caller: SignedIn<Text>, request: Request, id: Str, paging: Paging) -> Page<Listing> {
   database.read(request, state => {
     viewer = state.viewer(caller.id)
-    (history, board) = (state.study(viewer, id).history, state.board())
-    Page.of(state.amendments_of(viewer, id).page(paging.from, paging.limit, (_, amendment) => {
-      listing(id, amendment, history, board)
-    }))
+    routing = state.routing(viewer, id)
+    Page.of(state.amendments_of(viewer, id)
+      .page(paging.from, paging.limit, (_, amendment) => { listing(id, amendment, routing) }))
   })
 }
 
 fn list_open(caller: SignedIn<Text>, request: Request, paging: Paging) -> Page<Listing> {
   database.read(request, state => {
     viewer = state.viewer(caller.id)
-    board = state.board()
+    var by_study = Map<Text, Routing>()
     Page.of(state.open_amendments(viewer).page(paging.from, paging.limit, ((id, _), amendment) => {
-      listing(id, amendment, state.study(viewer, id).history, board)
+      listing(id, amendment, by_study.get_or_insert_by(id, () => state.routing(viewer, id)))
     }))
   })
 }

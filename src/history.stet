@@ -116,7 +116,14 @@ pub fn History.is_displaced(self, number: Size) -> Bool {
   not urgent.carries_forward or was.sessions != now.sessions or was.distractions != now.distractions
 }
 
-// An urgent change came before the last version that the board approved could start.
+// Whether an urgent change came before the last version that the board approved could start.
+pub fn History.is_board_overtaken(self) -> Bool {
+  claim result == @has_overtaken_board()
+
+  at = @versions.find_last_where(version => version.basis is :board) else return false
+  @overtaken_by(at + 1) is not none
+}
+
 pub spec fn History.has_overtaken_board(self) -> Bool {
   any at, approved in @versions {
     approved.basis is :board
@@ -131,6 +138,8 @@ pub spec fn History.has_overtaken_board(self) -> Bool {
 
 // A first proposal has no changes to list, since all of it is new.
 pub fn History.changes_in(self, proposal: Proposal) -> List<Field> {
+  claim every field: Field { result.has(field) == @is_changed_by(field, proposal) }
+
   if proposal.based_on == 0 { return [] }
   merge.changed_fields(@version(proposal.based_on).protocol, proposal.protocol)
 }
@@ -140,7 +149,19 @@ pub spec fn History.is_changed_by(self, field: Field, proposal: Proposal) -> Boo
     and merge.differs(base.protocol, proposal.protocol, field)
 }
 
-// The board approved a version after `number` that changed the field.
+// Whether the board approved an ordinary amendment to the field after the version `number`. Its
+// version differs from the one before in just the fields that it changed.
+pub fn History.has_board_change_after(self, number: Size, field: Field) -> Bool {
+  claim result == @board_changed_after(number, field)
+
+  for at in max(number, 1)..@versions.size {
+    (was, now) = (@versions[at - 1], @versions[at])
+    if now.basis is :board and merge.differs(was.protocol, now.protocol, field) { return true }
+  }
+
+  false
+}
+
 pub spec fn History.board_changed_after(self, number: Int, field: Field) -> Bool {
   any at in 1..@versions.size {
     at >= number

@@ -549,7 +549,23 @@ test "the chair can't undo a cut that the board has yet to review" with scenario
       == ["approved", "awaiting_board", "awaiting_board", "awaiting_board"]
 
     for voter in [lab.di, lab.ed] { _ = lab.vote(voter, 3, 1, "reject") }
-    expect [2, 4].map(number => lab.status(number)) == ["awaiting_chair", "awaiting_chair"]
+    expect lab.status(4) == "awaiting_chair"
+    expect lab.status(2) == "awaiting_board"  // It merges into the cut, which is past the limits.
+  })
+}
+
+test "an amendment that was filed before a cut is held once the chair refers that cut"
+    with scenarios {
+  with_server(() => {
+    lab = running_lab(night_study())
+    _ = lab.file(1, night_study(cents: 6_100))
+    _ = lab.file_urgent(1, night_study(49))
+    expect lab.status(2) == "awaiting_chair"
+    _ = lab.vote(lab.cy, 3, 1, "refer")
+    expect lab.status(2) == "awaiting_board"
+
+    for voter in [lab.di, lab.ed] { _ = lab.vote(voter, 3, 1) }
+    expect lab.vote(lab.cy, 2, 2).text_at("closed.route") == "chair"
   })
 }
 

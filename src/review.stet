@@ -1,7 +1,8 @@
 // An amendment, from its filing until the chair or the board decides it.
 import time
 import server/store
-import ./history { History, Proposal, Route }
+import ./history { History, Proposal, Route, Version }
+import ./holds { Holds }
 import ./merge { Field }
 import ./protocol { Protocol }
 import ./refusal { Refusal }
@@ -120,19 +121,54 @@ pub fn Amendment.withdraw(edit self, by: Str, at: Moment) {
 
 // Where an open amendment stands. It's worked out afresh each time, since an amendment that was
 // small when it was filed may not be once a parallel one has been approved.
-pub data Standing { protocol: Protocol, onto: Size, baseline: Size, route: Route }
+pub data Standing { protocol: Protocol, onto: Size, baseline: Size }
 
-pub fn Amendment.standing(self, history: History, board: Board) -> Standing {
-  (protocol, onto, baseline) = if @filing.is_urgent {
-    version = history.version(@urgent_version(history))
-    (version.protocol.value, @filing.proposal.based_on, version.baseline)
-  } else {
-    (history.merged(@filing.proposal), history.latest(), history.baseline)
+pub fn Amendment.standing(self, history: History) -> Standing {
+  if @filing.is_urgent {
+    Version { protocol, baseline, .. } = history.version(@urgent_version(history))
+    return Standing { protocol: protocol.value, onto: @filing.proposal.based_on, baseline }
   }
 
-  chair_can_decide = not @is_referred and board.chair is some(chair) and chair != @filing.author
-  route = if chair_can_decide { history.route_for(protocol, baseline) } else { Route.board }
-  Standing { protocol, onto, baseline, route }
+  protocol = history.merged(@filing.proposal)
+  Standing { protocol, onto: history.latest(), baseline: history.baseline }
+}
+
+pub fn Amendment.route(
+  self,
+  standing: Standing,
+  history: History,
+  board: Board,
+  holds: Holds,
+) -> Route {
+  if not @chair_may_decide(board) { return :board }
+  if not @filing.is_urgent and holds.covers(@filing.proposal, history) { return :board }
+  history.route_for(standing.protocol, standing.baseline)
+}
+
+fn Amendment.chair_may_decide(self, board: Board) -> Bool {
+  not @is_referred and board.chair is some(chair) and chair != @filing.author
+}
+
+// Whether this is an urgent change whose later review is open, and is for the board.
+pub fn Amendment.is_cut_awaiting_board(self, history: History, board: Board) -> Bool {
+  claim result == (@filing.is_urgent and @closing is none and not @is_cut_for_chair(history, board))
+
+  if not @filing.is_urgent or @closing is not none { return false }
+  version = history.version(@urgent_version(history))
+  not @chair_may_decide(board) or history.route_for(version.protocol, version.baseline) is :board
+}
+
+// If the board rejected this ordinary amendment, the version that was the latest then. That orders
+// it among the approvals exactly, as the clock might not.
+pub fn Amendment.board_rejected_onto(self) -> Size? {
+  closing = try @closing
+  if @filing.is_urgent or closing.outcome is not :rejected(:board) { return none }
+  (@votes.get(closing.by) else panic("a rejection has its deciding vote")).onto
+}
+
+// Whether this could keep another amendment from the chair, now or later.
+pub fn Amendment.may_hold_back(self) -> Bool {
+  if @filing.is_urgent { @closing is none } else { @closing?.outcome is some(:rejected(:board)) }
 }
 
 pub fn Amendment.urgent_version(self, history: History) -> Size {
@@ -150,13 +186,20 @@ pub fn Amendment.count(self, decision: Decision, onto: Size, board: Board) -> In
 }
 
 // Records the vote. If it decides the amendment, this closes it and adds any new version.
-pub fn Amendment.vote(edit self, edit history: History, board: Board, voter: Str, vote: Vote) {
+pub fn Amendment.vote(
+  edit self,
+  edit history: History,
+  board: Board,
+  holds: Holds,
+  voter: Str,
+  vote: Vote,
+) {
   claim succeeds
     == (board.members.has(voter)
       and voter != @filing.author
       and (old @closing) is none
       and (old self).is_open_onto(vote.onto, old history)
-      and if vote.decision is :refer or (old self).is_for_chair(old history, board) {
+      and if vote.decision is :refer or (old self).is_for_chair(old history, board, holds) {
         board.chair == voter
       })
 
@@ -172,12 +215,13 @@ pub fn Amendment.vote(edit self, edit history: History, board: Board, voter: Str
         other == voter or @votes.get(other) == (old @votes).get(other)
       }
       and @is_referred == (old @is_referred or vote.decision is :refer)
+      and if @closing is some(closing) { closing.by == voter }
   }
 
   // The chair decides alone just what's for the chair, and the board decides the rest.
   claim if succeeds {
     outcome = @closing?.outcome
-    if (old self).is_for_chair(old history, board) {
+    if (old self).is_for_chair(old history, board, holds) {
       board.chair == voter and match vote.decision {
         :approve => outcome is some(:approved(:chair))
         :reject => outcome is some(:rejected(:chair))
@@ -193,7 +237,9 @@ pub fn Amendment.vote(edit self, edit history: History, board: Board, voter: Str
   }
 
   // However small the board is, nobody closes alone what isn't for the chair.
-  claim if succeeds and @closing is not none and not (old self).is_for_chair(old history, board) {
+  claim if succeeds
+      and @closing is not none
+      and not (old self).is_for_chair(old history, board, holds) {
     board.members.count(member => @has_taken_a_side(member, vote.onto)) >= 2
   }
 
@@ -203,7 +249,7 @@ pub fn Amendment.vote(edit self, edit history: History, board: Board, voter: Str
       and every member in board.members {
         member == @filing.author or @has_taken_a_side(member, vote.onto)
       }
-      and not (old self).is_for_chair(old history, board) {
+      and not (old self).is_for_chair(old history, board, holds) {
     @closing is not none
   }
 
@@ -261,8 +307,9 @@ pub fn Amendment.vote(edit self, edit history: History, board: Board, voter: Str
   if voter == @filing.author { fail Refusal.own_amendment }
   if @closing is not none { fail Refusal.closed }
 
-  Standing { onto, route, .. } = @standing(history, board)
-  if vote.onto != onto { fail Refusal.stale_vote }
+  standing = @standing(history)
+  if vote.onto != standing.onto { fail Refusal.stale_vote }
+  route = @route(standing, history, board, holds)
   if (route is :chair or vote.decision is :refer) and board.chair != voter {
     fail Refusal.chair_only
   }
@@ -308,22 +355,27 @@ spec fn Amendment.is_open_onto(self, onto: Int, history: History) -> Bool {
   onto == history.latest() and history.merged(@filing.proposal) returns _
 }
 
-pub spec fn Amendment.is_for_chair(self, history: History, board: Board) -> Bool {
-  is_small = if @filing.is_urgent {
-    @is_small_cut(history)
-  } else {
-    history.merged(@filing.proposal) returns study
-      and history.is_near_version(study, history.baseline)
-  }
+pub spec fn Amendment.is_for_chair(self, history: History, board: Board, holds: Holds) -> Bool {
+  if @filing.is_urgent { return @is_cut_for_chair(history, board) }
+  history.merged(@filing.proposal) returns study
+    and history.is_near_version(study, history.baseline)
+    and not holds.keeps_for_board(@filing.proposal, history)
+    and @is_open_to_chair(board)
+}
 
-  is_small and not @is_referred and board.chair is some(chair) and chair != @filing.author
+pub spec fn Amendment.is_cut_for_chair(self, history: History, board: Board) -> Bool {
+  @is_small_cut(history) and @is_open_to_chair(board)
+}
+
+spec fn Amendment.is_open_to_chair(self, board: Board) -> Bool {
+  not @is_referred and board.chair is some(chair) and chair != @filing.author
 }
 
 // Whether this keeps an ordinary amendment in its study from the chair: it's an urgent change that
 // awaits the board, or the board rejected it and has approved no change to a shared field since.
 pub spec fn Amendment.holds_back(self, proposal: Proposal, history: History, board: Board) -> Bool {
   if @filing.is_urgent {
-    return @closing is none and not @is_for_chair(history, board)
+    return @closing is none and not @is_cut_for_chair(history, board)
   }
 
   @closing is some(closing)

@@ -30,7 +30,7 @@ fn Meeting.vote(
   onto: Size = 1,
 ) -> Outcome? {
   vote = Vote { decision, onto, comment: "", at: march(2).start_of_day() }
-  amendment.vote(edit @history, @board, voter, vote)
+  amendment.vote(edit @history, @board, Holds {}, voter, vote)
   amendment.closing?.outcome
 }
 

@@ -7,6 +7,7 @@ import server/saved_state { Tx }
 import server/store
 import ./consent { Form, Participant, Signing }
 import ./history { History, Proposal }
+import ./holds { Holds, holds_from }
 import ./protocol { Name, max_participants }
 import ./review { Amendment, Board, Filing, Vote }
 
@@ -52,11 +53,13 @@ fn Study.make_room(edit self, now: Moment) {
 // A study's id, and the amendment's number in that study.
 pub type AmendmentKey = (Text, Int)
 
-pub data AmendmentIndexes { open_since: store.Index<Moment> }
+// `holding` is by study.
+pub data AmendmentIndexes { open_since: store.Index<Moment>, holding: store.Index<Text> }
 
 pub AmendmentIndexes is store.Indexes<AmendmentKey, Amendment> {
-  fn add_keys(edit self, _key: AmendmentKey, amendment: Amendment) {
+  fn add_keys(edit self, key: AmendmentKey, amendment: Amendment) {
     if amendment.closing is none { @open_since.add(amendment.filing.at) }
+    if amendment.may_hold_back() { @holding.add(key.0) }
   }
 }
 
@@ -237,6 +240,15 @@ pub fn State.board(self) -> Board {
   board
 }
 
+// `history` is the study's.
+fn State.holds(self, id: Str, history: History) -> Holds {
+  claim every proposal: Proposal {
+    result.keeps_for_board(proposal, history) == @keeps_for_board(id, proposal, history)
+  }
+
+  holds_from(@amendments.all_with_key(it => it.holding, id).values(), history, @board())
+}
+
 // Returns the new study's id.
 pub fn State.add_study(edit self, edit tx: Tx, title: Title) -> Text {
   @check_researcher(tx)
@@ -290,10 +302,14 @@ pub fn State.vote(edit self, tx: Tx, id: Str, number: Int, vote: Vote) {
   proved require vote.at == tx.now
   claim if (old @studies).row(id) is some(was)
       and (old @amendments).row((id, number)) is some(open)
-      and after_vote(open, was.history, (old self).board(), tx.user_id, vote) returns (
-        voted,
-        history,
-      ) {
+      and after_vote(
+        open,
+        was.history,
+        (old self).board(),
+        (old self).holds(id, was.history),
+        tx.user_id,
+        vote,
+      ) returns (voted, history) {
     succeeds
       and identical(@amendments.row((id, number)), some(voted))
       and @studies.row(id) is some(now)
@@ -307,11 +323,13 @@ pub fn State.vote(edit self, tx: Tx, id: Str, number: Int, vote: Vote) {
       and @amendments.row((id, number)) is some(voted)
       and voted.closing?.outcome is some(:approved(:chair) | :rejected(:chair))
       and not voted.filing.is_urgent {
-    not (old self).keeps_for_board(id, voted.filing.proposal)
+    (old @studies).row(id) is some(was)
+      and not (old self).keeps_for_board(id, voted.filing.proposal, was.history)
   }
 
   var study = error.found(@studies.get(id)), amendment = error.found(@amendments.get((id, number)))
-  amendment.vote(edit study.history, @board(), tx.user_id, vote)
+  holds = @holds(id, study.history)
+  amendment.vote(edit study.history, @board(), holds, tx.user_id, vote)
   @amendments.put((id, number), amendment)
 
   // A study's row has all of its versions, so it's only written by the deciding vote.
@@ -322,11 +340,9 @@ pub fn State.vote(edit self, tx: Tx, id: Str, number: Int, vote: Vote) {
 }
 
 // Whether an ordinary amendment to this study has to go to the board, however small it is.
-spec fn State.keeps_for_board(self, id: Str, proposal: Proposal) -> Bool {
-  study = @studies.row(id) else return false
-  study.history.has_overtaken_board() or any number: Int {
-    @amendments.row((id, number)) is some(other)
-      and other.holds_back(proposal, study.history, @board())
+spec fn State.keeps_for_board(self, id: Str, proposal: Proposal, history: History) -> Bool {
+  history.has_overtaken_board() or any number: Int {
+    @amendments.row((id, number)) is some(other) and other.holds_back(proposal, history, @board())
   }
 }
 
@@ -335,10 +351,11 @@ fn after_vote(
   take amendment: Amendment,
   take history: History,
   board: Board,
+  holds: Holds,
   voter: Str,
   vote: Vote,
 ) -> (Amendment, History) {
-  amendment.vote(edit history, board, voter, vote)
+  amendment.vote(edit history, board, holds, voter, vote)
   (amendment, history)
 }
 

@@ -160,7 +160,13 @@ test "only a member of the board casts their vote" {
   (user, voter) = (each("chair", "reviewer", "outsider"), each("chair", "reviewer", "outsider"))
   var amendment = new_amendment("researcher"), history = History.new()
   vote = Vote { decision: :approve, onto: 0, comment: "", at: Moment.epoch() }
-  amendment.vote(edit history, Board { members: Set.of([voter]), chair: none }, voter, vote)
+  amendment.vote(
+    edit history,
+    Board { members: Set.of([voter]), chair: none },
+    Holds {},
+    voter,
+    vote,
+  )
   expect may_save(user, 1, amendment) == (user == voter and user != "outsider")
 }
 

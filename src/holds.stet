@@ -1,0 +1,45 @@
+// What keeps a study's ordinary amendments from the chair, however small they are. It's worked out
+// from the study's record each time, so it covers amendments that were filed earlier too.
+import ./history { History, Proposal }
+import ./merge { Field }
+import ./review { Amendment, Board }
+
+// `rejected_onto` has the fields of the amendments that the board has rejected, each with the
+// version that was the latest at its last rejection.
+pub data Holds { covers_all: Bool = false, rejected_onto: Map<Field, Size> = Map() }
+
+pub fn holds_from(amendments: [Amendment], history: History, board: Board) -> Holds {
+  claim every proposal: Proposal {
+    result.keeps_for_board(proposal, history)
+      == (history.has_overtaken_board()
+        or any amendment in amendments { amendment.holds_back(proposal, history, board) })
+  }
+
+  covers_all =
+    history.is_board_overtaken() or amendments.any(it => it.is_cut_awaiting_board(history, board))
+  var rejected_onto = Map<Field, Size>()
+  for amendment in amendments {
+    onto = amendment.board_rejected_onto() else continue
+    for field in history.changes_in(amendment.filing.proposal) {
+      rejected_onto[field] = max(rejected_onto.get(field) else onto, onto)
+    }
+  }
+
+  Holds { covers_all, rejected_onto }
+}
+
+pub fn Holds.covers(self, proposal: Proposal, history: History) -> Bool {
+  claim result == @keeps_for_board(proposal, history)
+
+  @covers_all or history.changes_in(proposal).any(field => {
+    @rejected_onto.get(field) is some(onto) and not history.has_board_change_after(onto, field)
+  })
+}
+
+pub spec fn Holds.keeps_for_board(self, proposal: Proposal, history: History) -> Bool {
+  @covers_all or any field: Field {
+    history.is_changed_by(field, proposal)
+      and @rejected_onto.get(field) is some(onto)
+      and not history.board_changed_after(onto, field)
+  }
+}
