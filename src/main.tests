@@ -605,6 +605,26 @@ test "of the board's rejection and the chair's approval that race, only one deci
   })
 }
 
+test "an urgent change can't take away more rest than work" with scenarios {
+  with_server(() => {
+    lab = running_lab(night_study())
+    for refused in [night_study(49, 10), night_study(49, 28), night_study(50, 60)] {
+      expect is_refused(lab.file_urgent(1, refused), 409, "not_a_reduction")
+    }
+
+    expect lab.file_urgent(1, night_study(49, 29)).status() == 201
+  })
+}
+
+test "an urgent change can't take away rest that a waiting version adds" with scenarios {
+  with_server(() => {
+    lab = running_lab(night_study())
+    _ = lab.decide(night_study(50, 40), [lab.cy])
+    expect is_refused(lab.file_urgent(1, night_study(49)), 409, "undoes_reduction")
+    expect lab.file_urgent(1, night_study(49, 39)).status() == 201
+  })
+}
+
 test "a study that has had 1,000 amendments can be halted, and the halt reviewed" with scenarios {
   with_server(() => {
     lab = running_lab()
