@@ -183,6 +183,8 @@ pub spec fn makes_none_heavier(was: Protocol, now: Protocol) -> Bool {
       and time_driving(session) <= time_driving(earlier)
       and time_working(session) <= time_working(earlier)
       and longest_stretch(session) <= longest_stretch(earlier)
+      and time_spent(earlier, :rest) - time_spent(session, :rest)
+        <= time_working(earlier) - time_working(session)
   }
     and every name, distraction in now.distractions {
       was.distractions.get(name) is some(earlier)
