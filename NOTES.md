@@ -5,7 +5,7 @@ SPEC.md leaves these open. Each is followed by what the service does until the o
 
 - **What are the limits?** The brief gives none, so those in README.md are placeholders for the board to confirm. They're the same for every study.
 - **Does a large decrease go to the full board?** Yes. Drift counts in both directions, since halving a study or its pay is a large change too.
-- **What is a rest?** One block of at least 10 minutes, or the end of a session. Sessions are taken to be on separate days. Rests have no measure of their own, so an urgent cut may also shorten one to 10 minutes, lengthen one, or drop one if the session's longest stretch doesn't grow. The alternative is to count less rest as heavier.
+- **What is a rest?** One block of at least 10 minutes, or the end of a session. Sessions are taken to be on separate days. Rests have no limit on drift, and more rest lightens a session only if it shortens the longest stretch.
 - **What is a quorum?** More than half of the board, counting the chair, and at least two people. That many have to approve.
 - **What if the review after an urgent change rejects it?** The rejection is recorded, and the lighter version goes on governing until an amendment replaces it. Going back by itself would raise the burden, perhaps to a version that nobody has seen.
 - **Does a version that the board saw and rejected count as the last one it saw?** No. Only one that it approved becomes the baseline.
@@ -36,7 +36,7 @@ SPEC.md leaves these open. Each is followed by what the service does until the o
 - A vote lapses when another version comes first, and doesn't count while its voter is off the board. A voter may vote again until the amendment is decided, and only their latest vote is kept.
 - The board has rejected an amendment once so many are against it that the rest are no quorum, and at least two have approved or rejected it. An author who has joined the board counts toward its size, but isn't one of the rest. Only a vote decides an amendment, and a change of roles doesn't.
 - A first version starts on the day that it's approved, and a later one the next day. It also waits for its `not_before`, which is at most 366 days from filing, and for the version before it. Of two that start on one day, the newer governs all of it.
-- An urgent change has to be based on the version that governs today, and can't be withdrawn. Its later review measures it from the baseline of the day it was filed. A session is heavier if it has more driving, more work or a longer stretch.
+- An urgent change has to be based on the version that governs today, and can't be withdrawn. Its later review measures it from the baseline of the day it was filed. A session's total rest is that of all its `rest` blocks, however short.
 - An urgent change is refused if it has a session or a distraction that a waiting version in the timeline lacks, or has in a lighter form, even if its totals are lower. So it has to include the waiting version's cuts.
 - Carried versions are numbered after the urgent one, by date, and have its `amendment` and `baseline_version`. Later approvals merge into them and wait for them, and another urgent change carries them again. An open amendment that's based on a waiting version conflicts with the urgent one in any field where those differ, even if the field was then carried.
 - An amendment whose changes were only to pay or recruitment stays `approved` when an urgent change comes before it. One that was stored as `displaced` before urgent changes carried anything stays so.

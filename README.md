@@ -86,7 +86,9 @@ An *ordinary* amendment is one that isn't urgent. Three *holds* send it to the b
 - once an urgent change has come before a version that the board approved could start, until the board next approves an ordinary amendment in that study;
 - if it shares a changed field with an ordinary amendment that the board rejected, until the board approves an ordinary amendment to that field.
 
-An `urgent` change governs from today, and is reviewed afterward by the same limits. It has to lighten or remove a session or a distraction, make none heavier, and leave pay and recruitment alone. It drops the changes to sessions and distractions that are waiting to start, so none may be heavier than in any later period of the timeline either. Waiting changes to pay and recruitment keep their dates: on each one a version starts whose `basis` is `carried`, with the urgent change's sessions and distractions. Those need no vote, and never become the baseline.
+An `urgent` change governs from today, and is reviewed afterward by the same limits. It has to lighten or remove a session or a distraction, make none heavier, and leave pay and recruitment alone. A session is heavier if it has more driving, more work or a longer stretch, or if it loses more minutes of rest than of work. Only a session's total rest is compared, and not where its rests fall or how long each one is.
+
+An urgent change drops the changes to sessions and distractions that are waiting to start, so none may be heavier than in any later period of the timeline either. Waiting changes to pay and recruitment keep their dates: on each one a version starts whose `basis` is `carried`, with the urgent change's sessions and distractions. Those need no vote, and never become the baseline.
 
 NOTES.md has the finer rules and the open questions.
 

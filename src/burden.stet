@@ -79,6 +79,13 @@ fn working_minutes(session: Session) -> Int {
   session.sum(block => block.working())
 }
 
+// This counts every rest block, even one that's too short to end a stretch.
+fn resting_minutes(session: Session) -> Int {
+  claim result == time_spent(session, :rest)
+
+  session.sum(block => if block.kind is :rest { block.minutes } else { 0 })
+}
+
 // The most minutes of work between two rests. A pause that's too short to be a rest doesn't end a
 // stretch, or add to it.
 fn longest_stretch(session: Session) -> Int {
@@ -119,31 +126,46 @@ pub fn is_reduction(was: Protocol, now: Protocol) -> Bool {
   was.payment == now.payment
     and was.recruitment == now.recruitment
     and has_nothing_heavier(was, now)
-    and not has_nothing_heavier(now, was)
+    and has_something_lighter(was, now)
+}
+
+// More rest doesn't count, unless it shortens the longest stretch.
+fn has_something_lighter(was: Protocol, now: Protocol) -> Bool {
+  was.sessions.any((name, earlier) => {
+    not (now.sessions.get(name) is some(session) and has_no_more_work(session, earlier))
+  }) or was.distractions.any((name, earlier) => not distraction_fits(now, name, earlier))
 }
 
 pub fn has_nothing_heavier(was: Protocol, now: Protocol) -> Bool {
   claim result == makes_none_heavier(was, now)
   claim if result { has_no_higher_burden(was, now) }
 
-  sessions_fit = now.sessions.all((name, session) => {
-    was.sessions.get(name) is some(earlier)
-      and driving_in(session) <= driving_in(earlier)
-      and working_minutes(session) <= working_minutes(earlier)
-      and longest_stretch(session) <= longest_stretch(earlier)
-  })
-
-  distractions_fit = now.distractions.all((name, distraction) => {
-    was.distractions.get(name) is some(earlier)
-      and distraction.intensity <= earlier.intensity
-      and distraction.minutes <= earlier.minutes
-  })
-
+  sessions_fit = now.sessions.all((name, session) => session_fits(was, name, session))
+  distractions_fit = now.distractions.all((name, it) => distraction_fits(was, name, it))
   if not (sessions_fit and distractions_fit) { return false }
   proof smaller_total(now.sessions, was.sessions, it => time_driving(it))
   proof smaller_total(now.sessions, was.sessions, it => time_working(it))
   proof smaller_total(now.distractions, was.distractions, it => it.minutes * it.intensity)
   true
+}
+
+// Whether `was` has a session of this name that's at least as heavy.
+fn session_fits(was: Protocol, name: Name, session: Session) -> Bool {
+  earlier = was.sessions.get(name) else return false
+  rest_lost = resting_minutes(earlier) - resting_minutes(session)
+  work_lost = working_minutes(earlier) - working_minutes(session)
+  has_no_more_work(earlier, session) and rest_lost <= work_lost
+}
+
+fn has_no_more_work(earlier: Session, session: Session) -> Bool {
+  driving_in(session) <= driving_in(earlier)
+    and working_minutes(session) <= working_minutes(earlier)
+    and longest_stretch(session) <= longest_stretch(earlier)
+}
+
+fn distraction_fits(was: Protocol, name: Name, distraction: Distraction) -> Bool {
+  earlier = was.distractions.get(name) else return false
+  distraction.intensity <= earlier.intensity and distraction.minutes <= earlier.minutes
 }
 
 // What a participant would ask of a change that nobody has reviewed.

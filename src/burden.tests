@@ -90,3 +90,22 @@ test "a reduction can't bring anything else with it" {
 test "turning a task into driving is no reduction, even in a shorter session" {
   expect not reduces(it => it.sessions["day"] = [drive(31), rest(15), drive(30)])
 }
+
+test "a session may lose as much rest as work, however its rests are placed" {
+  expect reduces(it => it.sessions["day"] = [task(10), drive(25), rest(10), drive(30)])
+  expect reduces(it => it.sessions["day"] = [task(5), drive(30), rest(10), drive(30)])
+  expect reduces(it => it.sessions["day"] = [task(10), drive(29), rest(10), drive(30), rest(4)])
+  expect not reduces(it => it.sessions["day"] = [task(10), drive(26), rest(10), drive(30)])
+}
+
+test "a cut in one session doesn't pay for rest that's lost in another" {
+  expect not reduces(it => {
+    it.sessions["night"] = [drive(5)]
+    it.sessions["day"][2].minutes = 14
+  })
+}
+
+test "a pause that's too short to end a stretch is still rest that can be lost" {
+  paused = sample_with(it => it.sessions["night"] = [drive(20), rest(5), drive(20)])
+  expect not is_reduction(paused, sample_with(it => it.sessions["night"] = [drive(39)]))
+}
