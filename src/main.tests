@@ -625,6 +625,19 @@ test "an urgent change can't take away rest that a waiting version adds" with sc
   })
 }
 
+test "a cut that would undo a waiting one is told where" with scenarios {
+  with_server(() => {
+    lab = running_lab(night_study())
+    _ = lab.decide(night_study(45), [lab.cy])
+    before = lab.periods()
+
+    refused = lab.file_urgent(1, night_study(49))
+    expect is_refused(refused, 409, "undoes_reduction")
+    expect refused.json_at("conflicts") == `[{"field":"sessions.night","version":2,"amendment":2}]`
+    expect lab.periods() == before and lab.amendment(3).status() == 404
+  })
+}
+
 test "a study that has had 1,000 amendments can be halted, and the halt reviewed" with scenarios {
   with_server(() => {
     lab = running_lab()
