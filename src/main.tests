@@ -638,6 +638,52 @@ test "a cut that would undo a waiting one is told where" with scenarios {
   })
 }
 
+// The sample, with these many minutes off its two sessions and its distraction.
+fn sample_less(minutes: [Int]) -> Protocol {
+  sample_with(it => {
+    it.sessions["day"][1].minutes -= minutes[0]
+    it.sessions["night"][0].minutes -= minutes[1]
+    it.distractions["texting"].minutes -= minutes[2]
+  })
+}
+
+test "a refused cut lists each field at fault, with the first version that would govern"
+    with scenarios {
+  // Each field is lighter than in the cut from version 3 on, from version 4 on, or in neither.
+  lighter_from = List.filled_by(3, _ => each(3, 4, 5))
+  with_server(() => {
+    lab = running_lab()
+    _ = lab.file(1, paying(1))  // This stays open, so amendments and versions differ in number.
+    _ = lab.decide(sample_less([3, 3, 3]), [lab.cy], day: 5)  // Version 3 replaces this.
+    for (version, day) in [(3, 5), (4, 10)] {
+      minutes = lighter_from.map(first => if first <= version { 2 } else { 0 })
+      _ = lab.decide(
+        edited(sample_less(minutes), it => it.payment.base_cents += version),
+        [lab.cy],
+        day: day,
+      )
+    }
+
+    var expected = List<Text>()
+    for i, field in ["sessions.day", "sessions.night", "distractions.texting"] {
+      version = lighter_from[i]
+      if version <= 4 {
+        expected.push(
+          json.object()
+            .put("field", field)
+            .put("version", version)
+            .put("amendment", version + 1)
+            .finish()
+        )
+      }
+    }
+
+    cut = lab.file_urgent(1, sample_less([1, 1, 1]))
+    expect cut.status() == if expected.is_empty() { 201 } else { 409 }
+    expect cut.json_at("conflicts") == "[{expected.join(",")}]"
+  })
+}
+
 test "a study that has had 1,000 amendments can be halted, and the halt reviewed" with scenarios {
   with_server(() => {
     lab = running_lab()
