@@ -88,7 +88,7 @@ An *ordinary* amendment is one that isn't urgent. Three *holds* send it to the b
 
 An `urgent` change governs from today, and is reviewed afterward by the same limits. It has to lighten or remove a session or a distraction, make none heavier, and leave pay and recruitment alone. A session is heavier if it has more driving, more work or a longer stretch, or if it loses more minutes of rest than of work. Only a session's total rest is compared, and not where its rests fall or how long each one is.
 
-An urgent change drops the changes to sessions and distractions that are waiting to start, so none may be heavier than in any later period of the timeline either. Waiting changes to pay and recruitment keep their dates: on each one a version starts whose `basis` is `carried`, with the urgent change's sessions and distractions. Those need no vote, and never become the baseline.
+An urgent change drops the changes to sessions and distractions that are waiting to start, so none may be heavier than in any later period of the timeline either. If any is, the refusal is `undoes_reduction`, and its `conflicts` lists each one with the first version in the timeline that it's heavier than. Waiting changes to pay and recruitment keep their dates: on each one a version starts whose `basis` is `carried`, with the urgent change's sessions and distractions. Those need no vote, and never become the baseline.
 
 NOTES.md has the finer rules and the open questions.
 

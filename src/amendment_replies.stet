@@ -4,7 +4,7 @@ import time { Date }
 import ./burden { Burden, burden_of }
 import ./consent { Form }
 import ./drift { Drift }
-import ./history { History, Proposal, Route }
+import ./history { Conflict, History, Proposal, Route }
 import ./merge
 import ./protocol { Protocol }
 import ./review { Amendment, Board, Closing, Decision, Filing, Standing, Vote }
@@ -76,8 +76,8 @@ pub fn listing(id: Str, amendment: Amendment, routing: Routing) -> Listing {
 pub data ConflictReply { field: Text, version: Int, amendment: Int }
 pub ConflictReply is Json
 
-pub fn conflicts_of(proposal: Proposal, history: History) -> List<ConflictReply> {
-  history.conflicts(proposal).map(it => ConflictReply {
+pub fn conflict_replies(conflicts: [Conflict], history: History) -> List<ConflictReply> {
+  conflicts.map(it => ConflictReply {
     field: it.field.path(),
     version: it.version,
     amendment: history.version(it.version).amendment,
@@ -215,7 +215,11 @@ pub fn amendment_reply(
     based_on: filing.proposal.based_on,
     not_before: filing.proposal.not_before,
     changed_fields: history.changes_in(filing.proposal).map(field => field.path()),
-    conflicts: if is_unmerged { conflicts_of(filing.proposal, history) } else { [] },
+    conflicts: if is_unmerged {
+      conflict_replies(history.conflicts(filing.proposal), history)
+    } else {
+      []
+    },
     review: review_reply(amendment, history, board, today),
     votes: amendment.votes.map((voter, vote) => {
       Vote { decision, onto, comment, at } = vote

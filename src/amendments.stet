@@ -5,9 +5,9 @@ import time { Date }
 import server/http { Created, Reply, Request, Response, SignedIn }
 import server/verbs { Verbs }
 import ./amendment_replies {
-  AmendmentReply, ConflictReply, Listing, amendment_reply, conflicts_of, listing,
+  AmendmentReply, ConflictReply, Listing, amendment_reply, conflict_replies, listing,
 }
-import ./history { Proposal }
+import ./history { History, Proposal }
 import ./paging { Page, Paging }
 import ./protocol { Flaw, Protocol }
 import ./refusal { Refusal }
@@ -36,21 +36,28 @@ data NewAmendment is Json {
 // An error like any other, which also names the fields.
 data ConflictError is Json { error: Text, message: Text, conflicts: List<ConflictReply> }
 
+fn refusal_with_conflicts(refusal: Refusal, proposal: Proposal, history: History) -> Response {
+  found = if refusal is :conflict {
+    history.conflicts(proposal)
+  } else {
+    history.reductions_undone_by(proposal)
+  }
+
+  http.json(refusal.status, json.encode(ConflictError {
+    error: "{refusal}",
+    message: "{refusal.message}",
+    conflicts: conflict_replies(found, history),
+  }))
+}
+
 fn file(caller: SignedIn<Text>, request: Request, id: Str, new: NewAmendment) -> Response {
   proposal = Proposal { based_on: new.based_on, protocol: new.protocol, not_before: new.not_before }
   database.write(request, caller, (state, tx) => {
     viewer = state.viewer(tx.user_id)
     number = state.file(tx, id, new.summary, proposal, new.urgent) catch e {
       match e {
-        Refusal(:conflict) => {
-          conflicts = conflicts_of(proposal, state.study(viewer, id).history)
-          message = "{Refusal.conflict.message}"
-          return http.json(409, json.encode(ConflictError {
-            error: "conflict",
-            message,
-            conflicts,
-          }))
-        }
+        Refusal(refusal) if refusal is :conflict | :undoes_reduction =>
+          return refusal_with_conflicts(refusal, proposal, state.study(viewer, id).history)
         Refusal(refusal) => fail refusal.error()
         Flaw(flaw) => fail flaw.error()
         error.Error(other) => fail other

@@ -1,5 +1,6 @@
 // How much a protocol asks of one participant.
 import json { Json }
+import ./merge { Field }
 import ./protocol { Activity, Block, Distraction, Name, Protocol, Session, driving_in }
 
 pub const shortest_rest_minutes = 10
@@ -147,6 +148,16 @@ pub fn has_nothing_heavier(was: Protocol, now: Protocol) -> Bool {
   proof smaller_total(now.sessions, was.sessions, it => time_working(it))
   proof smaller_total(now.distractions, was.distractions, it => it.minutes * it.intensity)
   true
+}
+
+// Whether `now` has this session or distraction, and `was` lacks it or has it in a lighter form.
+pub fn is_heavier_in(was: Protocol, now: Protocol, field: Field) -> Bool {
+  match field {
+    :session(name) => now.sessions.get(name) is some(it) and not session_fits(was, name, it)
+    :distraction(name) =>
+      now.distractions.get(name) is some(it) and not distraction_fits(was, name, it)
+    else => false
+  }
 }
 
 // Whether `was` has a session of this name that's at least as heavy.

@@ -170,7 +170,7 @@ pub spec fn History.board_changed_after(self, number: Int, field: Field) -> Bool
   }
 }
 
-// `version` is the first to have changed the field.
+// `version` is the first to have changed the field, or to be lighter in it than an urgent change.
 pub data Conflict { field: Field, version: Size }
 
 // A field conflicts even if it was changed to the same value, or has since been changed back.
@@ -312,6 +312,23 @@ pub fn History.apply_urgent(edit self, proposal: Proposal, amendment: Size, toda
   carried = @new_terms_after(proposal.based_on).map(waiting => urgent.carrying(waiting))
   @versions.push(urgent)
   @versions.append(carried)
+}
+
+// Each session and distraction of an urgent change that's heavier than in a waiting version, with
+// the first such version in the timeline.
+pub fn History.reductions_undone_by(self, proposal: Proposal) -> List<Conflict> {
+  var waiting = List<Size>()
+  for number in proposal.based_on + 1..=@latest() {
+    if @is_in_timeline(number) { waiting.push(number) }
+  }
+
+  cut = proposal.protocol
+  fields = cut.sessions.map((name, _) => Field.session(name))
+    + cut.distractions.map((name, _) => Field.distraction(name))
+  fields.filter_map(field => {
+    version = try waiting.first_where(it => burden.is_heavier_in(@version(it).protocol, cut, field))
+    Conflict { field, version }
+  })
 }
 
 // The versions after `current` at which the timeline's pay or recruitment changes, by date.

@@ -172,6 +172,9 @@ test "an urgent cut can't bring back what a waiting version lightens or removes"
   var history = begun()
   history.approve(on(1, waiting), 2, :board, march(2))
   expect history.apply_urgent(on(1, driving_for(99)), 3, march(2)) fails :undoes_reduction
+  is_swapped = waiting.sessions != sample().sessions
+  field: Field = if is_swapped { :session("day") } else { :distraction("texting") }
+  expect history.reductions_undone_by(on(1, driving_for(99))) == [Conflict { field, version: 2 }]
 
   // A cut that's lighter than both versions is still open to the researchers.
   lighter = sample_with(it => {
