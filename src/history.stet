@@ -100,6 +100,8 @@ spec fn History.may_start_on(self, proposal: Proposal, today: Date, date: Date) 
 
 // Whether the version governs any date, and wasn't replaced before its first day was over.
 fn History.is_in_timeline(self, number: Size) -> Bool {
+  claim result == @governs(number, @version(number).starts_on)
+
   @governing(@version(number).starts_on) == number
 }
 
@@ -309,9 +311,88 @@ pub fn History.apply_urgent(edit self, proposal: Proposal, amendment: Size, toda
     carries_forward: true,
   }
 
-  carried = @new_terms_after(proposal.based_on).map(waiting => urgent.carrying(waiting))
+  waiting = @new_terms_after(proposal.based_on)
+  spec before = self
   @versions.push(urgent)
-  @versions.append(carried)
+  @versions.append(waiting.map(it => urgent.carrying(it)))
+  proof carrying_keeps_terms(before, self, waiting, proposal.based_on, today)
+}
+
+// The new versions have the terms of the one that governs today, and then of each of `waiting`.
+proof fn carrying_keeps_terms(
+  before: History,
+  after: History,
+  waiting: [Version],
+  current: Int,
+  today: Date,
+) {
+  spec kept = before.versions.size
+
+  require before.governs(current, today),
+    before.lists_new_terms(waiting, current, before.versions.size)
+  require after.adds_to(before), after.versions.size == before.versions.size + 1 + waiting.size
+  require after.versions[before.versions.size].starts_on == today
+  require has_same_terms(
+    after.versions[before.versions.size].protocol,
+    before.versions[current - 1].protocol,
+  )
+  require every at in before.versions.size + 1..after.versions.size {
+    after.versions[at].starts_on == waiting[at - before.versions.size - 1].starts_on
+      and has_same_terms(
+        after.versions[at].protocol,
+        waiting[at - before.versions.size - 1].protocol,
+      )
+  }
+
+  claim after.keeps_terms_of(before)
+  claim every at in kept + 1..after.versions.size {
+    after.versions[at].starts_on > today
+      and after.versions[at].starts_on > after.versions[at - 1].starts_on
+      and not has_same_terms(after.versions[at].protocol, after.versions[at - 1].protocol)
+  } by {
+    spec i = at - kept - 1
+    spec previous = waiting.get(i - 1) else before.versions[current - 1]
+    prove not has_same_terms(previous.protocol, waiting[i].protocol)
+    prove has_same_terms(after.versions[at - 1].protocol, previous.protocol) by { cases i == 0 }
+    terms_still_differ(
+      previous.protocol,
+      waiting[i].protocol,
+      after.versions[at - 1].protocol,
+      after.versions[at].protocol,
+    )
+  }
+
+  prove every date: Date {
+    every was_at in 0..kept {
+      every at in 0..after.versions.size {
+        if before.governs(was_at + 1, date) and after.governs(at + 1, date) {
+          has_same_terms(after.versions[at].protocol, before.versions[was_at].protocol)
+        }
+      }
+    }
+  } by {
+    if before.governs(was_at + 1, date) and after.governs(at + 1, date) {
+      if date < today {
+        prove at < kept
+        prove at == was_at
+      } else {
+        prove at >= kept and was_at + 1 >= current
+        spec started = at - kept
+        prove started == 0 or waiting[started - 1].starts_on <= date
+        prove started == waiting.size or date < after.versions[at + 1].starts_on
+        prove started == waiting.size or date < waiting[started].starts_on
+        prove has_same_terms(
+          (waiting.get(started - 1) else before.versions[current - 1]).protocol,
+          before.versions[was_at].protocol,
+        )
+      }
+    }
+  }
+}
+
+proof fn terms_still_differ(a: Protocol, b: Protocol, like_a: Protocol, like_b: Protocol) {
+  require not has_same_terms(a, b), has_same_terms(like_a, a), has_same_terms(like_b, b)
+  claim not has_same_terms(like_b, like_a)
 }
 
 // Each session and distraction of an urgent change that's heavier than in a waiting version, with
@@ -333,9 +414,16 @@ pub fn History.reductions_undone_by(self, proposal: Proposal) -> List<Conflict> 
 
 // The versions after `current` at which the timeline's pay or recruitment changes, by date.
 pub fn History.new_terms_after(self, current: Size) -> List<Version> {
+  claim if 1 <= current <= @versions.size { @lists_new_terms(result, current, @versions.size) }
+
   var found = List<Version>()
   running = @versions.get(current - 1) else return []
   for at in current..@versions.size {
+    invariant @lists_new_terms(found, current, at)
+    invariant every version in found {
+      every later in at..@versions.size { version.starts_on < @versions[later].starts_on }
+    }
+
     previous = found.last() else running
     if @is_in_timeline(at + 1) and not has_same_terms(previous.protocol, @versions[at].protocol) {
       found.push(@versions[at])
@@ -343,6 +431,39 @@ pub fn History.new_terms_after(self, current: Size) -> List<Version> {
   }
 
   found
+}
+
+// Each of `found` starts after the one before it, and has other terms. Between them and `current`,
+// they give the terms of each date that's governed by a version from `current` to `last`.
+spec fn History.lists_new_terms(self, found: [Version], current: Int, last: Int) -> Bool {
+  running = @versions.get(current - 1) else return false
+  are_later = every date: Date {
+    if @governs(current, date) {
+      every version in found { date < version.starts_on }
+    }
+  }
+
+  are_changes = every i, version in found {
+    not has_same_terms((found.get(i - 1) else running).protocol, version.protocol)
+      and every earlier in 0..i { found[earlier].starts_on < version.starts_on }
+  }
+
+  are_all = every date: Date {
+    every number in current..=last {
+      every started in 0..=found.size {
+        if @governs(number, date)
+            and (started == 0 or found[started - 1].starts_on <= date)
+            and (started == found.size or date < found[started].starts_on) {
+          has_same_terms(
+            (found.get(started - 1) else running).protocol,
+            @versions[number - 1].protocol,
+          )
+        }
+      }
+    }
+  }
+
+  are_later and are_changes and are_all
 }
 
 // This urgent version, with the pay, the recruitment and the start of `waiting`.

@@ -17,15 +17,51 @@ pub fn holds_from(amendments: [Amendment], history: History, board: Board) -> Ho
 
   covers_all =
     history.is_board_overtaken() or amendments.any(it => it.is_cut_awaiting_board(history, board))
-  var rejected_onto = Map<Field, Size>()
-  for amendment in amendments {
+  Holds { covers_all, rejected_onto: last_rejections(amendments, history) }
+}
+
+fn last_rejections(amendments: [Amendment], history: History) -> Map<Field, Size> {
+  claim has_last_rejections(result, amendments, history)
+
+  var found = Map<Field, Size>()
+  for done, amendment in amendments {
+    invariant has_last_rejections(found, amendments[..done], history)
+
     onto = amendment.board_rejected_onto() else continue
-    for field in history.changes_in(amendment.filing.proposal) {
-      rejected_onto[field] = max(rejected_onto.get(field) else onto, onto)
-    }
+    raise_each(edit found, history.changes_in(amendment.filing.proposal), onto)
   }
 
-  Holds { covers_all, rejected_onto }
+  found
+}
+
+fn raise_each(edit found: Map<Field, Size>, fields: [Field], onto: Size) {
+  claim every field: Field {
+    found.get(field)
+      == if fields.has(field) {
+        some(max((old found).get(field) else onto, onto))
+      } else {
+        (old found).get(field)
+      }
+  }
+
+  for field in fields { found[field] = max(found.get(field) else onto, onto) }
+}
+
+spec fn has_last_rejections(
+  found: Map<Field, Size>,
+  amendments: [Amendment],
+  history: History,
+) -> Bool {
+  every field: Field {
+    (every amendment in amendments {
+      if amendment.rejection_of(field, history) is some(onto) {
+        found.get(field) is some(last) and onto <= last
+      }
+    })
+      and if found.get(field) is some(last) {
+        any amendment in amendments { amendment.rejection_of(field, history) == last }
+      }
+  }
 }
 
 pub fn Holds.covers(self, proposal: Proposal, history: History) -> Bool {

@@ -378,14 +378,19 @@ pub spec fn Amendment.holds_back(self, proposal: Proposal, history: History, boa
     return @closing is none and not @is_cut_for_chair(history, board)
   }
 
-  @closing is some(closing)
-    and closing.outcome is :rejected(:board)
-    and @votes.get(closing.by) is some(deciding)
-    and any field: Field {
-      history.is_changed_by(field, @filing.proposal)
-        and history.is_changed_by(field, proposal)
-        and not history.board_changed_after(deciding.onto, field)
-    }
+  any field: Field {
+    history.is_changed_by(field, proposal)
+      and @rejection_of(field, history) is some(onto)
+      and not history.board_changed_after(onto, field)
+  }
+}
+
+// If this ordinary amendment changed the field and the board rejected it, the latest version then.
+pub spec fn Amendment.rejection_of(self, field: Field, history: History) -> Size? {
+  closing = try @closing
+  if @filing.is_urgent or closing.outcome is not :rejected(:board) { return none }
+  if not history.is_changed_by(field, @filing.proposal) { return none }
+  @votes.get(closing.by)?.onto
 }
 
 // This urgent change's version is within the limits of the baseline of the day that it was filed.

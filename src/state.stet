@@ -246,7 +246,16 @@ fn State.holds(self, id: Str, history: History) -> Holds {
     result.keeps_for_board(proposal, history) == @keeps_for_board(id, proposal, history)
   }
 
-  holds_from(@amendments.all_with_key(it => it.holding, id).values(), history, @board())
+  keys = @amendments.all_with_key(it => it.holding, id).keys()
+  holding = keys.map(key => @amendments.get(key) else panic("an index only has rows that exist"))
+  prove every key in keys { key.0 == id }
+  prove every number: Int {
+    if @amendments.row((id, number)) is some(other) and other.may_hold_back() {
+      keys.has((id, number))
+    }
+  }
+
+  holds_from(holding, history, @board())
 }
 
 // Returns the new study's id.
