@@ -361,33 +361,6 @@ proof fn carrying_keeps_terms(
       after.versions[at].protocol,
     )
   }
-
-  prove every date: Date {
-    every was_at in 0..kept {
-      every at in 0..after.versions.size {
-        if before.governs(was_at + 1, date) and after.governs(at + 1, date) {
-          has_same_terms(after.versions[at].protocol, before.versions[was_at].protocol)
-        }
-      }
-    }
-  } by {
-    if before.governs(was_at + 1, date) and after.governs(at + 1, date) {
-      if date < today {
-        prove at < kept
-        prove at == was_at
-      } else {
-        prove at >= kept and was_at + 1 >= current
-        spec started = at - kept
-        prove started == 0 or waiting[started - 1].starts_on <= date
-        prove started == waiting.size or date < after.versions[at + 1].starts_on
-        prove started == waiting.size or date < waiting[started].starts_on
-        prove has_same_terms(
-          (waiting.get(started - 1) else before.versions[current - 1]).protocol,
-          before.versions[was_at].protocol,
-        )
-      }
-    }
-  }
 }
 
 proof fn terms_still_differ(a: Protocol, b: Protocol, like_a: Protocol, like_b: Protocol) {
