@@ -1,17 +1,10 @@
 # Notes
 
 ## Open questions
-SPEC.md leaves these open. Each is followed by what the service does until the owner says otherwise.
+Each is followed by what the service does until the owner says otherwise.
 
-- **What are the limits?** The brief gives none, so those in README.md are placeholders for the board to confirm. They're the same for every study.
-- **Does a large decrease go to the full board?** Yes. Drift counts in both directions, since halving a study or its pay is a large change too.
-- **What is a rest?** One block of at least 10 minutes, or the end of a session. Sessions are taken to be on separate days. Rests have no limit on drift, and more rest lightens a session only if it shortens the longest stretch.
-- **What is a quorum?** More than half of the board, counting the chair, and at least two people. That many have to approve.
-- **What if the review after an urgent change rejects it?** The rejection is recorded, and the lighter version goes on governing until an amendment replaces it. Going back by itself would raise the burden, perhaps to a version that nobody has seen.
-- **Does a version that the board saw and rejected count as the last one it saw?** No. Only one that it approved becomes the baseline.
-- **Should a version with a distant `not_before` hold up later ones?** It does, for up to 366 days, even if they're the board's and to other fields. Only an urgent change gets ahead of it.
-- **Is consent on a past date an audit?** No. `on` picks the version, and all signings and any departure count, even if they were recorded after that date.
-- **Whose date is it?** Dates are in UTC.
+- **Does a pause of under 10 minutes count toward a session's total rest?** Yes, though it's too short to end a stretch. So an urgent change can't drop such a pause for free, but it may turn part of a long rest into short pauses.
+- **Should an amendment that's based on a waiting version merge past a cut that carried it?** It doesn't if it changes a field that was carried, since the urgent version has today's value there. It shows as a conflict, and has to be filed again on the latest version.
 
 ## Rules that must always hold
 1. Small amendments that together cross a limit always go to the full board.
@@ -24,23 +17,28 @@ SPEC.md leaves these open. Each is followed by what the service does until the o
 8. Each approved or urgent amendment has exactly one version, apart from those that an urgent one carried, and no other amendment has any.
 9. The chair alone never decides an amendment that was referred to the board, or closes the review of an urgent change that's past a limit, however small the board is.
 10. The chair alone never decides an ordinary amendment that one of README.md's three holds sends to the board.
+11. Nothing that's waiting to start can stop a halt.
 
 ## Other rules
 - The service is for one research group and one board. Someone has one role, and the office is trusted to give them out, even to itself. Appointing a chair makes the last one a reviewer. Accounts can't be deleted, since the record refers to them.
+- The limits on drift are the same for every study.
+- A rest ends a stretch if it's one block of at least 10 minutes, and so does the end of a session. Sessions are taken to be on separate days. Rests have no limit on drift, and more rest lightens a session only if it shortens the longest stretch.
+- A quorum is more than half of the board, counting the chair, and at least two people. That many have to approve.
 - A field is one session, one distraction, or one item of payment or recruitment. The order of sessions, groups and channels means nothing. Channels have no limit on drift.
 - A field conflicts even if both amendments gave it the same value, or it has been changed back. An amendment can't be edited: withdraw it, and file another on the latest version. Any researcher may withdraw one.
 - A protocol is refused if `min_age` is above `max_age`, or a distraction lasts longer than all of the driving. It may have no sessions, which halts the study.
 - An open amendment's route is worked out again whenever it's read or voted on. It goes to the board if there's no chair, the chair wrote it, or the chair has referred it.
 - A hold applies to stored studies too, and to amendments that were filed before it began. An amendment that the board approves under a hold becomes the baseline, like any other. The chair's own rejection holds nothing, and nor does the board's rejection of an urgent change or of a first proposal.
-- A displaced version that the board approved stays the baseline. If the board approves an urgent cut late, the cut becomes the baseline unless a newer version is. Any version that the chair has approved since stays, though it may be past a limit from there.
+- A version that the board rejected is never the baseline, and a displaced one that it approved stays the baseline. If the board approves an urgent cut late, the cut becomes the baseline unless a newer version is. Any version that the chair has approved since stays, though it may be past a limit from there.
 - A vote lapses when another version comes first, and doesn't count while its voter is off the board. A voter may vote again until the amendment is decided, and only their latest vote is kept.
 - The board has rejected an amendment once so many are against it that the rest are no quorum, and at least two have approved or rejected it. An author who has joined the board counts toward its size, but isn't one of the rest. Only a vote decides an amendment, and a change of roles doesn't.
-- A first version starts on the day that it's approved, and a later one the next day. It also waits for its `not_before`, which is at most 366 days from filing, and for the version before it. Of two that start on one day, the newer governs all of it.
-- An urgent change has to be based on the version that governs today, and can't be withdrawn. Its later review measures it from the baseline of the day it was filed. A session's total rest is that of all its `rest` blocks, however short.
+- A first version starts on the day that it's approved, and a later one the next day. It also waits for its `not_before`, which is at most 366 days from filing, and for the version before it, even if that's the chair's or changed other fields. Only an urgent change gets ahead of a waiting version. Of two that start on one day, the newer governs all of it.
+- An urgent change has to be based on the version that governs today, and can't be withdrawn. Its later review measures it from the baseline of the day it was filed. If that review rejects it, the lighter version goes on governing until an amendment replaces it.
 - An urgent change is refused if it has a session or a distraction that a waiting version in the timeline lacks, or has in a lighter form, even if its totals are lower. So it has to include the waiting version's cuts.
-- Carried versions are numbered after the urgent one, by date, and have its `amendment` and `baseline_version`. Later approvals merge into them and wait for them, and another urgent change carries them again. An open amendment that's based on a waiting version conflicts with the urgent one in any field where those differ, even if the field was then carried.
+- Carried versions are numbered after the urgent one, by date, and have its `amendment` and `baseline_version`. Later approvals merge into them and wait for them, and another urgent change carries them again.
 - An amendment whose changes were only to pay or recruitment stays `approved` when an urgent change comes before it. One that was stored as `displaced` before urgent changes carried anything stays so.
 - There are three consent forms: `sessions`, `distractions` and `payment`. Any change to what one describes, even a reduction, needs it signed again, unless the participant has signed those same terms before. A study with no distractions needs no form for them, and recruitment has none.
+- Consent on a past date isn't an audit. `on` picks the version, and all signings and any departure count, even if they were recorded after that date.
 - Consent can be recorded for any version, including one that hasn't started. A participant's departure is final. Enrollment isn't checked against the protocol's number of participants.
 - Names of sessions, distractions, groups and channels, and participants' codes, are 1 to 40 of a-z, 0-9, _ and -.
 - Quotas: 10,000 studies; 1,000 amendments and 10,000 participants in a study; 100 signings for a participant; 20 each of sessions, distractions, groups and channels; and 40 blocks of up to a day in a session. Withdrawn amendments count. An urgent change that removes every session is taken even past the quota. It's taken when the store's memory is full too, if the request is short: a summary of 500 bytes fits, and one of 2,000 may not. Room is kept for the versions that it has to carry. Saving it also takes some working memory, so give the server at least 512 MB.

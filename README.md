@@ -98,7 +98,7 @@ NOTES.md has the finer rules and the open questions.
 
 **Votes.** Filing an amendment and taking a vote are the only ways to make a version. Each acts as the caller, at the time of the write, and saves all of its outcome.
 - The board is exactly those who are reviewers or the chair when the vote is cast. Only they vote, and never on their own amendment.
-- The chair decides alone exactly when the merged version is within the limits of the baseline, the amendment hasn't been referred, and the chair didn't write it. A referral can't be taken back.
+- The chair decides alone exactly when the merged version is within the limits of the baseline, none of the three holds applies, the amendment hasn't been referred, and the chair didn't write it. The holds are those of the study's stored versions and amendments at the time of the vote. A referral can't be taken back.
 - Otherwise a vote approves it exactly when most of the board, and at least two, have approved it as merged into the latest version. It rejects it exactly when at least two have approved or rejected it, and so many are against it that the rest who may vote are no quorum. Only a quorum's approval moves the baseline.
 - One person never decides for the board, however small it is. If two or more may vote, the amendment is decided by the time that they've all approved or rejected it as merged into the latest version.
 - An approval adds one version, unless the change was urgent and has one already. No other vote adds any. The protocol and burden that a reviewer is shown are those of the version that they'd approve.
@@ -110,9 +110,10 @@ NOTES.md has the finer rules and the open questions.
 - Exactly one version governs each date from the first one's start, and the timeline gives the same one. A day that's over never gets another.
 
 **Urgent changes.**
-- One lightens or removes a session or a distraction of today's version, and keeps its pay and recruitment. On no date from today on does it bring in a session or a distraction, make one heavier, or raise a total.
-- No waiting version can stop a halt, which removes every session and distraction. That the quotas don't is only tested, as is a short halt in a store whose memory is full.
-- Its later review is decided as above, but on its own version and not a merge. The chair alone may close it only if it's within the limits of the baseline of the day that it was filed. Neither filing one nor the chair's review moves the baseline, so a run of small cuts is measured as a whole.
+- One lightens or removes a session or a distraction of today's version, and keeps its pay and recruitment. On no date from today on does it bring in a session or a distraction, make one heavier, or raise a total. No date's pay or recruitment changes.
+- The versions that it carries come after its own, by date. Each has its sessions, distractions, `amendment` and `baseline_version`, and other pay or recruitment than the one before.
+- No waiting version can stop a halt, which removes every session and distraction. That the quotas don't is only tested, as is a short halt in a store whose memory is full, with up to 365 versions to carry.
+- Its later review is decided as above, but on its own version and not a merge, and no hold applies to it. The chair alone may close it only if it's within the limits of the baseline of the day that it was filed. Neither filing one nor the chair's review moves the baseline, so a run of small cuts is measured as a whole.
 
 **Consent.**
 - A needed form is due exactly when the participant hasn't left, and hasn't signed it for a version in which it says the same. `may_take_part` is true exactly when they haven't left and none is due under the version that governs the date.
@@ -120,7 +121,7 @@ NOTES.md has the finer rules and the open questions.
 
 **Every route, including any that's added.**
 - Only the office gives out roles, only researchers add studies, file amendments and record consent, people cast only their own votes, and an outsider changes no study or amendment. No version, filing, decision or signing is changed or removed. These are checked on each write as well.
-- There's at most one chair. Each approved or urgent amendment has exactly one version, and there are no other versions. Each signing is for a version that exists. These hold for a store that began empty, and aren't checked as the server runs.
+- There's at most one chair. Each approved or urgent amendment has exactly one version of its own. The only other versions are those that an urgent one carried, and none of those is the baseline. Each signing is for a version that exists. These hold for a store that began empty, and aren't checked as the server runs.
 
 **Outsiders.** The checks that begin each route on a study refuse anyone who has no role, in words that don't depend on what's stored.
 
@@ -132,5 +133,6 @@ They cover calls that return, and take the store, sign-in and the clock on trust
 **Only tested:**
 - that handlers pass on what the request said, and that each route makes its check of the caller first;
 - that `on` is today by default, and which participants the pages of `consent-due` list;
-- the figures in a drift report, the names of conflicting fields, whether an approval shows as `displaced`, and the rest of the replies;
+- the figures in a drift report, what's listed under `conflicts`, whether an approval shows as `displaced`, that a `status` is worked out with the holds of its own study, and the rest of the replies;
+- that a study which an earlier release stored keeps what was `displaced`;
 - what survives races, crashes and disk faults, and a study at its largest.
