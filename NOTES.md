@@ -3,8 +3,7 @@
 ## Open questions
 Each is followed by what the service does until the owner says otherwise.
 
-- **Does a pause of under 10 minutes count toward a session's total rest?** Yes, though it's too short to end a stretch. So an urgent change can't drop such a pause for free, but it may turn part of a long rest into short pauses.
-- **Should an amendment that's based on a waiting version merge past a cut that carried it?** It doesn't if it changes a field that was carried, since the urgent version has today's value there. It shows as a conflict, and has to be filed again on the latest version.
+- **Should someone have to have signed for all of their sessions on one form?** They don't. If they've signed for a version with only `a`, and for one with only `b`, then once they've had `a` they may have `b` under a version that has both.
 
 ## Rules that must always hold
 1. Small amendments that together cross a limit always go to the full board.
@@ -18,11 +17,15 @@ Each is followed by what the service does until the owner says otherwise.
 9. The chair alone never decides an amendment that was referred to the board, or closes the review of an urgent change that's past a limit, however small the board is.
 10. The chair alone never decides an ordinary amendment that one of README.md's three holds sends to the board.
 11. Nothing that's waiting to start can stop a halt.
+12. However a study is amended, nobody's visits add up to more sessions, driving or work than the highest total among those visits' versions.
+13. Each visit was under the version that governed at that moment, by someone who had signed for that very session and had an approved place.
+14. No visit is ever changed or removed, except that it may be voided.
 
 ## Other rules
 - The service is for one research group and one board. Someone has one role, and the office is trusted to give them out, even to itself. Appointing a chair makes the last one a reviewer. Accounts can't be deleted, since the record refers to them.
 - The limits on drift are the same for every study.
 - A rest ends a stretch if it's one block of at least 10 minutes, and so does the end of a session. Sessions are taken to be on separate days. Rests have no limit on drift, and more rest lightens a session only if it shortens the longest stretch.
+- A pause of under 10 minutes counts toward a session's total rest. So an urgent change can't drop such a pause for free, but it may turn part of a long rest into short pauses.
 - A quorum is more than half of the board, counting the chair, and at least two people. That many have to approve.
 - A field is one session, one distraction, or one item of payment or recruitment. The order of sessions, groups and channels means nothing. Channels have no limit on drift.
 - A field conflicts even if both amendments gave it the same value, or it has been changed back. An amendment can't be edited: withdraw it, and file another on the latest version. Any researcher may withdraw one.
@@ -36,9 +39,14 @@ Each is followed by what the service does until the owner says otherwise.
 - An urgent change has to be based on the version that governs today, and can't be withdrawn. Its later review measures it from the baseline of the day it was filed. If that review rejects it, the lighter version goes on governing until an amendment replaces it.
 - An urgent change is refused if it has a session or a distraction that a waiting version in the timeline lacks, or has in a lighter form, even if its totals are lower. So it has to include the waiting version's cuts.
 - Carried versions are numbered after the urgent one, by date, and have its `amendment` and `baseline_version`. Later approvals merge into them and wait for them, and another urgent change carries them again.
+- An amendment that's based on a waiting version conflicts with a cut that carried it, if it changes a field that was carried. It has to be filed again on the latest version.
 - An amendment whose changes were only to pay or recruitment stays `approved` when an urgent change comes before it. One that was stored as `displaced` before urgent changes carried anything stays so.
 - There are three consent forms: `sessions`, `distractions` and `payment`. Any change to what one describes, even a reduction, needs it signed again, unless the participant has signed those same terms before. A study with no distractions needs no form for them, and recruitment has none.
-- Consent on a past date isn't an audit. `on` picks the version, and all signings and any departure count, even if they were recorded after that date.
-- Consent can be recorded for any version, including one that hasn't started. A participant's departure is final. Enrollment isn't checked against the protocol's number of participants.
+- The `sessions` form is compared without the sessions that the participant has had. Someone who has a visit, and no session left in the date's version, has no form due and may not take part. `forms_to_sign_again` takes no account of visits.
+- Consent on a past date isn't an audit. `on` picks the version, and all signings, visits, places and any departure count, even if they were recorded after that date.
+- Consent can be recorded for any version, including one that hasn't started. A participant's departure is final.
+- A check-in is for today, in UTC, and the visit keeps its version even if an urgent change comes later that day. A participant has each session once, by name, and one visit a day. A `session` that isn't a valid name gets 400.
+- A first visit takes one of the version's places, and keeps it after the participant has left. Signing takes none. An amendment may approve fewer people than have begun, and those go on.
+- Any researcher may void a visit until its day is over or the participant has left. It then counts only toward the quota, and keeps its number. If the clock is set back, a visit that has a later one still can't be voided, since rule 12 could be broken.
 - Names of sessions, distractions, groups and channels, and participants' codes, are 1 to 40 of a-z, 0-9, _ and -.
-- Quotas: 10,000 studies; 1,000 amendments and 10,000 participants in a study; 100 signings for a participant; 20 each of sessions, distractions, groups and channels; and 40 blocks of up to a day in a session. Withdrawn amendments count. An urgent change that removes every session is taken even past the quota. It's taken when the store's memory is full too, if the request is short: a summary of 500 bytes fits, and one of 2,000 may not. Room is kept for the versions that it has to carry. Saving it also takes some working memory, so give the server at least 512 MB.
+- Quotas: 10,000 studies; 1,000 amendments and 10,000 participants in a study; 100 signings and 100 visits for a participant; 20 each of sessions, distractions, groups and channels; and 40 blocks of up to a day in a session. Withdrawn amendments count. Someone who has had 100 visits has an empty `may_visit`. An urgent change that removes every session is taken even past the quota. It's taken when the store's memory is full too, if the request is short: a summary of 500 bytes fits, and one of 2,000 may not. Room is kept for the versions that it has to carry. Saving it also takes some working memory, so give the server at least 512 MB, though 128 MB will do if nothing is waiting.
