@@ -1,6 +1,6 @@
 // Checks the built server, for what a simulation can't show: real sockets and files, and speed. It
 // fills one study to its quotas with the largest protocol, and reads it back after a kill. Then it
-// fills a small store, and halts studies there.
+// fills two small stores, and halts studies there.
 //
 // It runs in an empty folder, with the program's path in PROGRAM, a free port in PORT, and its
 // address in URL.
@@ -212,15 +212,16 @@ fn without_sessions(study: Protocol) -> Protocol {
   Protocol { ..study, sessions: Map(), distractions: Map() }
 }
 
-fn check_halt_in_full_store() {
+// Each of `cases` is what's waiting in one study.
+fn check_halt_in_full_store(memory: Setting, cases: [List<(Int, Protocol)>]) {
   server = start([
-    exec.EnvVar { name: "DATA", value: "small" },
-    exec.EnvVar { name: "STET_MEMORY", value: "512M" },
+    exec.EnvVar { name: "DATA", value: "small-{memory}" },
+    exec.EnvVar { name: "STET_MEMORY", value: memory },
   ])
 
   (ann, cy, di) = hire_lab()
   board = [cy, di]
-  ids = waiting_cases().map(waiting => study_with(ann, board, waiting))
+  ids = cases.map(waiting => study_with(ann, board, waiting))
   spare = List.filled_by(40, _ => add_study(ann))
 
   // The store's reserve only takes a change that adds little, so this is short.
@@ -236,5 +237,6 @@ fn check_halt_in_full_store() {
 
 fn main() {
   check_largest_study()
-  check_halt_in_full_store()
+  check_halt_in_full_store("128M", [[]])
+  check_halt_in_full_store("512M", waiting_cases())
 }
