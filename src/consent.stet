@@ -1,4 +1,5 @@
 // Consent forms, and who has to sign which of them again.
+import ./attendance { Visit }
 import ./history { History }
 import ./protocol { Protocol }
 
@@ -36,7 +37,12 @@ pub spec fn lists_what_changed(forms: [Form], signed: Protocol, current: Protoco
 pub data Signing { version: Size, forms: Set<Form>, recorded_by: Text, at: Moment }
 
 // Earlier signings are kept, so signing ahead for the next version leaves today's consent in place.
-pub data Participant { signings: List<Signing> = [], has_left: Bool = false }
+// A visit's number is its place in `visits`, from 1.
+pub data Participant {
+  signings: List<Signing> = [],
+  has_left: Bool = false,
+  visits: List<Visit> = [],
+}
 
 // The forms that a participant has yet to sign, to take part under `current`.
 pub fn forms_due(participant: Participant, history: History, current: Protocol) -> List<Form> {

@@ -18,6 +18,7 @@ import ./review
 import ./state { database, office_role }
 import ./studies
 import ./versions
+import ./visits
 
 // No route can change a study's history except by the two functions that review.stet has claims on.
 claim never uses history.History.approve except [review.Amendment.vote]
@@ -35,6 +36,7 @@ fn add_routes(edit router: http.Router<Text>) {
   amendments.add_routes(edit router)
   versions.add_routes(edit router)
   participants.add_routes(edit router)
+  visits.add_routes(edit router)
   router.health("/healthz", () => true)
 }
 

@@ -9,7 +9,7 @@ import server/two_worlds
 import ./protocol { Protocol }
 import ./samples {
   drive, driving_for, edited, halted, march, night_study, on_day, paying, sample, sample_with,
-  without_sessions,
+  two_drives, without_sessions,
 }
 
 fn with_server(scene: fn()) {
@@ -770,6 +770,65 @@ test "a signing needs a researcher, a version, a form and someone who hasn't lef
   })
 }
 
+// Version 1 has two places and two drives: `a` of 60 minutes, and `b` of 40. p1, p2 and p3 have
+// signed for it.
+fn signed_lab() -> Lab {
+  lab = running_lab(two_drives())
+  for code in ["p1", "p2", "p3"] { _ = lab.sign(code, 1, `["sessions","payment"]`) }
+  lab
+}
+
+fn Lab.check_in(self, code: Str, session: Str, version: Int = 1) -> Reply {
+  visit = json.object().put("session", session).put("version", version).finish()
+  @bo.post("{@study}/participants/{code}/visits", visit)
+}
+
+fn Lab.participant(self, code: Str, day: Int) -> Reply {
+  @di.get("{@study}/participants/{code}?on={on_day(day)}")
+}
+
+fn Lab.leave(self, code: Str) {
+  expect @bo.post("{@study}/participants/{code}/departure", "").status() == 204
+}
+
+test "a participant has each session once, and one a day" with scenarios {
+  with_server(() => {
+    lab = signed_lab()
+    first = lab.check_in("p1", "a")
+    expect first.status() == 201 and first.int_at("number") == 1 and first.int_at("version") == 1
+    expect ["date", "session", "recorded_by"].map(field => first.text_at(field))
+      == ["2027-03-01", "a", "bo"]
+    expect first.text_at("at").starts_with("2027-03-01T09:")
+
+    expect is_refused(lab.check_in("p1", "a"), 409, "already_done")
+    expect is_refused(lab.check_in("p1", "b"), 409, "visited_today")
+    expect is_refused(lab.check_in("p1", "c"), 409, "unknown_session")
+    expect is_refused(lab.check_in("p1", "b", 2), 409, "not_governing")
+    expect lab.check_in("p9", "a").status() == 404
+    expect is_refused(Lab { ..lab, bo: lab.di }.check_in("p2", "a"), 403, "not_researcher")
+
+    move_clock(24h)
+    second = lab.check_in("p1", "b")
+    expect second.int_at("number") == 2 and second.text_at("date") == "2027-03-02"
+    expect lab.participant("p1", 0).json_at("visits") == "[{first.body},{second.body}]"
+  })
+}
+
+test "a check-in needs a session's name, a version, every form and someone who hasn't left"
+    with scenarios {
+  with_server(() => {
+    lab = signed_lab()
+    expect lab.check_in("p1", "A").status() == 400 and lab.check_in("p1", "a", -1).status() == 400
+    expect is_refused(lab.check_in("p1", "a", 0), 409, "not_governing")
+
+    _ = lab.sign("p4", 1, `["sessions"]`)
+    expect is_refused(lab.check_in("p4", "a"), 409, "consent_due")
+    lab.leave("p4")
+    expect is_refused(lab.check_in("p4", "c", 2), 409, "has_left")
+    expect lab.participant("p4", 0).json_at("visits") == "[]"
+  })
+}
+
 // This runs many times, each with a crash, a power loss or a disk fault at another point.
 test "whatever fails, an approval and its version are saved together, and once" with scenarios {
   with_server(() => {
@@ -791,6 +850,7 @@ test "a study's whole record outlasts a power loss" with scenarios {
   with_server(() => {
     lab = running_lab()
     _ = lab.sign("p1", 1)
+    expect lab.check_in("p1", "day").status() == 201
     _ = lab.file_urgent(1, driving_for(70))
     _ = lab.vote(lab.di, 2, 1)
     paths = ["", "/amendments/2", "/versions/2", "/timeline", "/consent-due", "/participants/p1"]
@@ -813,12 +873,14 @@ test "an outsider can't tell that a study has an amendment, a version or a parti
       filed = lab.file(0, sample())
       for voter in [lab.di, lab.ed] { _ = lab.vote(voter, 1, 0) }
       expect lab.sign("p1", 1).status() == 204
+      expect lab.check_in("p1", "day").status() == 201
       filed
     })
 
     _ = lab.vote(zed, 1, 0)
     _ = zed.post("{lab.study}/amendments/1/withdrawal", "")
     _ = zed.post("{lab.study}/participants/p1/departure", "")
+    _ = Lab { ..lab, bo: zed }.check_in("p1", "night")
   })
 }
 
@@ -869,6 +931,7 @@ fn set_up_customer(name: Str) -> Customer {
   for voter in [chair, reviewer] { _ = lab.vote(voter, 1, 0) }
   for code in ["p1", "p2"] { _ = lab.sign(code, 1) }
   _ = researcher.post("{lab.study}/participants/p2/departure", "")
+  _ = lab.check_in("p1", "day")
   _ = lab.file_urgent(1, driving_for(90))
   for cents in [5_100, 9_000, 5_200] { _ = lab.file(1, paying(cents)) }
   _ = researcher.post("{lab.study}/amendments/5/withdrawal", "")

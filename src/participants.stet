@@ -8,6 +8,7 @@ import ./history { History }
 import ./paging { Page, Paging }
 import ./state { database, Code, State, Viewer }
 import ./versions { OnDate, governing_or_404 }
+import ./visits { VisitReply, visit_reply }
 
 pub fn add_routes(edit router: http.Router<Text>) {
   router.write("POST /studies/:id/participants/:code/signings", sign)
@@ -70,6 +71,7 @@ data ParticipantReply is Json {
   has_left: Bool,
   must_sign: List<Form>,
   signings: List<SigningReply>,
+  visits: List<VisitReply>,
 }
 
 fn show(
@@ -115,6 +117,9 @@ fn participant_reply(
       forms: it.forms,
       recorded_by: state.name_of(viewer, it.recorded_by),
       at: it.at,
+    }),
+    visits: List.filled_by(participant.visits.size, at => {
+      visit_reply(state, viewer, participant.visits, at + 1)
     }),
   }
 }

@@ -1,6 +1,6 @@
 // Protocols for the other tests to start from.
 import time
-import ./protocol { Block, BlockMinutes, Distraction, Payment, Protocol, Recruitment }
+import ./protocol { Block, BlockMinutes, Distraction, Name, Payment, Protocol, Recruitment }
 
 pub fn drive(minutes: BlockMinutes) -> Block { Block { kind: :drive, minutes } }
 pub fn task(minutes: BlockMinutes) -> Block { Block { kind: :task, minutes } }
@@ -71,6 +71,17 @@ pub fn night_study(
     it.recruitment.vulnerable_groups = Set.of(["minors"])
   })
 }
+
+// A study of two people with no distractions, in which each session is one drive.
+pub fn with_drives(drives: [(Name, Int)]) -> Protocol {
+  sample_with(it => {
+    it.sessions = Map.of(drives, ((name, minutes)) => (name, [drive(minutes)]))
+    it.distractions.clear()
+    it.recruitment.participants = 2
+  })
+}
+
+pub fn two_drives(a: Int = 60, b: Int = 40) -> Protocol { with_drives([("a", a), ("b", b)]) }
 
 pub fn without_sessions(study: Protocol) -> Protocol {
   Protocol { ..study, sessions: Map(), distractions: Map() }

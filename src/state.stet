@@ -5,6 +5,8 @@ part access, validity
 import time
 import server/saved_state { Tx }
 import server/store
+import ./admission
+import ./attendance { Visit }
 import ./consent { Form, Participant, Signing }
 import ./history { History, Proposal }
 import ./holds { Holds, holds_from }
@@ -151,6 +153,14 @@ pub State is saved_state.Stored {
       tx.keeps_rule("a researcher records consent, and only adds to the record", signings_stay)
     proved require kept_signings
 
+    visits_stay = participants.all_changes(before.participants, (_, was, now) => {
+      only_adds_visits(was?.visits else [], now?.visits else [], tx)
+    })
+
+    kept_visits =
+      tx.keeps_rule("a visit is recorded as it happens, and stays as it was", visits_stay)
+    proved require kept_visits
+
     guard_quotas(before, after, edit tx)
 
     if not tx.skips_proof {
@@ -200,6 +210,11 @@ fn keeps_the_past(was: History, now: History, today: time.Date) -> Bool {
   kept = was.versions.size
   now.versions.first_items(kept) == was.versions
     and now.versions[kept..].all(version => version.starts_on >= today)
+}
+
+fn only_adds_visits(was: [Visit], now: [Visit], tx: Tx) -> Bool {
+  now.first_items(was.size) == was
+    and now[was.size..].all(visit => visit.recorded_by == tx.user_id and visit.at == tx.now)
 }
 
 // There's one chair, so appointing another makes the last one an ordinary reviewer.
@@ -421,4 +436,13 @@ pub fn State.record_departure(edit self, tx: Tx, id: Str, code: Code) {
   if not participant.has_left {
     @participants.put((id, code), Participant { ..participant, has_left: true })
   }
+}
+
+pub fn State.record_visit(edit self, tx: Tx, id: Str, code: Code, session: Name, version: Size) {
+  @check_researcher(tx)
+  history = error.found(@studies.get(id)).history
+  var participant = error.found(@participants.get((id, code)))
+  visit = Visit { session, version, recorded_by: tx.user_id, at: tx.now }
+  admission.check_in(edit participant, history, visit)
+  @participants.put((id, code), participant)
 }

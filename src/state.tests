@@ -199,3 +199,28 @@ test "a study has at most 10,000 participants, who each sign at most 100 times" 
     state => for i in 2..total { state.participants.put(("s", "{i}"), signed(1)) },
   ) == (total == 10_000)
 }
+
+fn visit_for(session: Name) -> Visit {
+  Visit { session, version: 1, recorded_by: "researcher", at: march(5).start_of_day() }
+}
+
+// Someone who has signed for version 1.
+fn visitor(visits: List<Visit>) -> Participant { Participant { ..signed(1, :sessions), visits } }
+
+// Whether a researcher may change the visits of someone in the study that has begun.
+fn may_change_visits(was: List<Visit>, now: List<Visit>) -> Bool {
+  var before = staffed()
+  before.participants.put(("begun", "p1"), visitor(was))
+  is_allowed_from(before, "researcher", state => {
+    state.participants.put(("begun", "p1"), visitor(now))
+  })
+}
+
+test "a visit is recorded as it happens, and stays as it was" {
+  (day, night) = (visit_for("day"), visit_for("night"))
+  expect may_change_visits([], [day]) and may_change_visits([day], [day, night])
+  expect not may_change_visits([], [Visit { ..day, at: march(4).start_of_day() }])
+  expect not may_change_visits([], [Visit { ..day, recorded_by: "chair" }])
+  expect not may_change_visits([day], [night])
+  expect not may_change_visits([day], [])
+}

@@ -1,0 +1,30 @@
+// Who may be checked in for a session.
+import error
+import ./attendance { Visit, has_visit_on, sessions_had }
+import ./consent { Participant, forms_due }
+import ./history { History }
+
+// Why a visit isn't recorded. A case's name is its error code.
+pub table Obstacle | message: error.Sentence {
+  has_left         | "This participant has left."
+  not_governing    | "That version doesn't govern today."
+  unknown_session  | "That version has no such session."
+  already_done     | "This participant has had that session."
+  visited_today    | "This participant has had a visit today."
+  consent_due      | "This participant has a form to sign first."
+}
+
+pub fn Obstacle.error(self) -> error.Error { error.conflict(@message, code: "{self}") }
+
+pub fn check_in(edit participant: Participant, history: History, visit: Visit) {
+  if participant.has_left { fail Obstacle.has_left }
+  if history.governing(visit.date()) != visit.version { fail Obstacle.not_governing }
+
+  study = history.version(visit.version).protocol
+  if not study.sessions.has(visit.session) { fail Obstacle.unknown_session }
+  if sessions_had(participant.visits).has(visit.session) { fail Obstacle.already_done }
+  if has_visit_on(participant.visits, visit.date()) { fail Obstacle.visited_today }
+  if not forms_due(participant, history, study).is_empty() { fail Obstacle.consent_due }
+
+  participant.visits.push(visit)
+}
