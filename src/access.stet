@@ -121,6 +121,8 @@ pub fn State.participant(self, _viewer: Viewer, id: Str, code: Code) -> Particip
   error.found(@participants.get((id, code)))
 }
 
+pub fn State.places_taken(self, _viewer: Viewer, id: Str) -> Int { @count_places(id) }
+
 pub fn State.name_of(self, _viewer: Viewer, user_id: Str) -> Text {
   (@people.get(user_id) else panic("only a person with a row can file or vote")).name
 }

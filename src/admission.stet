@@ -1,6 +1,6 @@
 // Who may be checked in for a session.
 import error
-import ./attendance { Visit, has_visit_on, sessions_had }
+import ./attendance { Visit, has_visit, has_visit_on, sessions_had }
 import ./consent { Participant, forms_due }
 import ./history { History }
 
@@ -12,11 +12,12 @@ pub table Obstacle | message: error.Sentence {
   already_done     | "This participant has had that session."
   visited_today    | "This participant has had a visit today."
   consent_due      | "This participant has a form to sign first."
+  study_full       | "Every place that was approved is taken."
 }
 
 pub fn Obstacle.error(self) -> error.Error { error.conflict(@message, code: "{self}") }
 
-pub fn check_in(edit participant: Participant, history: History, visit: Visit) {
+pub fn check_in(edit participant: Participant, history: History, places_taken: Int, visit: Visit) {
   if participant.has_left { fail Obstacle.has_left }
   if history.governing(visit.date()) != visit.version { fail Obstacle.not_governing }
 
@@ -25,6 +26,9 @@ pub fn check_in(edit participant: Participant, history: History, visit: Visit) {
   if sessions_had(participant.visits).has(visit.session) { fail Obstacle.already_done }
   if has_visit_on(participant.visits, visit.date()) { fail Obstacle.visited_today }
   if not forms_due(participant, history, study).is_empty() { fail Obstacle.consent_due }
+  if not has_visit(participant.visits) and places_taken >= study.recruitment.participants {
+    fail Obstacle.study_full
+  }
 
   participant.visits.push(visit)
 }

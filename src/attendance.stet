@@ -7,6 +7,8 @@ pub data Visit { session: Name, version: Size, recorded_by: Text, at: Moment }
 
 pub fn Visit.date(self) -> Date { time.date(@at) }
 
+pub fn has_visit(visits: [Visit]) -> Bool { not visits.is_empty() }
+
 pub fn sessions_had(visits: [Visit]) -> Set<Name> { Set.of(visits.map(visit => visit.session)) }
 
 pub fn has_visit_on(visits: [Visit], date: Date) -> Bool {

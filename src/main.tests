@@ -829,6 +829,43 @@ test "a check-in needs a session's name, a version, every form and someone who h
   })
 }
 
+fn Lab.places_taken(self) -> Int { @di.get(@study).int_at("places_taken") }
+
+test "a first visit takes one of the study's places, and keeps it after leaving" with scenarios {
+  with_server(() => {
+    lab = signed_lab()
+    expect lab.places_taken() == 0
+    for code in ["p1", "p2"] { expect lab.check_in(code, "a").status() == 201 }
+    expect is_refused(lab.check_in("p3", "a"), 409, "study_full")
+    lab.leave("p1")
+    expect is_refused(lab.check_in("p3", "a"), 409, "study_full")
+
+    expect lab.ann.post("/studies", `{"title":"Fatigue"}`).int_at("places_taken") == 0
+    studies = lab.ann.get("/studies")
+    expect [0, 1].map(i => studies.int_at("items.{i}.places_taken")) == [2, 0]
+  })
+}
+
+test "of three people who check in at once, two get the two places" with scenarios {
+  with_server(() => {
+    lab = signed_lab()
+    codes =
+      simulate(only: [], () => tasks.map_index(3, i => lab.check_in("p{i + 1}", "a").status()))
+    expect codes.sorted() == [201, 201, 409] and lab.places_taken() == 2
+  })
+}
+
+test "someone who is checked in three times at once has one visit" with scenarios {
+  with_server(() => {
+    lab = signed_lab()
+    codes = simulate(only: [], () => tasks.map_index(3, i => {
+      lab.check_in("p1", if i == 0 { "b" } else { "a" }).status()
+    }))
+
+    expect codes.sorted() == [201, 409, 409] and lab.participant("p1", 0).int_at("visits.size") == 1
+  })
+}
+
 // This runs many times, each with a crash, a power loss or a disk fault at another point.
 test "whatever fails, an approval and its version are saved together, and once" with scenarios {
   with_server(() => {
@@ -843,6 +880,21 @@ test "whatever fails, an approval and its version are saved together, and once" 
 
     expect lab.vote(chair, 2, 1).int_at("version") == 2
     expect lab.ann.get(lab.study).int_at("latest_version") == 2
+  })
+}
+
+test "whatever fails, a visit and its place are saved together, and once" with scenarios {
+  with_server(() => {
+    signed = signed_lab()
+    lab = Lab { ..signed, bo: signed.bo.with_header("idempotency-key", "visit") }
+    reply = simulate(() => lab.check_in("p1", "a"))
+
+    visits = lab.participant("p1", 0).int_at("visits.size")
+    expect visits == 1 or reply.end is not :status(201)
+    expect lab.places_taken() == visits
+
+    expect lab.check_in("p1", "a").int_at("number") == 1
+    expect lab.places_taken() == 1
   })
 }
 

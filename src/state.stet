@@ -6,7 +6,7 @@ import time
 import server/saved_state { Tx }
 import server/store
 import ./admission
-import ./attendance { Visit }
+import ./attendance { Visit, has_visit }
 import ./consent { Form, Participant, Signing }
 import ./history { History, Proposal }
 import ./holds { Holds, holds_from }
@@ -68,13 +68,23 @@ pub AmendmentIndexes is store.Indexes<AmendmentKey, Amendment> {
 // The researchers' own code for a participant, so that the service holds nobody's name.
 pub type Code = Name
 
+// `placed` is by study, and has those who take one of its places.
+pub data ParticipantIndexes { placed: store.Index<Text> }
+
+pub ParticipantIndexes is store.Indexes<(Text, Text), Participant> {
+  fn add_keys(edit self, key: (Text, Text), participant: Participant) {
+    if has_visit(participant.visits) { @placed.add(key.0) }
+  }
+}
+
 // The tables are private, so a route can only read a row through access.stet.
 pub type State {
   people: store.Table<Text, Person> = store.Table(),  // by account id
   studies: store.Table<Text, Study> = store.Table(),
   amendments: store.Table<AmendmentKey, Amendment, store.InMemory, AmendmentIndexes> =
     store.Table(),
-  participants: store.Table<(Text, Text), Participant> = store.Table(),  // by study and code
+  participants: store.Table<(Text, Text), Participant, store.InMemory, ParticipantIndexes> =
+    store.Table(),  // by study and code
 }
 
 pub State is store.Tables
@@ -438,11 +448,13 @@ pub fn State.record_departure(edit self, tx: Tx, id: Str, code: Code) {
   }
 }
 
+fn State.count_places(self, id: Str) -> Int { @participants.count_by(it => it.placed, id) }
+
 pub fn State.record_visit(edit self, tx: Tx, id: Str, code: Code, session: Name, version: Size) {
   @check_researcher(tx)
   history = error.found(@studies.get(id)).history
   var participant = error.found(@participants.get((id, code)))
   visit = Visit { session, version, recorded_by: tx.user_id, at: tx.now }
-  admission.check_in(edit participant, history, visit)
+  admission.check_in(edit participant, history, @count_places(id), visit)
   @participants.put((id, code), participant)
 }

@@ -3,7 +3,7 @@ import json { Json }
 import server/http { Created, Reply, Request, Response, SignedIn }
 import server/verbs { Verbs }
 import ./paging { Page, Paging }
-import ./state { database, Study, Title }
+import ./state { database, State, Study, Title, Viewer }
 
 pub fn add_routes(edit router: http.Router<Text>) {
   router.write("POST /studies", create)
@@ -12,26 +12,47 @@ pub fn add_routes(edit router: http.Router<Text>) {
 }
 
 data NewStudy is Json { title: Title }
-data StudyReply is Json { id: Text, title: Text, latest_version: Int, baseline_version: Int }
 
-fn study_reply(id: Str, study: Study) -> StudyReply {
+data StudyReply is Json {
+  id: Text,
+  title: Text,
+  latest_version: Int,
+  baseline_version: Int,
+  places_taken: Int,
+}
+
+fn study_reply(state: State, viewer: Viewer, id: Str, study: Study) -> StudyReply {
   Study { title, history, .. } = study
-  StudyReply { id, title, latest_version: history.latest(), baseline_version: history.baseline }
+  StudyReply {
+    id,
+    title,
+    latest_version: history.latest(),
+    baseline_version: history.baseline,
+    places_taken: state.places_taken(viewer, id),
+  }
 }
 
 fn create(caller: SignedIn<Text>, request: Request, new: NewStudy) -> Response {
   database.write(request, caller, (state, tx) => {
     id = state.add_study(edit tx, new.title)
-    Created(study_reply(id, state.study(state.viewer(tx.user_id), id))).respond()
+    viewer = state.viewer(tx.user_id)
+    Created(study_reply(state, viewer, id, state.study(viewer, id))).respond()
   })
 }
 
 fn list(caller: SignedIn<Text>, request: Request, paging: Paging) -> Page<StudyReply> {
   database.read(request, state => {
-    Page.of(state.all_studies(state.viewer(caller.id)).page(paging.from, paging.limit, study_reply))
+    viewer = state.viewer(caller.id)
+    rows = state.all_studies(viewer)
+    Page.of(
+      rows.page(paging.from, paging.limit, (id, study) => study_reply(state, viewer, id, study))
+    )
   })
 }
 
 fn show(caller: SignedIn<Text>, request: Request, id: Str) -> StudyReply {
-  database.read(request, state => study_reply(id, state.study(state.viewer(caller.id), id)))
+  database.read(request, state => {
+    viewer = state.viewer(caller.id)
+    study_reply(state, viewer, id, state.study(viewer, id))
+  })
 }
