@@ -1,6 +1,7 @@
-// Who may be checked in for a session.
+// Who may be checked in for a session, and when that can be taken back.
 import error
-import ./attendance { Visit, has_visit, has_visit_on, sessions_had }
+import time
+import ./attendance { Visit, Voiding, has_visit, has_visit_on, sessions_had }
 import ./consent { Participant, forms_due }
 import ./history { History }
 
@@ -31,4 +32,21 @@ pub fn check_in(edit participant: Participant, history: History, places_taken: I
   }
 
   participant.visits.push(visit)
+}
+
+pub fn void(edit participant: Participant, number: Int, voiding: Voiding) {
+  if not 1 <= number <= participant.visits.size { fail error.not_found() }
+  visit = participant.visits[number - 1]
+
+  // A later visit shows that the day is over, even if the clock has been set back. It may have been
+  // allowed only because of this one's version.
+  is_day_over = time.date(voiding.at) > visit.date() or has_visit(participant.visits[number..])
+  if not visit.counts() or is_day_over or participant.has_left {
+    fail error.conflict(
+      "This visit is void, its day is over, or the participant has left.",
+      code: "cannot_void",
+    )
+  }
+
+  participant.visits[number - 1].voided = voiding
 }

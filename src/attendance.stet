@@ -2,15 +2,38 @@
 import time { Date }
 import ./protocol { Name }
 
-// The session was run as `version` has it. `recorded_by` is a researcher's account id.
-pub data Visit { session: Name, version: Size, recorded_by: Text, at: Moment }
+pub const max_visits = 100
+
+pub type Reason = Text where 1 <= it.size <= 200, "must have 1 to 200 bytes"
+
+// `by` and `recorded_by` are researchers' account ids.
+pub data Voiding { by: Text, at: Moment, reason: Reason }
+
+// The session was run as `version` has it.
+pub data Visit {
+  session: Name,
+  version: Size,
+  recorded_by: Text,
+  at: Moment,
+  voided: Voiding? = none,
+}
 
 pub fn Visit.date(self) -> Date { time.date(@at) }
 
-pub fn has_visit(visits: [Visit]) -> Bool { not visits.is_empty() }
+// A void visit stays on the record, but counts toward nothing except `max_visits`.
+pub fn Visit.counts(self) -> Bool { @voided is none }
 
-pub fn sessions_had(visits: [Visit]) -> Set<Name> { Set.of(visits.map(visit => visit.session)) }
+pub fn has_visit(visits: [Visit]) -> Bool { visits.any(visit => visit.counts()) }
+
+pub fn sessions_had(visits: [Visit]) -> Set<Name> {
+  var had = Set<Name>()
+  for visit in visits {
+    if visit.counts() { had.add(visit.session) }
+  }
+
+  had
+}
 
 pub fn has_visit_on(visits: [Visit], date: Date) -> Bool {
-  visits.any(visit => visit.date() == date)
+  visits.any(visit => visit.counts() and visit.date() == date)
 }

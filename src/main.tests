@@ -798,7 +798,7 @@ test "a participant has each session once, and one a day" with scenarios {
     expect first.status() == 201 and first.int_at("number") == 1 and first.int_at("version") == 1
     expect ["date", "session", "recorded_by"].map(field => first.text_at(field))
       == ["2027-03-01", "a", "bo"]
-    expect first.text_at("at").starts_with("2027-03-01T09:")
+    expect first.text_at("at").starts_with("2027-03-01T09:") and first.json_at("voided") == "null"
 
     expect is_refused(lab.check_in("p1", "a"), 409, "already_done")
     expect is_refused(lab.check_in("p1", "b"), 409, "visited_today")
@@ -866,6 +866,69 @@ test "someone who is checked in three times at once has one visit" with scenario
   })
 }
 
+fn Lab.void(self, code: Str, number: Int, reason: Str = "A mistake") -> Reply {
+  voiding = json.object().put("reason", reason).finish()
+  @ann.post("{@study}/participants/{code}/visits/{number}/voiding", voiding)
+}
+
+test "a void visit stays listed, and gives up its place" with scenarios {
+  with_server(() => {
+    lab = signed_lab()
+    for code in ["p1", "p2"] { _ = lab.check_in(code, "a") }
+    lab.leave("p1")
+
+    voided = lab.void("p2", 1)
+    expect voided.status() == 200 and voided.text_at("recorded_by") == "bo"
+    expect voided.text_at("voided.by") == "ann" and voided.text_at("voided.reason") == "A mistake"
+    expect voided.text_at("voided.at").starts_with("2027-03-01T09:")
+    expect lab.participant("p2", 0).json_at("visits") == "[{voided.body}]"
+
+    expect lab.places_taken() == 1 and lab.check_in("p3", "a").status() == 201
+    expect is_refused(lab.check_in("p2", "a"), 409, "study_full")
+    for code in ["p1", "p2"] { expect is_refused(lab.void(code, 1), 409, "cannot_void") }
+    move_clock(24h)
+    expect is_refused(lab.void("p3", 1), 409, "cannot_void")
+  })
+}
+
+test "a voiding needs a researcher, a visit and a reason of 1 to 200 bytes" with scenarios {
+  with_server(() => {
+    lab = signed_lab()
+    _ = lab.check_in("p1", "a")
+    expect is_refused(Lab { ..lab, ann: lab.di }.void("p1", 1), 403, "not_researcher")
+    for number in [Int.min_value(), 0, 2] { expect lab.void("p1", number).status() == 404 }
+    expect lab.void("p9", 1).status() == 404
+    for reason in ["", "é".repeat(100) + "e"] { expect lab.void("p1", 1, reason).status() == 400 }
+    expect lab.void("p1", 1, "é".repeat(100)).status() == 200
+  })
+}
+
+test "void visits count toward a quota of 100" with scenarios {
+  with_server(() => {
+    lab = signed_lab()
+    for number in 1..=100 {
+      expect lab.check_in("p1", "a").int_at("number") == number
+      expect lab.void("p1", number).status() == 200
+    }
+
+    expect lab.check_in("p1", "a").status() == 409 and lab.places_taken() == 0
+  })
+}
+
+test "a place that's given up as two people check in goes to one of them at most" with scenarios {
+  with_server(() => {
+    lab = signed_lab()
+    _ = lab.sign("p4", 1)
+    for code in ["p1", "p2"] { _ = lab.check_in(code, "a") }
+    codes = simulate(only: [], () => tasks.map_index(4, i => {
+      if i < 2 { lab.void("p1", 1).status() } else { lab.check_in("p{i + 1}", "a").status() }
+    }))
+
+    expect codes[..2].sorted() == [200, 409] and codes[2..].has(409)
+    expect lab.places_taken() == 1 + codes.count(code => code == 201)
+  })
+}
+
 // This runs many times, each with a crash, a power loss or a disk fault at another point.
 test "whatever fails, an approval and its version are saved together, and once" with scenarios {
   with_server(() => {
@@ -902,7 +965,8 @@ test "a study's whole record outlasts a power loss" with scenarios {
   with_server(() => {
     lab = running_lab()
     _ = lab.sign("p1", 1)
-    expect lab.check_in("p1", "day").status() == 201
+    _ = (lab.check_in("p1", "night"), lab.void("p1", 1))
+    expect lab.check_in("p1", "day").int_at("number") == 2
     _ = lab.file_urgent(1, driving_for(70))
     _ = lab.vote(lab.di, 2, 1)
     paths = ["", "/amendments/2", "/versions/2", "/timeline", "/consent-due", "/participants/p1"]
@@ -916,23 +980,39 @@ test "a study's whole record outlasts a power loss" with scenarios {
 
 test "an outsider can't tell that a study has an amendment, a version or a participant"
     with scenarios {
-  set_time_limit(2m)
-  two_worlds.run(with_server, worlds => {
-    lab = new_lab()
-    (zed, former) = (sign_up("zed"), hire(lab.office, "former", "researcher"))
-    _ = give_role(lab.office, "former", "outsider")
-    _ = worlds.secretly(owner: lab.ann, outsiders: [zed, former, anonymous()], () => {
-      filed = lab.file(0, sample())
-      for voter in [lab.di, lab.ed] { _ = lab.vote(voter, 1, 0) }
-      expect lab.sign("p1", 1).status() == 204
-      expect lab.check_in("p1", "day").status() == 201
-      filed
-    })
+  set_time_limit(3m)
+  two_worlds.run(
+    with_server,
+    worlds => {
+      lab = new_lab()
+      (zed, former) = (sign_up("zed"), hire(lab.office, "former", "researcher"))
+      _ = give_role(lab.office, "former", "outsider")
+      _ = worlds.secretly(owner: lab.ann, outsiders: [zed, former, anonymous()], () => {
+        filed = lab.file(0, sample())
+        for voter in [lab.di, lab.ed] { _ = lab.vote(voter, 1, 0) }
+        expect lab.sign("p1", 1).status() == 204
+        expect lab.check_in("p1", "day").status() == 201
+        filed
+      })
 
-    _ = lab.vote(zed, 1, 0)
-    _ = zed.post("{lab.study}/amendments/1/withdrawal", "")
-    _ = zed.post("{lab.study}/participants/p1/departure", "")
-    _ = Lab { ..lab, bo: zed }.check_in("p1", "night")
+      _ = lab.vote(zed, 1, 0)
+      _ = zed.post("{lab.study}/amendments/1/withdrawal", "")
+      _ = zed.post("{lab.study}/participants/p1/departure", "")
+      _ = Lab { ..lab, bo: zed }.check_in("p1", "night")
+    },
+    except: ["POST /studies/:id/participants/:code/visits/:number/voiding"],
+  )
+}
+
+// Voiding has a small scene of its own. With all the ids and words of the one above, there are more
+// requests to try on it than a test can record.
+test "an outsider can't tell that a participant has a visit to void" with scenarios {
+  set_time_limit(3m)
+  two_worlds.run(with_server, worlds => {
+    (lab, zed) = (running_lab(two_drives()), sign_up("zed"))
+    _ = lab.sign("p1", 1)
+    _ = worlds.secretly(owner: lab.ann, outsiders: [zed], () => lab.check_in("p1", "a"))
+    _ = Lab { ..lab, ann: zed }.void("p1", 1)
   })
 }
 
@@ -983,7 +1063,7 @@ fn set_up_customer(name: Str) -> Customer {
   for voter in [chair, reviewer] { _ = lab.vote(voter, 1, 0) }
   for code in ["p1", "p2"] { _ = lab.sign(code, 1) }
   _ = researcher.post("{lab.study}/participants/p2/departure", "")
-  _ = lab.check_in("p1", "day")
+  _ = (lab.check_in("p1", "night"), lab.void("p1", 1), lab.check_in("p1", "day"))
   _ = lab.file_urgent(1, driving_for(90))
   for cents in [5_100, 9_000, 5_200] { _ = lab.file(1, paying(cents)) }
   _ = researcher.post("{lab.study}/amendments/5/withdrawal", "")

@@ -6,7 +6,7 @@ import time
 import server/saved_state { Tx }
 import server/store
 import ./admission
-import ./attendance { Visit, has_visit }
+import ./attendance { Reason, Visit, Voiding, has_visit, max_visits }
 import ./consent { Form, Participant, Signing }
 import ./history { History, Proposal }
 import ./holds { Holds, holds_from }
@@ -164,11 +164,11 @@ pub State is saved_state.Stored {
     proved require kept_signings
 
     visits_stay = participants.all_changes(before.participants, (_, was, now) => {
-      only_adds_visits(was?.visits else [], now?.visits else [], tx)
+      only_adds_or_voids(was?.visits else [], now?.visits else [], tx)
     })
 
     kept_visits =
-      tx.keeps_rule("a visit is recorded as it happens, and stays as it was", visits_stay)
+      tx.keeps_rule("a visit is recorded as it happens, and can only be voided", visits_stay)
     proved require kept_visits
 
     guard_quotas(before, after, edit tx)
@@ -191,6 +191,12 @@ fn guard_quotas(before: State, after: State, edit tx: Tx) {
     few_signings,
     message: "The study has too many participants, or this one has signed too often.",
   )
+
+  few_visits = participants.all_changes(before.participants, (_, _, now) => {
+    (now?.visits.size else 0) <= max_visits
+  })
+
+  tx.guard_rule("the quota of visits", few_visits, message: "This participant has too many visits.")
 
   // Halts can't pile up, since only an approval gives a halted study a session to remove.
   few_amendments = amendments.all_changes(before.amendments, ((_, number), _, now) => {
@@ -222,9 +228,21 @@ fn keeps_the_past(was: History, now: History, today: time.Date) -> Bool {
     and now.versions[kept..].all(version => version.starts_on >= today)
 }
 
-fn only_adds_visits(was: [Visit], now: [Visit], tx: Tx) -> Bool {
-  now.first_items(was.size) == was
-    and now[was.size..].all(visit => visit.recorded_by == tx.user_id and visit.at == tx.now)
+fn only_adds_or_voids(was: [Visit], now: [Visit], tx: Tx) -> Bool {
+  now.size >= was.size and every at, visit in now {
+    match was.get(at) {
+      some(earlier) => visit == earlier or is_voiding(earlier, visit, tx)
+      none => visit.recorded_by == tx.user_id and visit.at == tx.now and visit.voided is none
+    }
+  }
+}
+
+fn is_voiding(was: Visit, now: Visit, tx: Tx) -> Bool {
+  Visit { ..now, voided: none } == was
+    and now.voided is some(voiding)
+    and voiding.by == tx.user_id
+    and voiding.at == tx.now
+    and time.date(tx.now) <= was.date()
 }
 
 // There's one chair, so appointing another makes the last one an ordinary reviewer.
@@ -456,5 +474,13 @@ pub fn State.record_visit(edit self, tx: Tx, id: Str, code: Code, session: Name,
   var participant = error.found(@participants.get((id, code)))
   visit = Visit { session, version, recorded_by: tx.user_id, at: tx.now }
   admission.check_in(edit participant, history, @count_places(id), visit)
+  @participants.put((id, code), participant)
+}
+
+// Any researcher may void a visit, whoever recorded it.
+pub fn State.void_visit(edit self, tx: Tx, id: Str, code: Code, number: Int, reason: Reason) {
+  @check_researcher(tx)
+  var participant = error.found(@participants.get((id, code)))
+  admission.void(edit participant, number, Voiding { by: tx.user_id, at: tx.now, reason })
   @participants.put((id, code), participant)
 }

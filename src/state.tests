@@ -204,6 +204,10 @@ fn visit_for(session: Name) -> Visit {
   Visit { session, version: 1, recorded_by: "researcher", at: march(5).start_of_day() }
 }
 
+fn voided(visit: Visit, by: Str = "researcher", day: Int = 5) -> Visit {
+  Visit { ..visit, voided: Voiding { by, at: march(day).start_of_day(), reason: "A mistake" } }
+}
+
 // Someone who has signed for version 1.
 fn visitor(visits: List<Visit>) -> Participant { Participant { ..signed(1, :sessions), visits } }
 
@@ -216,11 +220,27 @@ fn may_change_visits(was: List<Visit>, now: List<Visit>) -> Bool {
   })
 }
 
-test "a visit is recorded as it happens, and stays as it was" {
+test "a visit is recorded as it happens, and can only be voided" {
   (day, night) = (visit_for("day"), visit_for("night"))
   expect may_change_visits([], [day]) and may_change_visits([day], [day, night])
   expect not may_change_visits([], [Visit { ..day, at: march(4).start_of_day() }])
   expect not may_change_visits([], [Visit { ..day, recorded_by: "chair" }])
   expect not may_change_visits([day], [night])
   expect not may_change_visits([day], [])
+
+  yesterday = Visit { ..day, at: march(4).start_of_day() }
+  expect may_change_visits([day], [voided(day)])
+  expect not may_change_visits([yesterday], [voided(yesterday)])
+  expect not may_change_visits([day], [voided(day, by: "chair")])
+  expect not may_change_visits([day], [voided(day, day: 4)])
+  expect not may_change_visits([day], [voided(night)])
+  expect not may_change_visits([voided(day)], [day])
+  expect not may_change_visits([voided(day, by: "chair")], [voided(day)])
+  expect not may_change_visits([], [voided(day)])
+}
+
+test "a participant has at most 100 visits" {
+  total = each(100, 101)
+  earlier = List.filled(total - 1, voided(visit_for("day")))
+  expect may_change_visits(earlier, earlier + [visit_for("day")]) == (total == 100)
 }

@@ -1,16 +1,19 @@
-// The routes for recording visits.
+// The routes for recording and voiding visits.
 import json { Json }
 import time { Date }
 import server/http { Created, Reply, Request, Response, SignedIn }
 import server/verbs { Verbs }
 import ./admission { Obstacle }
-import ./attendance { Visit }
+import ./attendance { Reason, Visit }
 import ./protocol { Name }
 import ./state { database, Code, State, Viewer }
 
 pub fn add_routes(edit router: http.Router<Text>) {
   router.write("POST /studies/:id/participants/:code/visits", check_in)
+  router.write("POST /studies/:id/participants/:code/visits/:number/voiding", void)
 }
+
+pub data VoidingReply { by: Text, at: Moment, reason: Text }
 
 pub data VisitReply {
   number: Int,
@@ -19,9 +22,10 @@ pub data VisitReply {
   version: Int,
   recorded_by: Text,
   at: Moment,
+  voided: VoidingReply?,
 }
 
-pub VisitReply is Json
+pub VisitReply is Json { writes_null = true }
 
 pub fn visit_reply(state: State, viewer: Viewer, visits: [Visit], number: Int) -> VisitReply {
   visit = visits[number - 1]
@@ -32,6 +36,9 @@ pub fn visit_reply(state: State, viewer: Viewer, visits: [Visit], number: Int) -
     version: visit.version,
     recorded_by: state.name_of(viewer, visit.recorded_by),
     at: visit.at,
+    voided: visit.voided.map(it => {
+      VoidingReply { by: state.name_of(viewer, it.by), at: it.at, reason: it.reason }
+    }),
   }
 }
 
@@ -52,5 +59,23 @@ fn check_in(
 
     visits = state.participant(viewer, id, code).visits
     Created(visit_reply(state, viewer, visits, visits.size)).respond()
+  })
+}
+
+data NewVoiding is Json { reason: Reason }
+
+fn void(
+  caller: SignedIn<Text>,
+  request: Request,
+  id: Str,
+  code: Code,
+  number: Int,
+  new: NewVoiding,
+) -> Response {
+  database.write(request, caller, (state, tx) => {
+    viewer = state.viewer(tx.user_id)
+    state.void_visit(tx, id, code, number, new.reason)
+    visits = state.participant(viewer, id, code).visits
+    http.json_of(200, visit_reply(state, viewer, visits, number))
   })
 }
