@@ -26,6 +26,8 @@ pub fn Visit.counts(self) -> Bool { @voided is none }
 pub fn has_visit(visits: [Visit]) -> Bool { visits.any(visit => visit.counts()) }
 
 pub fn sessions_had(visits: [Visit]) -> Set<Name> {
+  claim every name: Name { result.has(name) == has_had(visits, name) }
+
   var had = Set<Name>()
   for visit in visits {
     if visit.counts() { had.add(visit.session) }
@@ -36,4 +38,13 @@ pub fn sessions_had(visits: [Visit]) -> Set<Name> {
 
 pub fn has_visit_on(visits: [Visit], date: Date) -> Bool {
   visits.any(visit => visit.counts() and visit.date() == date)
+}
+
+// What the claims mean by these, so that a slip in the functions above is noticed.
+pub spec fn has_begun(visits: [Visit]) -> Bool {
+  any visit in visits { visit.voided is none }
+}
+
+pub spec fn has_had(visits: [Visit], session: Name) -> Bool {
+  any visit in visits { visit.voided is none and visit.session == session }
 }

@@ -1,5 +1,6 @@
+import ./attendance { Voiding }
 import ./history { Proposal }
-import ./samples { driving_for, march, paying, sample, sample_with }
+import ./samples { driving_for, march, paying, sample, sample_with, two_drives, with_drives }
 
 fn outdated_by(change: fn(edit Protocol)) -> List<Form> {
   outdated_forms(sample(), sample_with(change))
@@ -34,4 +35,34 @@ test "signing ahead leaves today's consent in place" {
   current = each(sample(), paying(5_500))
   expect due_after([(1, :sessions), (1, :distractions), (1, :payment), (2, :payment)], current)
     .is_empty()
+}
+
+// They've signed every form for `two_drives()`.
+fn due_after_visits(visits: List<Visit>, current: Protocol) -> List<Form> {
+  var history = History.new()
+  history.approve(Proposal { based_on: 0, protocol: two_drives() }, 1, :board, march(1))
+  signing = Signing { version: 1, forms: Set.of(Form.all), recorded_by: "ann", at: Moment.epoch() }
+  forms_due(Participant { signings: [signing], visits }, history, current)
+}
+
+fn visit_for(session: Name) -> Visit {
+  Visit { session, version: 1, recorded_by: "ann", at: Moment.epoch() }
+}
+
+test "the sessions that someone has had are left out of both versions" {
+  had_a = [visit_for("a")]
+  expect due_after_visits(had_a, two_drives(a: 61)).is_empty()
+  expect due_after_visits(had_a, with_drives([("b", 40)])).is_empty()
+  expect due_after_visits(had_a, two_drives(b: 39)) == [:sessions]
+  expect due_after_visits(had_a, with_drives([("b", 40), ("c", 1)])) == [:sessions]
+  expect due_after_visits([visit_for("c")], with_drives([("b", 40)])) == [:sessions]
+}
+
+test "someone who has had every session signs nothing, unless their visit is void" {
+  var only_a = with_drives([("a", 60)])
+  only_a.payment.base_cents += 1
+  expect due_after_visits([visit_for("a")], only_a).is_empty()
+
+  voided = Voiding { by: "ann", at: Moment.epoch(), reason: "A mistake" }
+  expect due_after_visits([Visit { ..visit_for("a"), voided }], only_a) == [:sessions, :payment]
 }

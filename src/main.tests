@@ -787,6 +787,12 @@ fn Lab.participant(self, code: Str, day: Int) -> Reply {
   @di.get("{@study}/participants/{code}?on={on_day(day)}")
 }
 
+// Their `must_sign` and `may_take_part`.
+fn Lab.consent(self, code: Str, day: Int) -> (Text, Text) {
+  participant = @participant(code, day)
+  (participant.json_at("must_sign"), participant.json_at("may_take_part"))
+}
+
 fn Lab.leave(self, code: Str) {
   expect @bo.post("{@study}/participants/{code}/departure", "").status() == 204
 }
@@ -811,6 +817,7 @@ test "a participant has each session once, and one a day" with scenarios {
     second = lab.check_in("p1", "b")
     expect second.int_at("number") == 2 and second.text_at("date") == "2027-03-02"
     expect lab.participant("p1", 0).json_at("visits") == "[{first.body},{second.body}]"
+    expect lab.consent("p1", 1) == ("[]", "false")
   })
 }
 
@@ -926,6 +933,69 @@ test "a place that's given up as two people check in goes to one of them at most
 
     expect codes[..2].sorted() == [200, 409] and codes[2..].has(409)
     expect lab.places_taken() == 1 + codes.count(code => code == 201)
+  })
+}
+
+test "a change to a session is signed for only by those who have yet to have it" with scenarios {
+  with_server(() => {
+    lab = signed_lab()
+    _ = lab.check_in("p1", "a")
+    expect lab.file(1, two_drives(a: 61)).json_at("review.forms_to_sign_again") == `["sessions"]`
+    expect lab.vote(lab.cy, 2, 1).text_at("status") == "approved"
+
+    move_clock(24h)
+    expect lab.due(2)
+      == `[{"code":"p2","version":2,"must_sign":["sessions"]},`
+        + `{"code":"p3","version":2,"must_sign":["sessions"]}]`
+    expect lab.check_in("p1", "b", 2).status() == 201
+    expect is_refused(lab.check_in("p2", "b", 2), 409, "consent_due")
+  })
+}
+
+test "a visit keeps its version when an urgent cut comes later that day" with scenarios {
+  with_server(() => {
+    lab = signed_lab()
+    _ = lab.check_in("p1", "a")
+    _ = lab.file_urgent(1, two_drives(a: 30))
+    expect lab.participant("p1", 0).int_at("visits.0.version") == 1
+    expect is_refused(lab.check_in("p2", "a", 1), 409, "not_governing")
+    expect is_refused(lab.check_in("p2", "a", 2), 409, "consent_due")
+
+    move_clock(24h)
+    expect lab.check_in("p1", "b", 2).status() == 201
+  })
+}
+
+test "a halt leaves nothing to sign for someone who has begun" with scenarios {
+  with_server(() => {
+    lab = signed_lab()
+    _ = lab.check_in("p1", "a")
+    _ = lab.file_urgent(1, without_sessions(two_drives()))
+    expect lab.consent("p1", 0) == ("[]", "false")
+    expect lab.consent("p2", 0) == (`["sessions"]`, "false")
+    expect is_refused(lab.check_in("p2", "a", 2), 409, "unknown_session")
+  })
+}
+
+test "a check-in that races a halt is under the version from before it, or is refused"
+    with scenarios {
+  with_server(() => {
+    lab = signed_lab()
+    replies = simulate(only: [], () => tasks.map_index(2, i => {
+      if i == 0 {
+        lab.check_in("p1", "a")
+      } else {
+        lab.file_urgent(1, without_sessions(two_drives()))
+      }
+    }))
+
+    expect replies[1].status() == 201
+    if replies[0].status() == 201 {
+      expect json.decode<Moment>(replies[0].json_at("at"))
+        <= json.decode<Moment>(replies[1].json_at("filed_at"))
+    } else {
+      expect is_refused(replies[0], 409, "not_governing") and lab.places_taken() == 0
+    }
   })
 }
 

@@ -92,14 +92,15 @@ fn participant_reply(
   code: Code,
   date: Date,
 ) -> ParticipantReply {
-  // Someone may take part exactly if they're still in the study, and have signed for all that the
-  // version of that date asks of them.
+  // Someone may take part exactly if they're still in the study, haven't finished it, and have
+  // signed for all that the version of that date asks of them.
   claim if succeeds {
     (history, participant) = (state.study(viewer, id).history, state.participant(viewer, id, code))
     history.governs(result.version, date)
       and lists_forms_due(result.must_sign, participant, history, result.version)
       and result.may_take_part
         == (not participant.has_left
+          and not consent.has_finished(participant, history.version(result.version).protocol)
           and consent.has_consented(participant, history, history.version(result.version).protocol))
   }
 
@@ -109,7 +110,9 @@ fn participant_reply(
   ParticipantReply {
     code,
     version,
-    may_take_part: forms.is_empty() and not participant.has_left,
+    may_take_part: forms.is_empty()
+      and not participant.has_left
+      and not participant.is_done_with(history.version(version).protocol),
     has_left: participant.has_left,
     must_sign: forms,
     signings: participant.signings.map(it => SigningReply {
