@@ -1,6 +1,7 @@
 // Who may be checked in for a session, and when that can be taken back.
 import error
 import time
+import ./allowance { Tally, excesses, tallies_of }
 import ./attendance { Visit, Voiding, has_visit, has_visit_on, sessions_had }
 import ./consent { Participant, forms_due }
 import ./history { History }
@@ -18,6 +19,9 @@ pub table Obstacle | message: error.Sentence {
 
 pub fn Obstacle.error(self) -> error.Error { error.conflict(@message, code: "{self}") }
 
+// The last reason to refuse a visit. `measures` are those that it would take over their limits.
+pub data OverApproved { measures: List<Tally> }
+
 pub fn check_in(edit participant: Participant, history: History, places_taken: Int, visit: Visit) {
   if participant.has_left { fail Obstacle.has_left }
   if history.governing(visit.date()) != visit.version { fail Obstacle.not_governing }
@@ -30,6 +34,9 @@ pub fn check_in(edit participant: Participant, history: History, places_taken: I
   if not has_visit(participant.visits) and places_taken >= study.recruitment.participants {
     fail Obstacle.study_full
   }
+
+  measures = excesses(tallies_of(participant.visits, history), study, visit.session)
+  if not measures.is_empty() { fail OverApproved { measures } }
 
   participant.visits.push(visit)
 }

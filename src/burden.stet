@@ -74,7 +74,7 @@ fn largest(study: Protocol, minutes: pure fn(Session) -> Int) -> Int {
   most
 }
 
-fn working_minutes(session: Session) -> Int {
+pub fn working_minutes(session: Session) -> Int {
   claim result == time_working(session)
 
   session.sum(block => block.working())

@@ -9,7 +9,7 @@ import server/two_worlds
 import ./protocol { Protocol }
 import ./samples {
   drive, driving_for, edited, halted, march, night_study, on_day, paying, sample, sample_with,
-  two_drives, without_sessions,
+  two_drives, with_drives, without_sessions,
 }
 
 fn with_server(scene: fn()) {
@@ -996,6 +996,44 @@ test "a check-in that races a halt is under the version from before it, or is re
     } else {
       expect is_refused(replies[0], 409, "not_governing") and lab.places_taken() == 0
     }
+  })
+}
+
+test "nobody has the longer session of each of two versions" with scenarios {
+  with_server(() => {
+    lab = signed_lab()
+    _ = lab.check_in("p1", "a")
+    _ = lab.decide(two_drives(50, 50), [lab.cy], "refer")
+    for voter in [lab.di, lab.ed] { _ = lab.vote(voter, 2, 1) }
+
+    move_clock(24h)
+    expect is_refused(lab.check_in("p1", "b", 2), 409, "consent_due")
+    _ = lab.sign("p1", 2)
+    refused = lab.check_in("p1", "b", 2)
+    expect is_refused(refused, 409, "over_approved")
+    expect refused.json_at("measures")
+      == `[{"measure":"driving_minutes","total":110,"limit":100},`
+        + `{"measure":"working_minutes","total":110,"limit":100}]`
+    expect lab.participant("p1", 1).int_at("visits.size") == 1
+  })
+}
+
+test "renaming a session doesn't let anyone have it twice" with scenarios {
+  with_server(() => {
+    lab = signed_lab()
+    _ = lab.check_in("p1", "a")
+    move_clock(24h)
+    _ = lab.check_in("p1", "b")
+    expect lab.decide(with_drives([("z", 60), ("b", 40)]), [lab.cy]) == "approved"
+
+    move_clock(24h)
+    _ = lab.sign("p1", 2)
+    refused = lab.check_in("p1", "z", 2)
+    expect is_refused(refused, 409, "over_approved")
+    expect refused.json_at("measures")
+      == `[{"measure":"sessions","total":3,"limit":2},`
+        + `{"measure":"driving_minutes","total":160,"limit":100},`
+        + `{"measure":"working_minutes","total":160,"limit":100}]`
   })
 }
 

@@ -1,9 +1,11 @@
 // The routes for recording and voiding visits.
+import error
 import json { Json }
 import time { Date }
 import server/http { Created, Reply, Request, Response, SignedIn }
 import server/verbs { Verbs }
-import ./admission { Obstacle }
+import ./admission { Obstacle, OverApproved }
+import ./allowance { Tally }
 import ./attendance { Reason, Visit }
 import ./protocol { Name }
 import ./state { database, Code, State, Viewer }
@@ -44,6 +46,13 @@ pub fn visit_reply(state: State, viewer: Viewer, visits: [Visit], number: Int) -
 
 data NewVisit is Json { session: Name, version: Size }
 
+// An error like any other, which also lists the measures.
+data OverApprovedError is Json {
+  error: Text = "over_approved",
+  message: Text = "This participant's visits would add up to more than was approved.",
+  measures: List<Tally>,
+}
+
 fn check_in(
   caller: SignedIn<Text>,
   request: Request,
@@ -53,8 +62,13 @@ fn check_in(
 ) -> Response {
   database.write(request, caller, (state, tx) => {
     viewer = state.viewer(tx.user_id)
-    state.record_visit(tx, id, code, new.session, new.version) catch Obstacle(obstacle) {
-      fail obstacle.error()
+    state.record_visit(tx, id, code, new.session, new.version) catch e {
+      match e {
+        OverApproved(over) =>
+          return http.json(409, json.encode(OverApprovedError { measures: over.measures }))
+        Obstacle(obstacle) => fail obstacle.error()
+        error.Error(other) => fail other
+      }
     }
 
     visits = state.participant(viewer, id, code).visits
