@@ -1,10 +1,13 @@
 // Who may be checked in for a session, and when that can be taken back.
 import error
-import time
+import time { Date }
 import ./allowance { Tally, excesses, tallies_of }
-import ./attendance { Visit, Voiding, has_visit, has_visit_on, sessions_had }
+import ./attendance {
+  Visit, Voiding, has_visit, has_visit_on, max_visits, sessions_had, sessions_left,
+}
 import ./consent { Participant, forms_due }
 import ./history { History }
+import ./protocol { Name, Protocol }
 
 // Why a visit isn't recorded. A case's name is its error code.
 pub table Obstacle | message: error.Sentence {
@@ -29,16 +32,50 @@ pub fn check_in(edit participant: Participant, history: History, places_taken: I
   study = history.version(visit.version).protocol
   if not study.sessions.has(visit.session) { fail Obstacle.unknown_session }
   if sessions_had(participant.visits).has(visit.session) { fail Obstacle.already_done }
-  if has_visit_on(participant.visits, visit.date()) { fail Obstacle.visited_today }
-  if not forms_due(participant, history, study).is_empty() { fail Obstacle.consent_due }
-  if not has_visit(participant.visits) and places_taken >= study.recruitment.participants {
-    fail Obstacle.study_full
+  if obstacle_on(visit.date(), participant, history, study, places_taken) is some(obstacle) {
+    fail obstacle
   }
 
   measures = excesses(tallies_of(participant.visits, history), study, visit.session)
   if not measures.is_empty() { fail OverApproved { measures } }
 
   participant.visits.push(visit)
+}
+
+// What stands in the way of every session. `study` is the protocol that governs the date.
+fn obstacle_on(
+  date: Date,
+  participant: Participant,
+  history: History,
+  study: Protocol,
+  places_taken: Int,
+) -> Obstacle? {
+  if has_visit_on(participant.visits, date) { return :visited_today }
+  if not forms_due(participant, history, study).is_empty() { return :consent_due }
+  if not has_visit(participant.visits) and places_taken >= study.recruitment.participants {
+    return :study_full
+  }
+
+  none
+}
+
+// The sessions for which a check-in on that date would be accepted, in byte order.
+pub fn may_visit(
+  participant: Participant,
+  history: History,
+  places_taken: Int,
+  date: Date,
+) -> List<Name> {
+  version = history.governing(date) else return []
+  study = history.version(version).protocol
+  if participant.has_left
+      or participant.visits.size >= max_visits
+      or obstacle_on(date, participant, history, study, places_taken) is not none {
+    return []
+  }
+
+  tallies = tallies_of(participant.visits, history)
+  sessions_left(participant.visits, study).filter(name => excesses(tallies, study, name).is_empty())
 }
 
 pub fn void(edit participant: Participant, number: Int, voiding: Voiding) {

@@ -1,6 +1,6 @@
 // The record of which sessions a participant has had.
 import time { Date }
-import ./protocol { Name }
+import ./protocol { Name, Protocol }
 
 pub const max_visits = 100
 
@@ -34,6 +34,12 @@ pub fn sessions_had(visits: [Visit]) -> Set<Name> {
   }
 
   had
+}
+
+// In byte order.
+pub fn sessions_left(visits: [Visit], study: Protocol) -> List<Name> {
+  had = sessions_had(visits)
+  study.sessions.keys().filter(name => not had.has(name)).sorted()
 }
 
 pub fn has_visit_on(visits: [Visit], date: Date) -> Bool {

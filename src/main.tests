@@ -793,6 +793,12 @@ fn Lab.consent(self, code: Str, day: Int) -> (Text, Text) {
   (participant.json_at("must_sign"), participant.json_at("may_take_part"))
 }
 
+// Their `sessions_left` and `may_visit`.
+fn Lab.sessions(self, code: Str, day: Int) -> (Text, Text) {
+  participant = @participant(code, day)
+  (participant.json_at("sessions_left"), participant.json_at("may_visit"))
+}
+
 fn Lab.leave(self, code: Str) {
   expect @bo.post("{@study}/participants/{code}/departure", "").status() == 204
 }
@@ -812,12 +818,13 @@ test "a participant has each session once, and one a day" with scenarios {
     expect is_refused(lab.check_in("p1", "b", 2), 409, "not_governing")
     expect lab.check_in("p9", "a").status() == 404
     expect is_refused(Lab { ..lab, bo: lab.di }.check_in("p2", "a"), 403, "not_researcher")
+    expect lab.sessions("p1", 0) == (`["b"]`, "[]") and lab.sessions("p1", 1) == (`["b"]`, `["b"]`)
 
     move_clock(24h)
     second = lab.check_in("p1", "b")
     expect second.int_at("number") == 2 and second.text_at("date") == "2027-03-02"
     expect lab.participant("p1", 0).json_at("visits") == "[{first.body},{second.body}]"
-    expect lab.consent("p1", 1) == ("[]", "false")
+    expect lab.consent("p1", 1) == ("[]", "false") and lab.sessions("p1", 1) == ("[]", "[]")
   })
 }
 
@@ -846,6 +853,7 @@ test "a first visit takes one of the study's places, and keeps it after leaving"
     expect is_refused(lab.check_in("p3", "a"), 409, "study_full")
     lab.leave("p1")
     expect is_refused(lab.check_in("p3", "a"), 409, "study_full")
+    expect lab.consent("p3", 0) == ("[]", "true") and lab.sessions("p3", 0) == (`["a","b"]`, "[]")
 
     expect lab.ann.post("/studies", `{"title":"Fatigue"}`).int_at("places_taken") == 0
     studies = lab.ann.get("/studies")
@@ -919,6 +927,7 @@ test "void visits count toward a quota of 100" with scenarios {
     }
 
     expect lab.check_in("p1", "a").status() == 409 and lab.places_taken() == 0
+    expect lab.sessions("p1", 0) == (`["a","b"]`, "[]")
   })
 }
 
@@ -1015,6 +1024,7 @@ test "nobody has the longer session of each of two versions" with scenarios {
       == `[{"measure":"driving_minutes","total":110,"limit":100},`
         + `{"measure":"working_minutes","total":110,"limit":100}]`
     expect lab.participant("p1", 1).int_at("visits.size") == 1
+    expect lab.sessions("p1", 1) == (`["b"]`, "[]")
   })
 }
 
@@ -1034,6 +1044,14 @@ test "renaming a session doesn't let anyone have it twice" with scenarios {
       == `[{"measure":"sessions","total":3,"limit":2},`
         + `{"measure":"driving_minutes","total":160,"limit":100},`
         + `{"measure":"working_minutes","total":160,"limit":100}]`
+  })
+}
+
+test "a participant's sessions are listed in byte order" with scenarios {
+  with_server(() => {
+    lab = running_lab(with_drives([("b", 1), ("_", 1), ("9", 1), ("10", 1), ("-", 1)]))
+    _ = lab.sign("p1", 1)
+    expect lab.sessions("p1", 0) == (`["-","10","9","_","b"]`, `["-","10","9","_","b"]`)
   })
 }
 

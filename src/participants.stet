@@ -3,9 +3,12 @@ import json { Json }
 import time { Date }
 import server/http { Request, Response, SignedIn }
 import server/verbs { Verbs }
+import ./admission { may_visit }
+import ./attendance { sessions_left }
 import ./consent { Form, Participant }
 import ./history { History }
 import ./paging { Page, Paging }
+import ./protocol { Name }
 import ./state { database, Code, State, Viewer }
 import ./versions { OnDate, governing_or_404 }
 import ./visits { VisitReply, visit_reply }
@@ -70,6 +73,8 @@ data ParticipantReply is Json {
   may_take_part: Bool,
   has_left: Bool,
   must_sign: List<Form>,
+  sessions_left: List<Name>,
+  may_visit: List<Name>,
   signings: List<SigningReply>,
   visits: List<VisitReply>,
 }
@@ -115,6 +120,8 @@ fn participant_reply(
       and not participant.is_done_with(history.version(version).protocol),
     has_left: participant.has_left,
     must_sign: forms,
+    sessions_left: sessions_left(participant.visits, history.version(version).protocol),
+    may_visit: may_visit(participant, history, state.places_taken(viewer, id), date),
     signings: participant.signings.map(it => SigningReply {
       version: it.version,
       forms: it.forms,
