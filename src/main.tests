@@ -1055,6 +1055,47 @@ test "a participant's sessions are listed in byte order" with scenarios {
   })
 }
 
+test "those who have begun go on when fewer people are approved, and everyone is listed"
+    with scenarios {
+  with_server(() => {
+    lab = signed_lab()
+    for code in ["p1", "p2"] { _ = lab.check_in(code, "a") }
+    lab.leave("p3")
+    for_one = edited(two_drives(), it => it.recruitment.participants = 1)
+    expect lab.decide(for_one, [lab.di, lab.ed]) == "approved"
+
+    move_clock(24h)
+    begun = `"version":2,"may_take_part":true,"has_left":false,"must_sign":[],`
+      + `"sessions_left":["b"],"may_visit":["b"]`
+    gone = `"version":2,"may_take_part":false,"has_left":true,"must_sign":[],`
+      + `"sessions_left":["a","b"],"may_visit":[]`
+    expect lab.di.get("{lab.study}/participants").json_at("items")
+      == `[{"code":"p1",` + begun + `},{"code":"p2",` + begun + `},{"code":"p3",` + gone + `}]`
+
+    for code in ["p1", "p2"] { expect lab.check_in(code, "b", 2).status() == 201 }
+    expect lab.places_taken() == 2
+  })
+}
+
+test "the list of participants comes in pages by code, for a date that has a version"
+    with scenarios {
+  with_server(() => {
+    lab = running_lab(two_drives())
+    path = "{lab.study}/participants"
+    expect is_refused(lab.di.get("{path}?on={on_day(-1)}"), 404, "not_approved")
+    expect lab.di.get("{path}?on=2027-02-30").status() == 400
+    expect lab.di.get("/studies/other/participants").status() == 404
+
+    for code in ["p2", "p10", "p1"] { _ = lab.sign(code, 1) }
+    _ = lab.check_in("p2", "a")
+    first = lab.di.get("{path}?limit=2")
+    second = lab.di.get("{path}?limit=2&on={on_day(1)}&from={first.text_at("next")}")
+    expect [0, 1].map(i => first.text_at("items.{i}.code")) == ["p1", "p10"]
+    expect second.text_at("items.0.code") == "p2" and second.json_at("items.0.may_visit") == `["b"]`
+    expect second.int_at("items.size") == 1 and second.json_at("next") == "null"
+  })
+}
+
 // This runs many times, each with a crash, a power loss or a disk fault at another point.
 test "whatever fails, an approval and its version are saved together, and once" with scenarios {
   with_server(() => {

@@ -1,4 +1,5 @@
-// The routes for recording consent, and for finding who has to sign again.
+// The routes for recording consent, and for finding who may take part or has to sign again.
+import format { Flat }
 import json { Json }
 import time { Date }
 import server/http { Request, Response, SignedIn }
@@ -16,6 +17,7 @@ import ./visits { VisitReply, visit_reply }
 pub fn add_routes(edit router: http.Router<Text>) {
   router.write("POST /studies/:id/participants/:code/signings", sign)
   router.write("POST /studies/:id/participants/:code/departure", leave)
+  router.read("GET /studies/:id/participants", list)
   router.read("GET /studies/:id/participants/:code", show)
   router.read("GET /studies/:id/consent-due", list_due)
 }
@@ -64,10 +66,8 @@ spec fn lists_forms_due(
   }
 }
 
-data SigningReply { version: Int, forms: Set<Form>, recorded_by: Text, at: Moment }
-
-// `version` is the one that governs the date that was asked about.
-data ParticipantReply is Json {
+// A participant in a list. `version` is the one that governs the date that was asked about.
+data Listing is Json {
   code: Text,
   version: Int,
   may_take_part: Bool,
@@ -75,6 +75,67 @@ data ParticipantReply is Json {
   must_sign: List<Form>,
   sessions_left: List<Name>,
   may_visit: List<Name>,
+}
+
+fn listing(
+  code: Str,
+  participant: Participant,
+  history: History,
+  places_taken: Int,
+  date: Date,
+) -> Listing {
+  claim if succeeds { result.describes(participant, history, date) }
+
+  version = governing_or_404(history, date)
+  study = history.version(version).protocol
+  forms = must_sign(participant, history, version)
+  Listing {
+    code,
+    version,
+    may_take_part: forms.is_empty()
+      and not participant.has_left
+      and not participant.is_done_with(study),
+    has_left: participant.has_left,
+    must_sign: forms,
+    sessions_left: sessions_left(participant.visits, study),
+    may_visit: may_visit(participant, history, places_taken, date),
+  }
+}
+
+// Someone may take part exactly if they're still in the study, haven't finished it, and have signed
+// for all that the version of that date asks of them.
+spec fn Listing.describes(self, participant: Participant, history: History, date: Date) -> Bool {
+  history.governs(@version, date)
+    and lists_forms_due(@must_sign, participant, history, @version)
+    and @may_take_part
+      == (not participant.has_left
+        and not consent.has_finished(participant, history.versions[@version - 1].protocol)
+        and consent.has_consented(participant, history, history.versions[@version - 1].protocol))
+}
+
+fn list(
+  caller: SignedIn<Text>,
+  request: Request,
+  id: Str,
+  query: OnDate,
+  paging: Paging,
+) -> Page<Listing> {
+  date = query.date()
+  database.read(request, state => {
+    viewer = state.viewer(caller.id)
+    (history, places_taken) = (state.study(viewer, id).history, state.places_taken(viewer, id))
+    _ = governing_or_404(history, date)  // even if the page is empty
+    rows = state.participants_of(viewer, id)
+    Page.of(rows.page(paging.from, paging.limit, ((_, code), participant) => {
+      listing(code, participant, history, places_taken, date)
+    }))
+  })
+}
+
+data SigningReply { version: Int, forms: Set<Form>, recorded_by: Text, at: Moment }
+
+data ParticipantReply is Json {
+  listing: Flat<Listing>,
   signings: List<SigningReply>,
   visits: List<VisitReply>,
 }
@@ -97,31 +158,14 @@ fn participant_reply(
   code: Code,
   date: Date,
 ) -> ParticipantReply {
-  // Someone may take part exactly if they're still in the study, haven't finished it, and have
-  // signed for all that the version of that date asks of them.
   claim if succeeds {
     (history, participant) = (state.study(viewer, id).history, state.participant(viewer, id, code))
-    history.governs(result.version, date)
-      and lists_forms_due(result.must_sign, participant, history, result.version)
-      and result.may_take_part
-        == (not participant.has_left
-          and not consent.has_finished(participant, history.version(result.version).protocol)
-          and consent.has_consented(participant, history, history.version(result.version).protocol))
+    result.listing.value.describes(participant, history, date)
   }
 
   (history, participant) = (state.study(viewer, id).history, state.participant(viewer, id, code))
-  version = governing_or_404(history, date)
-  forms = must_sign(participant, history, version)
   ParticipantReply {
-    code,
-    version,
-    may_take_part: forms.is_empty()
-      and not participant.has_left
-      and not participant.is_done_with(history.version(version).protocol),
-    has_left: participant.has_left,
-    must_sign: forms,
-    sessions_left: sessions_left(participant.visits, history.version(version).protocol),
-    may_visit: may_visit(participant, history, state.places_taken(viewer, id), date),
+    listing: Flat(listing(code, participant, history, state.places_taken(viewer, id), date)),
     signings: participant.signings.map(it => SigningReply {
       version: it.version,
       forms: it.forms,
