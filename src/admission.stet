@@ -1,11 +1,12 @@
 // Who may be checked in for a session, and when that can be taken back.
 import error
 import time { Date }
-import ./allowance { Tally, excesses, tallies_of }
+import ./allowance { Tally, are_within_approval, excesses, leave_room, tallies_of }
 import ./attendance {
-  Visit, Voiding, has_visit, has_visit_on, max_visits, sessions_had, sessions_left,
+  Visit, Voiding, has_begun, has_had, has_visit, has_visit_on, max_visits, sessions_had,
+  sessions_left,
 }
-import ./consent { Participant, forms_due }
+import ./consent { Participant, forms_due, has_consented }
 import ./history { History }
 import ./protocol { Name, Protocol }
 
@@ -26,6 +27,34 @@ pub fn Obstacle.error(self) -> error.Error { error.conflict(@message, code: "{se
 pub data OverApproved { measures: List<Tally> }
 
 pub fn check_in(edit participant: Participant, history: History, places_taken: Int, visit: Visit) {
+  claim match first_obstacle(
+    old participant,
+    history,
+    places_taken,
+    time.date(visit.at),
+    visit.session,
+    visit.version,
+  ) {
+    some(obstacle) => fails Obstacle(found) and found == obstacle
+    none => if leave_room(
+      old participant.visits,
+      history,
+      history.versions[visit.version - 1].protocol,
+      visit.session,
+    ) {
+      succeeds
+    } else {
+      fails OverApproved(_)
+    }
+  }
+
+  claim if succeeds {
+    identical(participant, Participant { ..old participant, visits: participant.visits })
+      and participant.visits == old participant.visits + [visit]
+  }
+
+  claim if succeeds and visit.voided is none { are_within_approval(participant.visits, history) }
+
   if participant.has_left { fail Obstacle.has_left }
   if history.governing(visit.date()) != visit.version { fail Obstacle.not_governing }
 
@@ -42,6 +71,30 @@ pub fn check_in(edit participant: Participant, history: History, places_taken: I
   participant.visits.push(visit)
 }
 
+// The first seven reasons to refuse a check-in, as README.md lists them.
+spec fn first_obstacle(
+  participant: Participant,
+  history: History,
+  places_taken: Int,
+  date: Date,
+  session: Name,
+  version: Int,
+) -> Obstacle? {
+  if participant.has_left { return :has_left }
+  if not history.governs(version, date) { return :not_governing }
+
+  (study, visits) = (history.versions[version - 1].protocol, participant.visits)
+  if not study.sessions.has(session) { return :unknown_session }
+  if has_had(visits, session) { return :already_done }
+  if any visit in visits { visit.voided is none and time.date(visit.at) == date } {
+    return :visited_today
+  }
+
+  if not has_consented(participant, history, study) { return :consent_due }
+  if not has_begun(visits) and places_taken >= study.recruitment.participants { return :study_full }
+  none
+}
+
 // What stands in the way of every session. `study` is the protocol that governs the date.
 fn obstacle_on(
   date: Date,
@@ -50,6 +103,18 @@ fn obstacle_on(
   study: Protocol,
   places_taken: Int,
 ) -> Obstacle? {
+  claim every version: Int {
+    every session: Name {
+      if not participant.has_left
+          and history.governs(version, date)
+          and identical(study, history.versions[version - 1].protocol.value)
+          and study.sessions.has(session)
+          and not has_had(participant.visits, session) {
+        result == first_obstacle(participant, history, places_taken, date, session, version)
+      }
+    }
+  }
+
   if has_visit_on(participant.visits, date) { return :visited_today }
   if not forms_due(participant, history, study).is_empty() { return :consent_due }
   if not has_visit(participant.visits) and places_taken >= study.recruitment.participants {
@@ -66,6 +131,14 @@ pub fn may_visit(
   places_taken: Int,
   date: Date,
 ) -> List<Name> {
+  claim every name: Name {
+    result.has(name)
+      == (participant.visits.size < 100 and any at, version in history.versions {
+        first_obstacle(participant, history, places_taken, date, name, at + 1) is none
+          and leave_room(participant.visits, history, version.protocol, name)
+      })
+  }
+
   version = history.governing(date) else return []
   study = history.version(version).protocol
   if participant.has_left

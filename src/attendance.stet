@@ -38,6 +38,10 @@ pub fn sessions_had(visits: [Visit]) -> Set<Name> {
 
 // In byte order.
 pub fn sessions_left(visits: [Visit], study: Protocol) -> List<Name> {
+  claim result.is_sorted() and every name: Name {
+    result.has(name) == (study.sessions.has(name) and not has_had(visits, name))
+  }
+
   had = sessions_had(visits)
   study.sessions.keys().filter(name => not had.has(name)).sorted()
 }

@@ -37,11 +37,11 @@ pub fn burden_of(study: Protocol) -> Burden {
 
 // The measures as README.md defines them. These don't call the code's helpers, so that a slip in
 // one of those is noticed.
-spec fn total_driving(study: Protocol) -> Int {
+pub spec fn total_driving(study: Protocol) -> Int {
   study.sessions.values().sum(it => time_driving(it))
 }
 
-spec fn total_working(study: Protocol) -> Int {
+pub spec fn total_working(study: Protocol) -> Int {
   study.sessions.values().sum(it => time_working(it))
 }
 
@@ -49,9 +49,9 @@ spec fn total_load(study: Protocol) -> Int {
   study.distractions.values().sum(it => it.minutes * it.intensity)
 }
 
-spec fn time_driving(blocks: [Block]) -> Int { time_spent(blocks, :drive) }
+pub spec fn time_driving(blocks: [Block]) -> Int { time_spent(blocks, :drive) }
 
-spec fn time_working(blocks: [Block]) -> Int {
+pub spec fn time_working(blocks: [Block]) -> Int {
   time_spent(blocks, :drive) + time_spent(blocks, :task)
 }
 
