@@ -6,7 +6,7 @@ import time
 import server/saved_state { Tx }
 import server/store
 import ./admission
-import ./attendance { Reason, Visit, Voiding, has_visit, max_visits }
+import ./attendance { Reason, Visit, Voiding, has_begun, has_visit, max_visits }
 import ./consent { Form, Participant, Signing }
 import ./history { History, Proposal }
 import ./holds { Holds, holds_from }
@@ -171,6 +171,19 @@ pub State is saved_state.Stored {
       tx.keeps_rule("a visit is recorded as it happens, and can only be voided", visits_stay)
     proved require kept_visits
 
+    visits_approved = participants.all_changes(before.participants, ((id, _), was, now) => {
+      earlier = was else Participant {}
+      every at, visit in (now?.visits else []) {
+        at < earlier.visits.size or after.approves(id, earlier, visit)
+      }
+    })
+
+    kept_approval = tx.keeps_rule(
+      "a visit has the governing version, a signing for its session and a place",
+      visits_approved,
+    )
+    proved require kept_approval
+
     guard_quotas(before, after, edit tx)
 
     if not tx.skips_proof {
@@ -243,6 +256,23 @@ fn is_voiding(was: Visit, now: Visit, tx: Tx) -> Bool {
     and voiding.by == tx.user_id
     and voiding.at == tx.now
     and time.date(tx.now) <= was.date()
+}
+
+// `participant` is as they were before the visit, which this state has.
+fn State.approves(self, id: Str, participant: Participant, visit: Visit) -> Bool {
+  history = @studies.get(id)?.history else return false
+  if history.governing(time.date(visit.at)) != visit.version { return false }
+
+  study = history.version(visit.version).protocol
+  session = study.sessions.get(visit.session) else return false
+  is_signed_for = participant.signings.any(signing => {
+    signing.forms.has(:sessions)
+      and history.versions.get(signing.version - 1) is some(signed)
+      and signed.protocol.sessions.get(visit.session) == session
+  })
+
+  is_signed_for
+    and (has_visit(participant.visits) or @count_places(id) <= study.recruitment.participants)
 }
 
 // There's one chair, so appointing another makes the last one an ordinary reviewer.
@@ -466,7 +496,17 @@ pub fn State.record_departure(edit self, tx: Tx, id: Str, code: Code) {
   }
 }
 
-fn State.count_places(self, id: Str) -> Int { @participants.count_by(it => it.placed, id) }
+fn State.count_places(self, id: Str) -> Int {
+  // It counts just those of this study who have a visit that isn't void.
+  spec placed = @participants.rows_with(it => it.placed, id)
+  claim result == min(placed.size(), 1 << 50)
+  claim every key: (Text, Text) {
+    (placed.get(key) is not none)
+      == (key.0 == id and @participants.row(key) is some(row) and has_begun(row.visits))
+  }
+
+  @participants.count_by(it => it.placed, id)
+}
 
 pub fn State.record_visit(edit self, tx: Tx, id: Str, code: Code, session: Name, version: Size) {
   @check_researcher(tx)

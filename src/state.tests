@@ -1,7 +1,7 @@
 // These tests break each rule in `State.rules` on purpose. The routes never do, so nothing else
 // would notice if a rule were weakened or removed.
 import ./protocol { Protocol }
-import ./samples { march, paying, sample }
+import ./samples { driving_for, march, paying, sample }
 
 fn new_study() -> Study { Study { title: "Texting", history: History.new() } }
 
@@ -213,10 +213,14 @@ fn visitor(visits: List<Visit>) -> Participant { Participant { ..signed(1, :sess
 
 // Whether a researcher may change the visits of someone in the study that has begun.
 fn may_change_visits(was: List<Visit>, now: List<Visit>) -> Bool {
-  var before = staffed()
-  before.participants.put(("begun", "p1"), visitor(was))
+  may_change(staffed(), visitor(was), now)
+}
+
+fn may_change(start: State, participant: Participant, visits: List<Visit>) -> Bool {
+  var before = copy start
+  before.participants.put(("begun", "p1"), participant)
   is_allowed_from(before, "researcher", state => {
-    state.participants.put(("begun", "p1"), visitor(now))
+    state.participants.put(("begun", "p1"), Participant { ..participant, visits })
   })
 }
 
@@ -243,4 +247,27 @@ test "a participant has at most 100 visits" {
   total = each(100, 101)
   earlier = List.filled(total - 1, voided(visit_for("day")))
   expect may_change_visits(earlier, earlier + [visit_for("day")]) == (total == 100)
+}
+
+test "a visit has the governing version, and a signing for that very session" {
+  var state = staffed(), study = begun_on(1, sample())
+  study.history.approve(Proposal { based_on: 1, protocol: driving_for(101) }, 2, :chair, march(2))
+  state.studies.put("begun", study)
+
+  (day, night) =
+    (Visit { ..visit_for("day"), version: 2 }, Visit { ..visit_for("night"), version: 2 })
+  expect may_change(state, visitor([]), [day])
+  expect not may_change(state, visitor([]), [Visit { ..day, version: 1 }])
+  expect not may_change(state, visitor([]), [Visit { ..day, session: "dusk" }])
+  expect not may_change(state, visitor([]), [night])
+  expect not may_change(state, signed(1, :payment), [day])
+}
+
+test "a first visit needs one of the 40 places" {
+  var state = staffed()
+  (others, day) = (each(39, 40), visit_for("day"))
+  for i in 0..others { state.participants.put(("begun", "{i}"), visitor([day])) }
+  expect may_change(state, visitor([]), [day]) == (others == 39)
+  expect may_change(state, visitor([voided(day)]), [voided(day), day]) == (others == 39)
+  expect may_change(state, visitor([day]), [day, visit_for("night")])
 }
