@@ -1,7 +1,9 @@
 // Who may be checked in for a session, and when that can be taken back.
 import error
 import time { Date }
-import ./allowance { Tally, are_within_approval, excesses, leave_room, tallies_of }
+import ./allowance {
+  Tally, are_within_approval, excesses, leave_room, stayed_within_approval, tallies_of,
+}
 import ./attendance {
   Visit, Voiding, has_begun, has_had, has_visit, has_visit_on, max_visits, sessions_had,
   sessions_left,
@@ -54,6 +56,11 @@ pub fn check_in(edit participant: Participant, history: History, places_taken: I
   }
 
   claim if succeeds and visit.voided is none { are_within_approval(participant.visits, history) }
+  claim if succeeds
+      and visit.voided is none
+      and stayed_within_approval(old participant.visits, history) {
+    stayed_within_approval(participant.visits, history)
+  }
 
   if participant.has_left { fail Obstacle.has_left }
   if history.governing(visit.date()) != visit.version { fail Obstacle.not_governing }
@@ -152,6 +159,24 @@ pub fn may_visit(
 }
 
 pub fn void(edit participant: Participant, number: Int, voiding: Voiding) {
+  spec was = old participant.visits
+  claim succeeds
+    == (was.get(number - 1) is some(visit)
+      and visit.voided is none
+      and time.date(voiding.at) <= time.date(visit.at)
+      and not old participant.has_left
+      and every later in number..was.size { was[later].voided is not none })
+
+  claim if succeeds {
+    identical(participant, Participant { ..old participant, visits: participant.visits })
+      and participant.visits
+        == was.with_item_at(number - 1, Visit { ..was[number - 1], voided: voiding })
+  }
+
+  claim every history: History {
+    if stayed_within_approval(was, history) { stayed_within_approval(participant.visits, history) }
+  }
+
   if not 1 <= number <= participant.visits.size { fail error.not_found() }
   visit = participant.visits[number - 1]
 

@@ -137,3 +137,19 @@ pub spec fn are_within_approval(visits: [Visit], history: History) -> Bool {
     }
   }
 }
+
+// They were within it after each visit too, so the last can be voided.
+pub spec fn stayed_within_approval(visits: [Visit], history: History) -> Bool {
+  opaque
+  every visit in visits { 1 <= visit.version <= history.versions.size }
+    and every end in 0..=visits.size { are_within_approval(visits[..end], history) }
+}
+
+pub proof fn later_versions_change_nothing(visits: [Visit], before: History, after: History) {
+  about stayed_within_approval(visits, before), stayed_within_approval(visits, after)
+  claim if stayed_within_approval(visits, before)
+      and after.versions.size >= before.versions.size
+      and every at, version in before.versions { identical(after.versions[at], version) } {
+    stayed_within_approval(visits, after)
+  }
+}

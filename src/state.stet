@@ -6,6 +6,7 @@ import time
 import server/saved_state { Tx }
 import server/store
 import ./admission
+import ./allowance { stayed_within_approval }
 import ./attendance { Reason, Visit, Voiding, has_begun, has_visit, max_visits }
 import ./consent { Form, Participant, Signing }
 import ./history { History, Proposal }
@@ -446,6 +447,16 @@ fn after_filing(take history: History, filing: Filing) -> (Amendment, History) {
   (amendment, history)
 }
 
+fn after_check_in(
+  take participant: Participant,
+  history: History,
+  places_taken: Int,
+  visit: Visit,
+) -> Participant {
+  admission.check_in(edit participant, history, places_taken, visit)
+  participant
+}
+
 // Any researcher may withdraw an amendment, since its author may have left.
 pub fn State.withdraw(edit self, tx: Tx, id: Str, number: Int) {
   @check_researcher(tx)
@@ -509,6 +520,24 @@ fn State.count_places(self, id: Str) -> Int {
 }
 
 pub fn State.record_visit(edit self, tx: Tx, id: Str, code: Code, session: Name, version: Size) {
+  // The caller checks them in, now, by the study's stored versions and places, and nobody else's
+  // record changes.
+  claim if (old self).role_of(tx.user_id) is :researcher
+      and (old @studies).row(id) is some(study)
+      and (old @participants).row((id, code)) is some(was)
+      and after_check_in(was, study.history, (old self).count_places(id), Visit {
+        session,
+        version,
+        recorded_by: tx.user_id,
+        at: tx.now,
+      }) returns checked_in {
+    succeeds
+      and identical(@participants.row((id, code)), some(checked_in))
+      and @participants.differs_only_at(old @participants, (id, code))
+  } else {
+    fails
+  }
+
   @check_researcher(tx)
   history = error.found(@studies.get(id)).history
   var participant = error.found(@participants.get((id, code)))

@@ -8,6 +8,7 @@ spec fn State.is_valid(self) -> Bool {
     and @amendments_have_versions()
     and @baselines_are_not_carried()
     and @signings_have_versions()
+    and @visits_are_within_approval()
 }
 
 pub proof fn new_state_is_valid() { claim State {}.is_valid() }
@@ -73,6 +74,14 @@ spec fn State.signings_have_versions(self) -> Bool {
       @studies.row(key.0) is some(study) and every signing in participant.signings {
         1 <= signing.version <= study.history.versions.size
       }
+    }
+  }
+}
+
+spec fn State.visits_are_within_approval(self) -> Bool {
+  every key: (Text, Text) {
+    if @participants.row(key) is some(participant) and @studies.row(key.0) is some(study) {
+      stayed_within_approval(participant.visits, study.history)
     }
   }
 }
