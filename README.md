@@ -1,6 +1,6 @@
 # Study Amendment Review
 
-An HTTP service that reviews changes to driving simulator studies. It measures each amendment against the last version that the full ethics board approved, so a large change can't get through in small steps. Small changes go to the chair, and larger ones to a quorum. It merges parallel amendments, says which version governs each date, and lists who has to sign which consent form again.
+An HTTP service that reviews changes to driving simulator studies. It measures each amendment against the last version that the full ethics board approved, so a large change can't get through in small steps. Small changes go to the chair, and larger ones to a quorum. It merges parallel amendments, says which version governs each date, and lists who has to sign which consent form again. It records each visit, and holds it to what was approved.
 
 ## Run it
 
@@ -43,6 +43,9 @@ propose 1 28     # awaiting_chair: 68 minutes of driving, where the board saw 60
 approve $cy 2 1  # approved, from tomorrow
 propose 2 36     # awaiting_board: the same step again, but 16 minutes in all
 api $ann GET "$study/consent-due?on=2100-01-01"  # p1 must sign "sessions" again
+
+api $ann POST $study/participants/p1/visits '{"session":"night","version":1}'
+api $ann GET "$study/consent-due?on=2100-01-01"  # nobody, since p1 has now had that session
 ```
 
 ## Routes
@@ -54,7 +57,7 @@ Anyone with a role may read everything. Lists take `limit`, and `from` with the 
 | `PUT /people/:name` | office | Sets a `role`. `outsider` takes it away |
 | `GET /people` | | Who has which role. The office may read this too |
 | `POST /studies` | researcher | Takes a `title` |
-| `GET /studies`, `/studies/:id` | | Each has its `latest_version` and `baseline_version` |
+| `GET /studies`, `/studies/:id` | | Each has its `latest_version`, `baseline_version` and `places_taken` |
 | `POST /studies/:id/amendments` | researcher | Takes `summary`, `based_on` and the whole `protocol`, and optionally `not_before` or `urgent` |
 | `GET /agenda` | | Every open amendment, oldest first |
 | `GET /studies/:id/amendments`, `…/:number` | | One amendment has its conflicts and votes, and under `review`, the merged protocol with its burden, drift and forms to sign again |
@@ -64,7 +67,11 @@ Anyone with a role may read everything. Lists take `limit`, and `from` with the 
 | `GET /studies/:id/timeline` | | Which version governs which dates |
 | `POST …/participants/:code/signings` | researcher | Records the `forms` that were signed for a `version` |
 | `POST …/participants/:code/departure` | researcher | Records that they've finished or withdrawn |
-| `GET …/participants/:code?on=`, `…/consent-due?on=` | | Whether one may take part, and everyone who has forms to sign |
+| `POST …/participants/:code/visits` | researcher | Checks them in today, for a `session` of the `version` that's about to be run |
+| `POST …/participants/:code/visits/:number/voiding` | researcher | Voids a visit that was a mistake, with a `reason` of 1 to 200 bytes |
+| `GET …/participants/:code?on=` | | Whether they `may_take_part`, what they `must_sign`, their `sessions_left`, which of those they `may_visit` on that date, and their `signings` and `visits` |
+| `GET …/participants?on=` | | Everyone by code, without `signings` and `visits` |
+| `GET …/consent-due?on=` | | Everyone who has forms to sign |
 
 An amendment's `status` is `awaiting_chair`, `awaiting_board`, `conflict`, `flawed_merge` (it doesn't fit with a parallel change), `approved`, `displaced` (an urgent change dropped its changes to sessions or distractions before they could start), `rejected` or `withdrawn`.
 
@@ -90,6 +97,19 @@ An `urgent` change governs from today, and is reviewed afterward by the same lim
 
 An urgent change drops the changes to sessions and distractions that are waiting to start, so none may be heavier than in any later period of the timeline either. If any is, the refusal is `undoes_reduction`, and its `conflicts` lists each one with the first version in the timeline that it's heavier than. Waiting changes to pay and recruitment keep their dates: on each one a version starts whose `basis` is `carried`, with the urgent change's sessions and distractions. Those need no vote, and never become the baseline.
 
+## Visits
+A check-in gets 409 for the first of these that applies, and nothing is recorded:
+1. `has_left`.
+2. `not_governing`: that version doesn't govern today.
+3. `unknown_session`: it has no such session.
+4. `already_done`: they've had a session of that name, under any version.
+5. `visited_today`: they've had a visit today.
+6. `consent_due`: they have a form to sign.
+7. `study_full`: it's their first visit, and as many people have a visit as that version approves.
+8. `over_approved`: their visits, with this one, would add up to too many `sessions`, `driving_minutes` or `working_minutes`. Each visit has the minutes of its own version, and each limit is the highest total among those versions. `measures` lists those that are over, each with its `measure`, `total` and `limit`.
+
+A void visit stays listed, and counts only toward a participant's quota of 100. Voiding gets 409 `cannot_void` once the visit is void, its day is over, or the participant has left.
+
 NOTES.md has the finer rules and the open questions.
 
 ## What's proved, and what's tested
@@ -112,16 +132,22 @@ NOTES.md has the finer rules and the open questions.
 **Urgent changes.**
 - One lightens or removes a session or a distraction of today's version, and keeps its pay and recruitment. On no date from today on does it bring in a session or a distraction, make one heavier, or raise a total. No date's pay or recruitment changes.
 - The versions that it carries come after its own, by date. Each has its sessions, distractions, `amendment` and `baseline_version`, and other pay or recruitment than the one before.
-- No waiting version can stop a halt, which removes every session and distraction. That the quotas don't is only tested, as is a short halt in a store whose memory is full, with up to 365 versions to carry.
+- No waiting version can stop a halt, which removes every session and distraction. That the quotas don't is only tested, as is a short halt in a store whose memory is full, with up to 365 versions to carry in 512 MB, or none in 128 MB.
 - Its later review is decided as above, but on its own version and not a merge, and no hold applies to it. The chair alone may close it only if it's within the limits of the baseline of the day that it was filed. Neither filing one nor the chair's review moves the baseline, so a run of small cuts is measured as a whole.
 
 **Consent.**
-- A needed form is due exactly when the participant hasn't left, and hasn't signed it for a version in which it says the same. `may_take_part` is true exactly when they haven't left and none is due under the version that governs the date.
-- The forms that a reviewer is told must be signed again are exactly the needed ones that differ from the version in `review.onto`. Someone who had consented to that version needs no others.
+- A needed form is due exactly when the participant hasn't left or finished, and hasn't signed it for a version in which it says the same, apart from the sessions that they've had. They've *finished* if they have a visit, and no session left in the version that governs the date. `may_take_part` is true exactly when they haven't left or finished, and no form is due.
+- The forms that a reviewer is told must be signed again are exactly the needed ones that differ from the version in `review.onto`. Someone who had signed everything for that version needs no others, unless a visit of theirs is then voided.
+
+**Visits.** Void ones don't count here, except toward the quota.
+- Within the quota, a researcher's check-in is accepted exactly when none of the eight reasons applies, by the study's stored versions and places, and is otherwise refused for the first that does. It adds just that visit. The places taken are exactly the study's participants who have a visit.
+- The function behind `may_visit` gives exactly the sessions for which a check-in would be accepted, quota included. The one behind `sessions_left` gives exactly those that they haven't had, in order.
+- A visit can be voided exactly when it isn't void, its day isn't over, they have no later visit and they haven't left.
 
 **Every route, including any that's added.**
-- Only the office gives out roles, only researchers add studies, file amendments and record consent, people cast only their own votes, and an outsider changes no study or amendment. No version, filing, decision or signing is changed or removed. These are checked on each write as well.
-- There's at most one chair. Each approved or urgent amendment has exactly one version of its own. The only other versions are those that an urgent one carried, and none of those is the baseline. Each signing is for a version that exists. These hold for a store that began empty, and aren't checked as the server runs.
+- Only the office gives out roles, only researchers add studies, file amendments and record consent and visits, people cast only their own votes, and an outsider changes no study or amendment. No version, filing, decision or signing is changed or removed. These are checked on each write as well.
+- A visit is recorded as the caller, at the time of the write, under the version that then governs. The participant has signed the `sessions` form of a version that has that very session, and a first visit takes the study no further than its approved number of people. No visit is removed or changed, except that it may be voided once, before its day is over. These are checked on each write too.
+- There's at most one chair. Each approved or urgent amendment has exactly one version of its own. The only other versions are those that an urgent one carried, and none of those is the baseline. Each signing is for a version that exists. However a study is amended, and whatever is voided, nobody's visits add up to more sessions, driving or work than the highest total among those visits' versions. These hold for a store that began empty, and aren't checked as the server runs.
 
 **Outsiders.** The checks that begin each route on a study refuse anyone who has no role, in words that don't depend on what's stored.
 
@@ -132,7 +158,8 @@ They cover calls that return, and take the store, sign-in and the clock on trust
 
 **Only tested:**
 - that handlers pass on what the request said, and that each route makes its check of the caller first;
-- that `on` is today by default, and which participants the pages of `consent-due` list;
+- that `on` is today by default, and which participants the pages of `participants` and `consent-due` list;
+- that a reply's `places_taken`, `sessions_left` and `may_visit` are worked out for the right study and date, the order of `may_visit`, and what's listed under `measures`;
 - the figures in a drift report, what's listed under `conflicts`, whether an approval shows as `displaced`, that a `status` is worked out with the holds of its own study, and the rest of the replies;
 - that a study which an earlier release stored keeps what was `displaced`;
 - what survives races, crashes and disk faults, and a study at its largest.
