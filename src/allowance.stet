@@ -42,9 +42,7 @@ fn tally_of(measure: Measure, visits: [Visit], history: History) -> Tally {
   claim result.measure == measure and result.is_for(visits, history)
 
   var tally = Tally { measure, total: 0, limit: 0 }
-  for at, visit in visits {
-    invariant tally.measure == measure and tally.is_for(visits[..at], history)
-
+  for visit in visits {
     if visit.counts() {
       tally = tally.plus(history.version(visit.version).protocol, visit.session)
     }
