@@ -42,11 +42,11 @@ Each is followed by what the service does until the owner says otherwise.
 - An amendment that's based on a waiting version conflicts with a cut that carried it, if it changes a field that was carried. It has to be filed again on the latest version.
 - An amendment whose changes were only to pay or recruitment stays `approved` when an urgent change comes before it. One that was stored as `displaced` before urgent changes carried anything stays so.
 - There are three consent forms: `sessions`, `distractions` and `payment`. Any change to what one describes, even a reduction, needs it signed again, unless the participant has signed those same terms before. A study with no distractions needs no form for them, and recruitment has none.
-- The `sessions` form is compared without the sessions that the participant has had. Someone who has a visit, and no session left in the date's version, has no form due and may not take part. `forms_to_sign_again` takes no account of visits.
+- `forms_to_sign_again` takes no account of visits.
 - Consent on a past date isn't an audit. `on` picks the version, and all signings, visits, places and any departure count, even if they were recorded after that date.
 - Consent can be recorded for any version, including one that hasn't started. A participant's departure is final.
-- A check-in is for today, in UTC, and the visit keeps its version even if an urgent change comes later that day. A participant has each session once, by name, and one visit a day. A `session` that isn't a valid name gets 400.
+- A check-in is for today, in UTC, and the visit keeps its version even if an urgent change comes later that day. A `session` that isn't a valid name gets 400.
 - A first visit takes one of the version's places, and keeps it after the participant has left. Signing takes none. An amendment may approve fewer people than have begun, and those go on.
-- Any researcher may void a visit until its day is over or the participant has left. It then counts only toward the quota, and keeps its number. If the clock is set back, a visit that has a later one still can't be voided, since rule 12 could be broken.
+- Any researcher may void a visit, which keeps its number. If the clock is set back, a visit that has a later one still can't be voided, since rule 12 could be broken.
 - Names of sessions, distractions, groups and channels, and participants' codes, are 1 to 40 of a-z, 0-9, _ and -.
-- Quotas: 10,000 studies; 1,000 amendments and 10,000 participants in a study; 100 signings and 100 visits for a participant; 20 each of sessions, distractions, groups and channels; and 40 blocks of up to a day in a session. Withdrawn amendments count. Someone who has had 100 visits has an empty `may_visit`. An urgent change that removes every session is taken even past the quota. It's taken when the store's memory is full too, if the request is short: a summary of 500 bytes fits, and one of 2,000 may not. Room is kept for the versions that it has to carry. Saving it also takes some working memory, so give the server at least 512 MB, though 128 MB will do if nothing is waiting.
+- Quotas: 10,000 studies; 1,000 amendments and 10,000 participants in a study; 100 signings and 100 visits for a participant; 20 each of sessions, distractions, groups and channels; and 40 blocks of up to a day in a session. Withdrawn amendments count. Someone with 100 visits, even void ones, has an empty `may_visit`. An urgent change that removes every session is taken even past the quota. It's taken when the store's memory is full too, if the request is short: a summary of 500 bytes fits, and one of 2,000 may not. Room is kept for the versions that it has to carry. Saving it also takes some working memory, so give the server at least 512 MB, though 128 MB will do if nothing is waiting.
