@@ -3,7 +3,8 @@
 ## Open questions
 Each is followed by what the service does until the owner says otherwise.
 
-- **Should someone have to have signed for all of their sessions on one form?** They don't. If they've signed for a version with only `a`, and for one with only `b`, then once they've had `a` they may have `b` under a version that has both.
+- **May the chair alone approve a cancellation that's past a limit from the baseline, or under a hold?** No, it goes to the board. The ticket says that a cancellation needs just the chair, but it doesn't name rules 1 and 10, which outrank it. Otherwise the chair could call off a large cut that the board had approved, or make a change that the board had rejected. So calling off a large raise that the board approved takes the board too.
+- **Should the board's rejection of a cancellation hold the next one, even if they share no changed field?** It doesn't, since that hold goes by fields. If the board rejects a cancellation that changes no field, the chair may approve another.
 
 ## Rules that must always hold
 1. Small amendments that together cross a limit always go to the full board.
@@ -20,6 +21,8 @@ Each is followed by what the service does until the owner says otherwise.
 12. However a study is amended, nobody's visits add up to more sessions, driving or work than the highest total among those visits' versions.
 13. Each visit was under the version that governed at that moment, by someone who had signed for that very session and had an approved place.
 14. No visit is ever changed or removed, except that it may be voided.
+15. Once a cancellation is approved, no version that was waiting ever governs, and no later date has anything but that day's protocol until another change is made.
+16. A cancellation changes neither the day that it's approved nor any earlier day.
 
 ## Other rules
 - The service is for one research group and one board. Someone has one role, and the office is trusted to give them out, even to itself. Appointing a chair makes the last one a reviewer. Accounts can't be deleted, since the record refers to them.
@@ -35,13 +38,19 @@ Each is followed by what the service does until the owner says otherwise.
 - A version that the board rejected is never the baseline, and a displaced one that it approved stays the baseline. If the board approves an urgent cut late, the cut becomes the baseline unless a newer version is. Any version that the chair has approved since stays, though it may be past a limit from there.
 - A vote lapses when another version comes first, and doesn't count while its voter is off the board. A voter may vote again until the amendment is decided, and only their latest vote is kept.
 - The board has rejected an amendment once so many are against it that the rest are no quorum, and at least two have approved or rejected it. An author who has joined the board counts toward its size, but isn't one of the rest. Only a vote decides an amendment, and a change of roles doesn't.
-- A first version starts on the day that it's approved, and a later one the next day. It also waits for its `not_before`, which is at most 366 days from filing, and for the version before it, even if that's the chair's or changed other fields. Only an urgent change gets ahead of a waiting version. Of two that start on one day, the newer governs all of it.
+- A first version starts on the day that it's approved, and a later one the next day. It also waits for its `not_before`, which is at most 366 days from filing, and for the version before it, even if that's the chair's or changed other fields. Only an urgent change or a cancellation gets ahead of a waiting version. Of two that start on one day, the newer governs all of it.
 - An urgent change has to be based on the version that governs today, and can't be withdrawn. Its later review measures it from the baseline of the day it was filed. If that review rejects it, the lighter version goes on governing until an amendment replaces it.
 - An urgent change is refused if it has a session or a distraction that a waiting version in the timeline lacks, or has in a lighter form, even if its totals are lower. So it has to include the waiting version's cuts.
 - Carried versions are numbered after the urgent one, by date, and have its `amendment` and `baseline_version`. Later approvals merge into them and wait for them, and another urgent change carries them again.
 - An amendment that's based on a waiting version conflicts with a cut that carried it, if it changes a field that was carried. It has to be filed again on the latest version.
 - An amendment whose changes were only to pay or recruitment stays `approved` when an urgent change comes before it. One that was stored as `displaced` before urgent changes carried anything stays so.
+- A cancellation counts as an ordinary amendment for the limits, the holds and referrals, and becomes the baseline if the board approves it. Its changed fields and forms to sign again are those that differ from the latest version, and later amendments conflict with it as with any other.
+- A version that the board approved stays the baseline when the chair calls it off. That starts no hold, but an urgent change before the date that it was to start still does.
+- A vote on an outdated cancellation gets `outdated` if its `onto` is the cancellation's `based_on` or the latest version, and no other refusal applies.
+- A cancellation lists every amendment whose own version is dated after the day of its approval, even one that was displaced already. An urgent change doesn't list one that had been called off.
+- A cancellation's own version waits until the next day, so until then another cancellation or an urgent change can displace it like any other. What it called off stays called off.
 - There are three consent forms: `sessions`, `distractions` and `payment`. Any change to what one describes, even a reduction, needs it signed again, unless the participant has signed those same terms before. A study with no distractions needs no form for them, and recruitment has none.
+- Sessions that were each signed for needn't have been on one form. Someone who has signed for a version with only `a`, and for one with only `b`, may have `b` under a version that has both, once they've had `a`.
 - `forms_to_sign_again` takes no account of visits.
 - Consent on a past date isn't an audit. `on` picks the version, and all signings, visits, places and any departure count, even if they were recorded after that date.
 - Consent can be recorded for any version, including one that hasn't started. A participant's departure is final.
