@@ -10,8 +10,16 @@ import ./refusal { Refusal }
 
 pub type Route = chair | board
 
-// `protocol` is the whole study as its author wants it, starting from the version `based_on`.
-pub data Proposal { based_on: Size, protocol: Protocol, not_before: Date? = none }
+// `protocol` is the whole study as its author wants it, starting from the version `based_on`. Only
+// a cancellation has `keeps`, which is the version that governed when it was filed.
+pub data Proposal {
+  based_on: Size,
+  protocol: Protocol,
+  not_before: Date? = none,
+  keeps: Size? = none,
+}
+
+pub fn Proposal.is_cancellation(self) -> Bool { @keeps is not none }
 
 // What let a version take effect. A `carried` one has an urgent change's sessions and distractions,
 // with the pay and recruitment that had been approved for a later date.
@@ -26,6 +34,7 @@ pub data Version {
   baseline: Size,
   amendment: Size,
   carries_forward: Bool = false,
+  is_cancellation: Bool = false,
 }
 
 // `baseline` is the last version that the full board approved.
@@ -72,17 +81,24 @@ pub spec fn History.governs(self, number: Int, date: Date) -> Bool {
 }
 
 // Today's participants may have driven already, so an approval waits for tomorrow, unless it's the
-// first. It also waits for the version that it builds on, whose changes it includes.
+// first. It also waits for the version that it builds on, whose changes it includes, unless it's a
+// cancellation.
 pub fn History.start_for(self, proposal: Proposal, today: Date) -> Date {
   claim @is_first_day_for(proposal, today, result)
 
+  if proposal.is_cancellation() { return day_after(today) }
+
   var start = today
   if @versions.last() is some(last) {
-    start = today.plus_days(1) else panic("today isn't the last day of the calendar")
+    start = day_after(today)
     if last.starts_on > start { start = last.starts_on }
   }
 
   if proposal.not_before is some(date) and date > start { date } else { start }
+}
+
+fn day_after(today: Date) -> Date {
+  today.plus_days(1) else panic("today isn't the last day of the calendar")
 }
 
 // A version that's approved today waits as long as it has to, and no longer.
@@ -93,6 +109,7 @@ pub spec fn History.is_first_day_for(self, proposal: Proposal, today: Date, star
 }
 
 spec fn History.may_start_on(self, proposal: Proposal, today: Date, date: Date) -> Bool {
+  if proposal.keeps is not none { return date > today }
   date >= today
     and date >= (proposal.not_before else today)
     and if @versions.last() is some(last) { date > today and date >= last.starts_on }
@@ -136,6 +153,21 @@ pub spec fn History.has_overtaken_board(self) -> Bool {
   }
 }
 
+// ## Cancelling
+
+// Proposes to go on with today's version, in place of those that are waiting to start.
+pub fn History.cancellation(self, today: Date) -> Proposal {
+  current = @governing(today) else fail Refusal.nothing_to_cancel
+  if current == @latest() { fail Refusal.nothing_to_cancel }
+  Proposal { based_on: @latest(), protocol: @version(current).protocol, keeps: current }
+}
+
+// Whether this is a cancellation, and a version has been added or has started since it was filed.
+pub fn History.is_outdated(self, proposal: Proposal, today: Date) -> Bool {
+  kept = proposal.keeps else return false
+  proposal.based_on != @latest() or @governing(today) != kept
+}
+
 // ## Merging
 
 // A first proposal has no changes to list, since all of it is new.
@@ -175,9 +207,10 @@ pub spec fn History.board_changed_after(self, number: Int, field: Field) -> Bool
 // `version` is the first to have changed the field, or to be lighter in it than an urgent change.
 pub data Conflict { field: Field, version: Size }
 
-// A field conflicts even if it was changed to the same value, or has since been changed back.
+// A field conflicts even if it was changed to the same value, or has since been changed back. A
+// cancellation is never merged with a newer version, which outdates it instead.
 pub fn History.conflicts(self, proposal: Proposal) -> List<Conflict> {
-  if proposal.based_on == 0 { return [] }
+  if proposal.based_on == 0 or proposal.is_cancellation() { return [] }
   base = @version(proposal.based_on).protocol
   since = @versions[proposal.based_on..]
   @changes_in(proposal).filter_map(field => {
@@ -197,7 +230,9 @@ pub fn History.merged(self, proposal: Proposal) -> Protocol {
     }
   }
 
-  study = if proposal.based_on == 0 {
+  study: Protocol = if proposal.keeps is some(kept) {
+    copy @version(kept).protocol.value
+  } else if proposal.based_on == 0 {
     // Each first proposal sets every field, so two of them always conflict.
     if @latest() > 0 { fail Refusal.conflict }
     proposal.protocol
@@ -212,6 +247,7 @@ pub fn History.merged(self, proposal: Proposal) -> Protocol {
 }
 
 spec fn History.has_conflict(self, proposal: Proposal) -> Bool {
+  if proposal.keeps is not none { return false }
   base = @versions.get(proposal.based_on - 1) else return not @versions.is_empty()
   any field: Field {
     merge.differs(base.protocol, proposal.protocol, field)
@@ -221,8 +257,13 @@ spec fn History.has_conflict(self, proposal: Proposal) -> Bool {
   }
 }
 
-// `study` has each of the proposal's changes, which overwrite nobody else's, and no others.
+// `study` has each of the proposal's changes, which overwrite nobody else's, and no others. For a
+// cancellation, it's the protocol that's kept.
 pub spec fn History.is_clean_merge(self, proposal: Proposal, study: Protocol) -> Bool {
+  if proposal.keeps is some(kept) {
+    return @versions.get(kept - 1) is some(version) and study == version.protocol
+  }
+
   if @has_conflict(proposal) { return false }
   base = @versions.get(proposal.based_on - 1) else return study == proposal.protocol
   last = @versions[@versions.size - 1]
@@ -267,13 +308,21 @@ pub fn History.approve(edit self, proposal: Proposal, amendment: Size, by: Route
       }
   }
 
+  if @is_outdated(proposal, today) { fail Refusal.outdated }
   study = @merged(proposal)
   if by is :chair and @route_for(study, @baseline) is :board { fail Refusal.needs_board }
 
   starts_on = @start_for(proposal, today)
   basis: Basis = if by is :board { :board } else { :chair }
-  version = Version { protocol: Frozen.of(study), starts_on, basis, baseline: @baseline, amendment }
-  @versions.push(version)
+  @versions.push(Version {
+    protocol: Frozen.of(study),
+    starts_on,
+    basis,
+    baseline: @baseline,
+    amendment,
+    is_cancellation: proposal.is_cancellation(),
+  })
+
   if by is :board { @baseline = @latest() }
 }
 

@@ -13,6 +13,8 @@ pub table Refusal    | status: u16 | message: error.Sentence {
   not_a_reduction    | 409         | "An urgent change has to reduce the burden, and do nothing else."
   undoes_reduction   | 409         | "An urgent change can't be heavier than a version that's waiting to start."
   in_effect          | 409         | "An urgent change can't be withdrawn. File an amendment to undo it."
+  nothing_to_cancel  | 409         | "A cancellation needs a version that governs today, and one that's waiting to start."
+  outdated           | 409         | "A version was added or has started since this cancellation was filed."
   closed             | 409         | "This amendment has been decided or withdrawn."
   stale_vote         | 409         | "The study has changed since you read this amendment. Read it again."
   not_on_board       | 403         | "Only the board can vote."

@@ -75,10 +75,14 @@ pub fn file(edit history: History, take filing: Filing) -> Amendment {
 }
 
 fn check_filing(history: History, filing: Filing) {
-  Proposal { based_on, protocol, not_before } = filing.proposal
+  Proposal { based_on, protocol, not_before, keeps } = filing.proposal
   if protocol.flaw() is some(flaw) { fail flaw }
   if based_on > history.latest() { fail Refusal.unknown_base }
-  if based_on > 0 and history.changes_in(filing.proposal).is_empty() { fail Refusal.no_change }
+
+  // A cancellation may change no field, and still call off something before the latest version.
+  if based_on > 0 and keeps is none and history.changes_in(filing.proposal).is_empty() {
+    fail Refusal.no_change
+  }
 
   // Every later approval waits for this date too, so a mistyped year would freeze the study.
   if not_before is some(date) and time.days_between(time.date(filing.at), date) > 366 {
@@ -87,10 +91,13 @@ fn check_filing(history: History, filing: Filing) {
 }
 
 spec fn may_file(filing: Filing, history: History) -> Bool {
-  Proposal { based_on, protocol, not_before } = filing.proposal
+  Proposal { based_on, protocol, not_before, keeps } = filing.proposal
   today = time.date(filing.at)
   if based_on > history.versions.size or protocol.flaw() is not none { return false }
-  if based_on > 0 and protocol == history.versions[based_on - 1].protocol { return false }
+  if based_on > 0 and keeps is none and protocol == history.versions[based_on - 1].protocol {
+    return false
+  }
+
   if not_before is some(date) and time.days_between(today, date) > 366 { return false }
   if filing.is_urgent { return history.allows_urgent(filing.proposal, today) }
   history.merged(filing.proposal) returns _

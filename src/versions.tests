@@ -10,8 +10,15 @@ type Few = Int where 0 <= it <= 3
 // and the pay in steps of 500 cents.
 data Change { behind: Few, driving: Steps, pay: Steps, wait_days: Few }
 
-// Few drawn urgent changes are accepted, so `cut` takes some minutes off today's version.
-type Step = approve(Change, Route) | urgent(Change) | cut(Few) | next_day
+// Few drawn urgent changes are accepted, so `cut` takes some minutes off today's version. `cancel`
+// approves the last cancellation that was filed, and may file one first.
+type Step =
+  | approve(Change, Route)
+  | urgent(Change)
+  | cut(Few)
+  | file_cancellation
+  | cancel(Bool, Route)
+  | next_day
 
 data Terms { driving: Int, pay: Int }
 
@@ -29,22 +36,31 @@ fn Terms.after(self, change: Change) -> Terms {
 
 const last_day = 31
 
-// `calendar` has a version number for each day of March, at that day's index.
+// `calendar` has a version number for each day of March, at that day's index. `cancellation` is the
+// last one that was filed, until a version is added or starts.
 type Model {
   versions: List<Terms> = [Terms { driving: 100, pay: 5_000 }],
   seen: Terms = Terms { driving: 100, pay: 5_000 },
   calendar: List<Int> = List.filled(last_day + 1, 1),
   today: Int = 1,
+  cancellation: Terms? = none,
 }
 
 fn Model.add(edit self, terms: Terms, from_day: Int) {
+  @cancellation = none
   @versions.push(terms)
   for day in from_day..=last_day { @calendar[day] = @versions.size }
 }
 
+fn Model.review(edit self, terms: Terms, by: Route) -> Bool {
+  if by is :board { @seen = terms }
+  (terms.driving - @seen.driving).abs() * 5 <= @seen.driving
+    and (terms.pay - @seen.pay).abs() * 5 <= @seen.pay
+}
+
 fn Model.approve(edit self, based_on: Int, wanted: Terms, by: Route, not_before: Int) -> Bool {
   (base, since) = (@versions[based_on - 1], @versions[based_on..])
-  var terms = @versions[@versions.size - 1]
+  var terms = copy @versions[@versions.size - 1]
   if wanted.driving != base.driving {
     if since.any(it => it.driving != base.driving) { return false }
     terms.driving = wanted.driving
@@ -55,9 +71,7 @@ fn Model.approve(edit self, based_on: Int, wanted: Terms, by: Route, not_before:
     terms.pay = wanted.pay
   }
 
-  is_large = (terms.driving - @seen.driving).abs() * 5 > @seen.driving
-    or (terms.pay - @seen.pay).abs() * 5 > @seen.pay
-  if by is :board { @seen = terms } else if is_large { return false }
+  if not @review(terms, by) { return false }
 
   var start = max(@today + 1, not_before)
   while @calendar[start] != @versions.size { start += 1 }
@@ -81,13 +95,45 @@ fn Model.apply_urgent(edit self, based_on: Int, wanted: Terms) -> Bool {
   true
 }
 
-fn take_step(edit history: History, edit model: Model, step: Step) {
+fn Model.file_cancellation(edit self) -> Bool {
+  current = @calendar[@today]
+  if @calendar[@today..].all(it => it == current) { return false }
+  @cancellation = @versions[current - 1]
+  true
+}
+
+fn Model.cancel(edit self, by: Route) -> Bool {
+  terms = @cancellation else return false
+  if not @review(terms, by) { return false }
+  @add(terms, @today + 1)
+  true
+}
+
+fn file_cancellation(history: History, edit model: Model, edit filed: Proposal?) {
+  var worked = true
+  { filed = history.cancellation(march(model.today)) } catch _ { worked = false }
+  expect worked == model.file_cancellation()
+}
+
+fn take_step(edit history: History, edit model: Model, edit filed: Proposal?, step: Step) {
   (based_on, change) = match step {
     :approve(change, _) | :urgent(change) => (max(model.versions.size - change.behind, 1), change)
     :cut(steps) =>
       (model.calendar[model.today], Change { behind: 0, driving: -steps, pay: 0, wait_days: 0 })
+    :file_cancellation => return file_cancellation(history, edit model, edit filed)
+    :cancel(is_new, by) => {
+      if is_new { file_cancellation(history, edit model, edit filed) }
+      var worked = true
+      history.approve(filed else return, 0, by, march(model.today)) catch _ { worked = false }
+      expect worked == model.cancel(by)
+      return
+    }
     :next_day => {
       model.today += 1
+      if model.calendar[model.today] != model.calendar[model.today - 1] {
+        model.cancellation = none
+      }
+
       return
     }
   }
@@ -106,9 +152,9 @@ fn take_step(edit history: History, edit model: Model, step: Step) {
 }
 
 test "a history and its timeline agree with a calendar" (steps: List<Step>) {
-  var history = History.new(), model = Model {}
+  var history = History.new(), model = Model {}, filed: Proposal? = none
   history.approve(Proposal { based_on: 0, protocol: model.seen.protocol() }, 0, :board, march(1))
-  for step in steps.first_items(25) { take_step(edit history, edit model, step) }
+  for step in steps.first_items(25) { take_step(edit history, edit model, edit filed, step) }
 
   expect history.latest() == model.versions.size
   for at, terms in model.versions {
