@@ -15,14 +15,16 @@ pub type Status =
   | awaiting_board
   | conflict
   | flawed_merge
+  | outdated
   | approved
   | displaced
   | rejected
   | withdrawn
 
-fn status_of(amendment: Amendment, routing: Routing) -> Status {
+fn status_of(amendment: Amendment, routing: Routing, today: Date) -> Status {
   claim (result is :awaiting_chair)
     == (amendment.closing is none
+      and not routing.history.is_outdated(amendment.filing.proposal, today)
       and amendment.is_for_chair(routing.history, routing.board, routing.holds))
   claim (result is :approved | :displaced) == (amendment.closing?.outcome is some(:approved(_)))
 
@@ -38,6 +40,7 @@ fn status_of(amendment: Amendment, routing: Routing) -> Status {
     }
   }
 
+  if history.is_outdated(amendment.filing.proposal, today) { return :outdated }
   standing = amendment.standing(history) catch refusal {
     return if refusal is :conflict { :conflict } else { :flawed_merge }
   }
@@ -55,19 +58,21 @@ pub data Listing {
   number: Int,
   status: Status,
   urgent: Bool,
+  cancellation: Bool,
   summary: Text,
   filed_at: Moment,
 }
 
 pub Listing is Json
 
-pub fn listing(id: Str, amendment: Amendment, routing: Routing) -> Listing {
-  Filing { number, summary, at, is_urgent, .. } = amendment.filing
+pub fn listing(id: Str, amendment: Amendment, routing: Routing, today: Date) -> Listing {
+  Filing { number, summary, at, proposal, is_urgent, .. } = amendment.filing
   Listing {
     study: id,
     number,
-    status: status_of(amendment, routing),
+    status: status_of(amendment, routing, today),
     urgent: is_urgent,
+    cancellation: proposal.is_cancellation(),
     summary,
     filed_at: at,
   }
@@ -123,6 +128,7 @@ fn review_reply(amendment: Amendment, history: History, board: Board, today: Dat
   }
 
   if amendment.closing is not none { return none }
+  if history.is_outdated(amendment.filing.proposal, today) { return none }
 
   // The amendment's status says why it can't be merged.
   Standing { protocol, onto, baseline } = amendment.standing(history) catch _ { return none }
@@ -176,6 +182,7 @@ pub data AmendmentReply {
   number: Int,
   status: Status,
   urgent: Bool,
+  cancellation: Bool,
   summary: Text,
   author: Text,
   filed_at: Moment,
@@ -207,8 +214,9 @@ pub fn amendment_reply(
   is_unmerged = amendment.closing is none and not filing.is_urgent
   AmendmentReply {
     number,
-    status: status_of(amendment, routing),
+    status: status_of(amendment, routing, today),
     urgent: filing.is_urgent,
+    cancellation: filing.proposal.is_cancellation(),
     summary: filing.summary,
     author: state.name_of(viewer, filing.author),
     filed_at: filing.at,

@@ -16,6 +16,7 @@ import ./state { database, Routing }
 
 pub fn add_routes(edit router: http.Router<Text>) {
   router.write("POST /studies/:id/amendments", file)
+  router.write("POST /studies/:id/cancellation", file_cancellation)
   router.read("GET /agenda", list_open)
   router.read("GET /studies/:id/amendments", list)
   router.read("GET /studies/:id/amendments/:number", show)
@@ -69,21 +70,47 @@ fn file(caller: SignedIn<Text>, request: Request, id: Str, new: NewAmendment) ->
   })
 }
 
+data NewCancellation is Json { summary: Summary }
+
+fn file_cancellation(
+  caller: SignedIn<Text>,
+  request: Request,
+  id: Str,
+  new: NewCancellation,
+) -> Response {
+  database.write(request, caller, (state, tx) => {
+    viewer = state.viewer(tx.user_id)
+    number = state.file_cancellation(tx, id, new.summary) catch e {
+      match e {
+        Refusal(refusal) => fail refusal.error()
+        Flaw(flaw) => fail flaw.error()
+        error.Error(other) => fail other
+      }
+    }
+
+    Created(amendment_reply(state, viewer, id, number, time.date(tx.now))).respond()
+  })
+}
+
 fn list(caller: SignedIn<Text>, request: Request, id: Str, paging: Paging) -> Page<Listing> {
+  today = time.date(Clock.now())
   database.read(request, state => {
     viewer = state.viewer(caller.id)
     routing = state.routing(viewer, id)
-    Page.of(state.amendments_of(viewer, id)
-      .page(paging.from, paging.limit, (_, amendment) => { listing(id, amendment, routing) }))
+    Page.of(state.amendments_of(viewer, id).page(paging.from, paging.limit, (_, amendment) => {
+      listing(id, amendment, routing, today)
+    }))
   })
 }
 
 fn list_open(caller: SignedIn<Text>, request: Request, paging: Paging) -> Page<Listing> {
+  today = time.date(Clock.now())
   database.read(request, state => {
     viewer = state.viewer(caller.id)
     var by_study = Map<Text, Routing>()
     Page.of(state.open_amendments(viewer).page(paging.from, paging.limit, ((id, _), amendment) => {
-      listing(id, amendment, by_study.get_or_insert_by(id, () => state.routing(viewer, id)))
+      routing = by_study.get_or_insert_by(id, () => state.routing(viewer, id))
+      listing(id, amendment, routing, today)
     }))
   })
 }

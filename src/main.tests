@@ -8,8 +8,8 @@ import server/scenarios { Reply, TestClient, anonymous, as_user, move_clock, pow
 import server/two_worlds
 import ./protocol { Protocol }
 import ./samples {
-  drive, driving_for, edited, halted, march, night_study, on_day, paying, sample, sample_with,
-  two_drives, with_drives, without_sessions,
+  drive, driving_for, edited, halted, march, night_study, on_day, one_drive, paying, sample,
+  sample_with, two_drives, with_drives, without_sessions,
 }
 
 fn with_server(scene: fn()) {
@@ -1096,6 +1096,125 @@ test "the list of participants comes in pages by code, for a date that has a ver
   })
 }
 
+fn Lab.cancel(self, summary: Str = "Not needed") -> Reply {
+  @ann.post("{@study}/cancellation", json.object().put("summary", summary).finish())
+}
+
+// Version 1 is one drive. The chair has approved a raise from `day`, as amendment and version 2.
+fn lab_with_raise(day: Int = 180) -> Lab {
+  lab = running_lab(one_drive())
+  expect lab.decide(one_drive(cents: 5_500), [lab.cy], day: day) == "approved"
+  lab
+}
+
+test "a cancellation needs a version that governs today, and a later one" with scenarios {
+  with_server(() => {
+    lab = new_lab()
+    expect is_refused(lab.cancel(), 409, "nothing_to_cancel")
+    expect lab.decide(one_drive(), [lab.di, lab.ed], day: each(0, 5)) == "approved"
+    expect is_refused(lab.cancel(), 409, "nothing_to_cancel")
+    expect is_refused(Lab { ..lab, ann: lab.di }.cancel(), 403, "not_researcher")
+    expect lab.amendment(2).status() == 404
+  })
+}
+
+test "a cancellation needs a researcher, a study and just a summary" with scenarios {
+  with_server(() => {
+    lab = lab_with_raise()
+    expect is_refused(Lab { ..lab, ann: lab.di }.cancel(), 403, "not_researcher")
+    expect Lab { ..lab, study: "/studies/other" }.cancel().status() == 404
+    for summary in [" ", "a".repeat(2_001)] { expect lab.cancel(summary).status() == 400 }
+    expect lab.ann.post("{lab.study}/cancellation", `{"summary":"a","urgent":true}`).status() == 400
+
+    filed = lab.cancel()
+    expect filed.status() == 201 and filed.body == lab.amendment(3).body
+    expect filed.text_at("summary") == "Not needed" and filed.text_at("author") == "ann"
+    expect lab.amendment(2).json_at("cancellation") == "false"
+    list = lab.di.get("{lab.study}/amendments")
+    expect [0, 1, 2].map(i => list.json_at("items.{i}.cancellation")) == ["false", "false", "true"]
+    expect lab.di.get("/agenda").json_at("items.0.cancellation") == "true"
+  })
+}
+
+test "a cancellation is outdated once a waiting version starts" with scenarios {
+  with_server(() => {
+    lab = lab_with_raise(2)
+    _ = lab.cancel()
+    move_clock(24h)
+    expect lab.status(3) == "awaiting_chair"
+    expect lab.amendment(3).text_at("review.starts_on") == "{on_day(2)}"
+
+    move_clock(24h)
+    expect lab.status(3) == "outdated" and lab.amendment(3).json_at("review") == "null"
+    expect statuses(lab.cy.get("/agenda")) == ["outdated"]
+    for decision in ["approve", "reject", "refer"] {
+      expect is_refused(lab.vote(lab.cy, 3, 2, decision), 409, "outdated")
+    }
+
+    expect is_refused(lab.vote(lab.cy, 3, 1), 409, "stale_vote")
+    expect is_refused(lab.vote(lab.di, 3, 2), 403, "chair_only")
+    expect lab.amendment(3).json_at("votes") == "[]"
+
+    expect lab.bo.post("{lab.study}/amendments/3/withdrawal", "").text_at("status") == "withdrawn"
+    expect statuses(lab.cy.get("/agenda")).is_empty()
+    expect is_refused(lab.vote(lab.cy, 3, 2), 409, "closed")
+  })
+}
+
+test "a cancellation that's outdated by a new version, or rejected, calls nothing off"
+    with scenarios {
+  with_server(() => {
+    lab = lab_with_raise()
+    _ = lab.cancel()
+    expect lab.decide(one_drive(105, 5_500), [lab.cy]) == "approved"
+    expect lab.status(3) == "outdated"
+
+    expect lab.cancel().int_at("number") == 5
+    expect lab.vote(lab.cy, 5, 3, "reject").text_at("status") == "rejected"
+    expect lab.periods() == [(1, 0, one_drive()), (3, 180, one_drive(105, 5_500))]
+    expect statuses(lab.cy.get("{lab.study}/amendments"))
+      == ["approved", "approved", "outdated", "approved", "rejected"]
+  })
+}
+
+test "a cancellation doesn't conflict with a newer version, or undo an urgent cut" with scenarios {
+  with_server(() => {
+    lab = lab_with_raise()
+    _ = lab.cancel()
+    if each(true, false) {
+      expect lab.decide(one_drive(cents: 5_600), [lab.cy]) == "approved"
+    } else {
+      expect lab.file_urgent(1, one_drive(90)).status() == 201
+    }
+
+    outdated = lab.amendment(3)
+    expect outdated.text_at("status") == "outdated"
+    expect outdated.json_at("review") == "null" and outdated.json_at("conflicts") == "[]"
+    for onto in [2, lab.ann.get(lab.study).int_at("latest_version")] {
+      expect is_refused(lab.vote(lab.cy, 3, onto), 409, "outdated")
+    }
+  })
+}
+
+test "a cancellation that changes no field still calls off what comes between" with scenarios {
+  with_server(() => {
+    lab = lab_with_raise(10)
+    _ = lab.decide(one_drive(), [lab.cy], day: 20)
+    filed = lab.cancel()
+    expect filed.status() == 201 and filed.json_at("changed_fields") == "[]"
+    expect lab.vote(lab.cy, 4, 3).text_at("status") == "approved"
+    expect lab.periods() == [(1, 0, one_drive()), (4, 1, one_drive())]
+  })
+}
+
+test "a cancellation counts toward the quota of amendments" with scenarios {
+  with_server(() => {
+    lab = lab_with_raise()
+    for number in 3..=1_000 { expect lab.cancel().int_at("number") == number }
+    expect lab.cancel().status() == 409 and lab.file(2, one_drive()).status() == 409
+  })
+}
+
 // This runs many times, each with a crash, a power loss or a disk fault at another point.
 test "whatever fails, an approval and its version are saved together, and once" with scenarios {
   with_server(() => {
@@ -1159,6 +1278,8 @@ test "an outsider can't tell that a study has an amendment, a version or a parti
         for voter in [lab.di, lab.ed] { _ = lab.vote(voter, 1, 0) }
         expect lab.sign("p1", 1).status() == 204
         expect lab.check_in("p1", "day").status() == 201
+        _ = lab.file(1, paying(5_500))
+        expect lab.vote(lab.cy, 2, 1).status() == 200
         filed
       })
 
@@ -1166,6 +1287,7 @@ test "an outsider can't tell that a study has an amendment, a version or a parti
       _ = zed.post("{lab.study}/amendments/1/withdrawal", "")
       _ = zed.post("{lab.study}/participants/p1/departure", "")
       _ = Lab { ..lab, bo: zed }.check_in("p1", "night")
+      _ = Lab { ..lab, ann: zed }.cancel()
     },
     except: ["POST /studies/:id/participants/:code/visits/:number/voiding"],
   )
@@ -1180,6 +1302,7 @@ test "an outsider can't tell that a participant has a visit to void" with scenar
     _ = lab.sign("p1", 1)
     _ = worlds.secretly(owner: lab.ann, outsiders: [zed], () => lab.check_in("p1", "a"))
     _ = Lab { ..lab, ann: zed }.void("p1", 1)
+    _ = Lab { ..lab, ann: zed }.cancel()
   })
 }
 
@@ -1241,6 +1364,12 @@ fn set_up_customer(name: Str) -> Customer {
   })
 
   _ = lab.send(researcher, Draft { based_on: 2, protocol: wider, not_before: march(20) })
+
+  other_id = researcher.post("/studies", json.object().put("title", name).finish()).text_at("id")
+  other = Lab { ..lab, study: "/studies/{other_id}" }
+  _ = other.decide(one_drive(), [chair, reviewer])
+  _ = other.decide(one_drive(cents: 5_500), [chair], day: 180)
+  expect other.cancel().status() == 201
 
   closed_routes = "/* except /join /login /logout /healthz"
   Customer {

@@ -206,6 +206,7 @@ pub fn Amendment.vote(
       and voter != @filing.author
       and (old @closing) is none
       and (old self).is_open_onto(vote.onto, old history)
+      and not (old history).is_outdated(@filing.proposal, time.date(vote.at))
       and if vote.decision is :refer or (old self).is_for_chair(old history, board, holds) {
         board.chair == voter
       })
@@ -315,11 +316,19 @@ pub fn Amendment.vote(
   if @closing is not none { fail Refusal.closed }
 
   standing = @standing(history)
-  if vote.onto != standing.onto { fail Refusal.stale_vote }
+  is_outdated = history.is_outdated(@filing.proposal, time.date(vote.at))
+
+  // An outdated cancellation has no review to read again, so a vote on its last one isn't stale.
+  if vote.onto != standing.onto and not (is_outdated and vote.onto == @filing.proposal.based_on) {
+    fail Refusal.stale_vote
+  }
+
   route = @route(standing, history, board, holds)
   if (route is :chair or vote.decision is :refer) and board.chair != voter {
     fail Refusal.chair_only
   }
+
+  if is_outdated { fail Refusal.outdated }
 
   @votes[voter] = vote
   if vote.decision is :refer { @is_referred = true }

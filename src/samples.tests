@@ -83,6 +83,10 @@ pub fn with_drives(drives: [(Name, Int)]) -> Protocol {
 
 pub fn two_drives(a: Int = 60, b: Int = 40) -> Protocol { with_drives([("a", a), ("b", b)]) }
 
+pub fn one_drive(minutes: Int = 100, cents: Int = 5_000) -> Protocol {
+  edited(with_drives([("night", minutes)]), it => it.payment.base_cents = cents)
+}
+
 pub fn without_sessions(study: Protocol) -> Protocol {
   Protocol { ..study, sessions: Map(), distractions: Map() }
 }

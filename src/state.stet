@@ -380,6 +380,13 @@ pub fn State.file(
   number
 }
 
+// Returns the new amendment's number.
+pub fn State.file_cancellation(edit self, tx: Tx, id: Str, summary: Str) -> Int {
+  @check_researcher(tx)
+  proposal = error.found(@studies.get(id)).history.cancellation(time.date(tx.now))
+  @file(tx, id, summary, proposal, false)
+}
+
 pub fn State.vote(edit self, tx: Tx, id: Str, number: Int, vote: Vote) {
   // The caller votes, now, before the board as it's stored, and all of the outcome is saved.
   proved require vote.at == tx.now
