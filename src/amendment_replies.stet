@@ -166,13 +166,17 @@ fn closing_reply(closing: Closing, name: Str) -> ClosingReply {
   ClosingReply { by: name, at: closing.at, route }
 }
 
-// An urgent change is based on the version that governed, so those in between hadn't started.
 fn displaced_by(amendment: Amendment, history: History) -> List<Int> {
+  if amendment.filing.proposal.is_cancellation() {
+    return history.called_off_by(history.made_by(amendment.filing.number) else return [])
+  }
+
+  // An urgent change is based on the version that governed, so those in between hadn't started.
   if not amendment.filing.is_urgent { return [] }
   (base, own) = (amendment.filing.proposal.based_on, amendment.urgent_version(history))
   var displaced = List<Int>()
   for number in base + 1..own {
-    if history.is_displaced(number) { displaced.push(history.version(number).amendment) }
+    if history.is_displaced_by_cut(number) { displaced.push(history.version(number).amendment) }
   }
 
   displaced

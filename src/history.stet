@@ -122,17 +122,36 @@ fn History.is_in_timeline(self, number: Size) -> Bool {
   @governing(@version(number).starts_on) == number
 }
 
-// The urgent version that came before this one could start, so that it never will.
-fn History.overtaken_by(self, number: Size) -> read Version? {
+// Whether this version is urgent, and came before an older one's `start`.
+fn Version.overtakes(self, start: Date) -> Bool { @basis is :urgent and @starts_on < start }
+
+// Whether this version is a cancellation's, and was approved before an older one's `start`. It
+// starts on the day after its approval.
+fn Version.calls_off(self, start: Date) -> Bool { @is_cancellation and @starts_on <= start }
+
+pub fn History.is_displaced(self, number: Size) -> Bool {
   start = @version(number).starts_on
-  @versions[number..].first_where(newer => newer.basis is :urgent and newer.starts_on < start)
+  @versions[number..].any(newer => newer.calls_off(start)) or @is_displaced_by_cut(number)
 }
 
-// Whether an urgent change dropped something that this version changed.
-pub fn History.is_displaced(self, number: Size) -> Bool {
-  urgent = @overtaken_by(number) else return false
+// Whether an urgent change dropped something that this version changed, before any cancellation
+// called it off.
+pub fn History.is_displaced_by_cut(self, number: Size) -> Bool {
+  start = @version(number).starts_on
+  first = @versions[number..].first_where(newer => newer.overtakes(start) or newer.calls_off(start))
+    else return false
+  if first.is_cancellation { return false }
   (was, now) = (@version(number - 1).protocol, @version(number).protocol)
-  not urgent.carries_forward or was.sessions != now.sessions or was.distractions != now.distractions
+  not first.carries_forward or was.sessions != now.sessions or was.distractions != now.distractions
+}
+
+// The amendments whose own versions were called off by the version `number`, by their numbers.
+pub fn History.called_off_by(self, number: Size) -> List<Int> {
+  cancellation = @version(number)
+  @versions[..number - 1]
+    .filter(it => it.basis is not :carried and cancellation.calls_off(it.starts_on))
+    .map(it => Int(it.amendment))
+    .sorted()
 }
 
 // Whether an urgent change came before the last version that the board approved could start.
@@ -140,7 +159,7 @@ pub fn History.is_board_overtaken(self) -> Bool {
   claim result == @has_overtaken_board()
 
   at = @versions.find_last_where(version => version.basis is :board) else return false
-  @overtaken_by(at + 1) is not none
+  @versions[at + 1..].any(newer => newer.overtakes(@versions[at].starts_on))
 }
 
 pub spec fn History.has_overtaken_board(self) -> Bool {

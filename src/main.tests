@@ -1107,6 +1107,105 @@ fn lab_with_raise(day: Int = 180) -> Lab {
   lab
 }
 
+test "a cancellation calls off a raise, and the next approval doesn't wait for it" with scenarios {
+  with_server(() => {
+    lab = lab_with_raise()
+    filed = lab.cancel()
+    expect filed.int_at("number") == 3 and filed.text_at("status") == "awaiting_chair"
+    expect filed.json_at("cancellation") == "true" and filed.int_at("based_on") == 2
+    expect filed.json_at("changed_fields") == `["payment.base_cents"]`
+    expect filed.text_at("review.starts_on") == "{on_day(1)}"
+    expect filed.json_at("displaced_amendments") == "[]" and lab.status(2) == "approved"
+
+    expect lab.vote(lab.cy, 3, 2).json_at("displaced_amendments") == "[2]"
+    expect lab.periods() == [(1, 0, one_drive()), (3, 1, one_drive())]
+    expect [1, 2, 3].map(number => lab.status(number)) == ["approved", "displaced", "approved"]
+    expect lab.version(2).int_at("protocol.payment.base_cents") == 5_500
+    expect lab.version(2).text_at("starts_on") == "{on_day(180)}"
+
+    expect lab.decide(one_drive(105), [lab.cy]) == "approved"
+    expect lab.periods() == [(1, 0, one_drive()), (4, 1, one_drive(105))]
+  })
+}
+
+test "a cancellation calls off what a halt carried, so that the study can restart" with scenarios {
+  with_server(() => {
+    (lab, halt) = (lab_with_raise(), without_sessions(one_drive()))
+    _ = lab.file_urgent(1, halt)
+    for voter in [lab.di, lab.ed] { _ = lab.vote(voter, 3, 1) }
+
+    expect json.decode<Protocol>(lab.cancel().json_at("proposed")) == halt
+    approved = lab.vote(lab.cy, 4, 4)
+    expect approved.int_at("version") == 5 and approved.json_at("displaced_amendments") == "[2]"
+    expect [2, 3].map(number => lab.status(number)) == ["displaced", "approved"]
+    expect lab.amendment(3).json_at("displaced_amendments") == "[]"
+
+    expect lab.decide(one_drive(), [lab.di, lab.ed]) == "approved"
+    expect lab.periods() == [(3, 0, halt), (6, 1, one_drive())]
+  })
+}
+
+test "after a cancellation, only those who signed for what was called off sign again"
+    with scenarios {
+  with_server(() => {
+    lab = running_lab(one_drive())
+    _ = lab.decide(one_drive(110), [lab.cy], day: 1)
+    _ = lab.decide(one_drive(110, 5_500), [lab.cy], day: 10)
+    for (code, version) in [("p1", 1), ("p2", 3)] {
+      _ = lab.sign(code, version, `["sessions","payment"]`)
+    }
+
+    _ = lab.cancel()
+    expect lab.vote(lab.cy, 4, 3).json_at("displaced_amendments") == "[2,3]"
+    for day in [1, 10] {
+      expect lab.governing(1 + day) == 4
+      expect lab.due(1 + day) == `[{"code":"p2","version":4,"must_sign":["sessions","payment"]}]`
+    }
+
+    expect lab.participant("p2", 1).int_at("signings.0.version") == 3
+    move_clock(24h)
+    expect is_refused(lab.check_in("p1", "night", 2), 409, "not_governing")
+    expect lab.check_in("p1", "night", 4).status() == 201
+  })
+}
+
+test "a cancellation lists amendments by number, and none whose version has started"
+    with scenarios {
+  with_server(() => {
+    lab = lab_with_raise(1)
+    _ = lab.file(2, one_drive(105, 5_500))
+    _ = lab.decide(one_drive(cents: 5_600), [lab.cy], day: 10)
+    _ = lab.vote(lab.cy, 3, 3)
+
+    move_clock(24h)
+    _ = lab.cancel()
+    expect lab.vote(lab.cy, 5, 4).json_at("displaced_amendments") == "[3,4]"
+    expect statuses(lab.cy.get("{lab.study}/amendments"))
+      == ["approved", "approved", "displaced", "displaced", "approved"]
+  })
+}
+
+test "what a cancellation called off stays so, when it's displaced on the same day" with scenarios {
+  with_server(() => {
+    lab = running_lab(one_drive())
+    _ = lab.decide(one_drive(110, 5_500), [lab.cy], day: 10)
+    _ = lab.cancel()
+    _ = lab.vote(lab.cy, 3, 2)
+
+    if each(true, false) {
+      expect lab.file_urgent(1, one_drive(90)).json_at("displaced_amendments") == "[3]"
+      expect lab.periods() == [(4, 0, one_drive(90))]
+    } else {
+      _ = lab.cancel()
+      expect lab.vote(lab.cy, 4, 3).json_at("displaced_amendments") == "[2,3]"
+      expect lab.periods() == [(1, 0, one_drive()), (4, 1, one_drive())]
+    }
+
+    expect [2, 3].map(number => lab.status(number)) == ["displaced", "displaced"]
+    expect lab.amendment(3).json_at("displaced_amendments") == "[2]"
+  })
+}
+
 test "a cancellation needs a version that governs today, and a later one" with scenarios {
   with_server(() => {
     lab = new_lab()
