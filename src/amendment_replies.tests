@@ -9,10 +9,18 @@ type Verdict = chair(Decision) | board_approves | board_rejects
 data Change { drives_more: Bool, pays_more: Bool, recruits_more: Bool, wait_days: Few }
 
 // `decide` picks an open amendment, counting back from the newest. `settle` files one, and has the
-// board decide it. A cut of 3 is past the limits.
-type Step = file(Change) | settle(Change, Bool) | cut(Few) | decide(Few, Verdict) | next_day
+// board decide it. A cut of 3 is past the limits. `cancel` files a cancellation, and may have it
+// decided.
+type Step =
+  | file(Change)
+  | settle(Change, Bool)
+  | cut(Few)
+  | cancel(Verdict?)
+  | decide(Few, Verdict)
+  | next_day
 
-// `board_starts_on` is the start of the last version that the board approved.
+// `board_starts_on` is the start of the last version that the board approved. `starts_on` has the
+// start that reviewers were shown for each ordinary amendment that they approved.
 type Run {
   state: State = State.new(),
   id: Text = "",
@@ -22,6 +30,7 @@ type Run {
   board_starts_on: Date = on_day(0),
   is_board_overtaken: Bool = false,
   rejected_fields: Set<Text> = Set(),
+  starts_on: Map<Int, Date> = Map(),
 }
 
 fn Run.tx(self, user_id: Str) -> Tx {
@@ -73,6 +82,23 @@ fn Run.cut(edit self, size: Few) {
   _ = @file(Proposal { based_on, protocol }, is_urgent: true)
 }
 
+fn Run.cancel(edit self) -> Bool {
+  tx = @tx("ann")
+  @amendments = @state.file_cancellation(tx, copy @id, "") catch _ { return false }
+  true
+}
+
+fn Run.note_approval(edit self, approved: AmendmentReply, starts_on: Date) {
+  expect @history().version(@history().latest()).starts_on == starts_on
+  if approved.cancellation {
+    waiting = @starts_on.keys().filter(number => @starts_on[number] > on_day(@today)).sorted()
+    expect approved.displaced_amendments == waiting
+    for number in waiting { expect @reply(number).status is :displaced }
+  }
+
+  @starts_on[approved.number] = starts_on
+}
+
 fn Run.vote(edit self, number: Int, voter: Str, decision: Decision) {
   before = @reply(number)
   review = before.review else return
@@ -83,6 +109,7 @@ fn Run.vote(edit self, number: Int, voter: Str, decision: Decision) {
 
   after = @reply(number)
   if after.closed?.route is some(:chair) { expect before.status is :awaiting_chair }
+  if not after.urgent and after.status is :approved { @note_approval(after, review.starts_on) }
   if after.urgent or after.closed?.route is not some(:board) { return }
   if after.status is :rejected {
     @rejected_fields.extend(after.changed_fields)
@@ -108,6 +135,7 @@ fn Run.take_step(edit self, step: Step) {
       @decide(@amendments, if approves { :board_approves } else { :board_rejects })
     }
     :cut(size) => @cut(size)
+    :cancel(verdict) => if @cancel() and verdict is some(it) { @decide(@amendments, it) }
     :decide(back, verdict) => if @open().get(back) is some(it) { @decide(it.number, verdict) }
     :next_day => @today += 1
   }

@@ -1306,6 +1306,103 @@ test "a cancellation that changes no field still calls off what comes between" w
   })
 }
 
+test "the chair alone can't call off a large change that the board approved" with scenarios {
+  with_server(() => {
+    lab = running_lab(one_drive())
+    waiting = each(one_drive(50), one_drive(cents: 9_000))
+    expect lab.decide(waiting, [lab.di, lab.ed], day: 180) == "approved"
+    expect lab.cancel().text_at("status") == "awaiting_board"
+    expect lab.vote(lab.cy, 3, 2).text_at("status") == "awaiting_board"
+
+    expect lab.vote(lab.di, 3, 2).json_at("displaced_amendments") == "[2]"
+    expect lab.periods() == [(1, 0, one_drive()), (3, 1, one_drive())]
+    expect lab.ann.get(lab.study).int_at("baseline_version") == 3
+  })
+}
+
+test "the chair can call off a small change that the board approved, which stays the baseline"
+    with scenarios {
+  with_server(() => {
+    lab = running_lab(one_drive())
+    expect lab.decide(one_drive(cents: 6_250), [lab.di, lab.ed], day: 180) == "approved"
+    _ = lab.cancel()
+    expect lab.vote(lab.cy, 3, 2).text_at("closed.route") == "chair"
+    expect lab.ann.get(lab.study).int_at("baseline_version") == 2
+    expect lab.file(3, one_drive(cents: 4_999)).text_at("status") == "awaiting_board"
+    expect lab.file(3, one_drive(cents: 5_001)).text_at("status") == "awaiting_chair"
+  })
+}
+
+test "a cancellation goes to the board if it's referred, or the board rejected one like it"
+    with scenarios {
+  with_server(() => {
+    lab = lab_with_raise()
+    _ = lab.cancel()
+    expect lab.vote(lab.cy, 3, 2, "refer").text_at("status") == "awaiting_board"
+    for voter in [lab.di, lab.ed] { _ = lab.vote(voter, 3, 2, "reject") }
+    expect lab.status(3) == "rejected" and lab.status(2) == "approved"
+
+    _ = lab.cancel()
+    expect lab.vote(lab.cy, 4, 2).text_at("status") == "awaiting_board"
+  })
+}
+
+test "a cancellation is held while a cut awaits the board" with scenarios {
+  with_server(() => {
+    lab = lab_with_raise()
+    _ = lab.file_urgent(1, one_drive(99))
+    expect lab.cancel().text_at("status") == "awaiting_chair"
+    _ = lab.vote(lab.cy, 3, 1, "refer")
+    expect lab.vote(lab.cy, 4, 4).text_at("status") == "awaiting_board"
+  })
+}
+
+test "a cancellation that races a halt never restarts the study" with scenarios {
+  with_server(() => {
+    (lab, halt) = (lab_with_raise(), without_sessions(one_drive()))
+    _ = lab.cancel()
+    replies = simulate(only: [], () => tasks.map_index(2, i => {
+      if i == 0 { lab.vote(lab.cy, 3, 2) } else { lab.file_urgent(1, halt) }
+    }))
+
+    expect replies[1].status() == 201
+    if replies[0].status() == 200 {
+      expect lab.periods() == [(4, 0, halt)]
+    } else {
+      expect lab.status(3) == "outdated"
+      expect lab.periods() == [(3, 0, halt), (4, 180, without_sessions(one_drive(cents: 5_500)))]
+    }
+  })
+}
+
+test "of a cancellation and another amendment that are approved at once, one takes effect"
+    with scenarios {
+  with_server(() => {
+    lab = lab_with_raise()
+    _ = (lab.cancel(), lab.file(2, one_drive(105, 5_500)))
+    codes = simulate(only: [], () => tasks.map_index(2, i => lab.vote(lab.cy, 3 + i, 2).status()))
+
+    expect codes.sorted() == [200, 409]
+    expect [2, 3, 4].map(number => lab.status(number))
+      == if codes[0] == 200 {
+        ["displaced", "approved", "awaiting_chair"]
+      } else {
+        ["approved", "outdated", "approved"]
+      }
+  })
+}
+
+test "cancellations outlast a power loss, whether they're open or approved" with scenarios {
+  with_server(() => {
+    lab = lab_with_raise()
+    _ = (lab.cancel(), lab.cancel(), lab.vote(lab.cy, 3, 2), lab.cancel())
+    power_loss()
+    start([])
+    expect statuses(lab.cy.get("{lab.study}/amendments"))
+      == ["approved", "displaced", "approved", "outdated", "awaiting_chair"]
+  })
+}
+
 test "a cancellation counts toward the quota of amendments" with scenarios {
   with_server(() => {
     lab = lab_with_raise()
