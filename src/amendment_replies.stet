@@ -26,6 +26,8 @@ fn status_of(amendment: Amendment, routing: Routing, today: Date) -> Status {
     == (amendment.closing is none
       and not routing.history.is_outdated(amendment.filing.proposal, today)
       and amendment.is_for_chair(routing.history, routing.board, routing.holds))
+  claim (result is :outdated)
+    == (amendment.closing is none and routing.history.is_outdated(amendment.filing.proposal, today))
   claim (result is :approved | :displaced) == (amendment.closing?.outcome is some(:approved(_)))
 
   Routing { history, board, holds } = routing

@@ -311,6 +311,14 @@ pub fn Amendment.vote(
       }
   }
 
+  // An approved cancellation calls off all that was waiting, and changes no day that has begun.
+  claim if succeeds
+      and @filing.proposal.keeps is not none
+      and not @filing.is_urgent
+      and @closing?.outcome is some(:approved(_)) {
+    history.cancels_waiting_in(old history, time.date(vote.at))
+  }
+
   if not board.members.has(voter) { fail Refusal.not_on_board }
   if voter == @filing.author { fail Refusal.own_amendment }
   if @closing is not none { fail Refusal.closed }

@@ -382,6 +382,17 @@ pub fn State.file(
 
 // Returns the new amendment's number.
 pub fn State.file_cancellation(edit self, tx: Tx, id: Str, summary: Str) -> Int {
+  // It proposes today's protocol onto the stored versions, and changes none of them.
+  claim if succeeds {
+    (old @studies).row(id) is some(study)
+      and identical(@studies.row(id), some(study))
+      and study.history.has_waiting(time.date(tx.now))
+      and @amendments.row((id, result)) is some(filed)
+      and filed.closing is none
+      and not filed.filing.is_urgent
+      and study.history.is_fresh_cancellation(filed.filing.proposal, time.date(tx.now))
+  }
+
   @check_researcher(tx)
   proposal = error.found(@studies.get(id)).history.cancellation(time.date(tx.now))
   @file(tx, id, summary, proposal, false)
