@@ -21,7 +21,7 @@ Each is followed by what the service does until the owner says otherwise.
 12. However a study is amended, nobody's visits add up to more sessions, driving or work than the highest total among those visits' versions.
 13. Each visit was under the version that governed at that moment, by someone who had signed for that very session and had an approved place.
 14. No visit is ever changed or removed, except that it may be voided.
-15. Once a cancellation is approved, no version that was waiting ever governs, and no later date has anything but that day's protocol until another change is made.
+15. Once a cancellation is approved, no version that was waiting ever governs, and no later date has anything but the protocol that governed at its approval, until another change is made.
 16. A cancellation changes neither the day that it's approved nor any earlier day.
 
 ## Other rules

@@ -59,6 +59,7 @@ Anyone with a role may read everything. Lists take `limit`, and `from` with the 
 | `POST /studies` | researcher | Takes a `title` |
 | `GET /studies`, `/studies/:id` | | Each has its `latest_version`, `baseline_version` and `places_taken` |
 | `POST /studies/:id/amendments` | researcher | Takes `summary`, `based_on` and the whole `protocol`, and optionally `not_before` or `urgent` |
+| `POST /studies/:id/cancellation` | researcher | Takes a `summary`, and files an amendment that calls off the versions that are waiting to start |
 | `GET /agenda` | | Every open amendment, oldest first |
 | `GET /studies/:id/amendments`, `…/:number` | | One amendment has its conflicts and votes, and under `review`, the merged protocol with its burden, drift and forms to sign again |
 | `POST …/amendments/:number/votes` | board | Takes a `decision` (`approve`, `reject`, or the chair's `refer` to the board), the `review.onto` that the voter read, and optionally a `comment` |
@@ -73,7 +74,7 @@ Anyone with a role may read everything. Lists take `limit`, and `from` with the 
 | `GET …/participants?on=` | | Everyone by code, without `signings` and `visits` |
 | `GET …/consent-due?on=` | | Everyone who has forms to sign |
 
-An amendment's `status` is `awaiting_chair`, `awaiting_board`, `conflict`, `flawed_merge` (it doesn't fit with a parallel change), `approved`, `displaced` (an urgent change dropped its changes to sessions or distractions before they could start), `rejected` or `withdrawn`.
+An amendment's `status` is `awaiting_chair`, `awaiting_board`, `conflict`, `flawed_merge` (it doesn't fit with a parallel change), `outdated` (only a cancellation), `approved`, `displaced` (a cancellation called it off, or an urgent change dropped its changes to sessions or distractions before they could start), `rejected` or `withdrawn`.
 
 ## Limits
 The *baseline* is the last version that the full board approved. The chair may approve a version only if each measure is within this much of the baseline's, up or down.
@@ -96,6 +97,13 @@ An *ordinary* amendment is one that isn't urgent. Three *holds* send it to the b
 An `urgent` change governs from today, and is reviewed afterward by the same limits. It has to lighten or remove a session or a distraction, make none heavier, and leave pay and recruitment alone. A session is heavier if it has more driving, more work or a longer stretch, or if it loses more minutes of rest than of work. Only a session's total rest is compared, and not where its rests fall or how long each one is.
 
 An urgent change drops the changes to sessions and distractions that are waiting to start, so none may be heavier than in any later period of the timeline either. If any is, the refusal is `undoes_reduction`, and its `conflicts` lists each one with the first version in the timeline that it's heavier than. Waiting changes to pay and recruitment keep their dates: on each one a version starts whose `basis` is `carried`, with the urgent change's sessions and distractions. Those need no vote, and never become the baseline.
+
+## Cancellations
+A cancellation is an ordinary amendment whose `cancellation` is true. It's based on the latest version, and proposes the protocol that governs today, even if that changes no field. Unless a version governs today and the timeline has a later one, it gets 409 `nothing_to_cancel`. The chair decides it, unless the limits, a hold or a referral send it to the board like any other.
+
+Once it's approved, its version starts tomorrow. The versions that were waiting never govern, though they can still be read. Each amendment whose own version was due to start after today is `displaced`, and the cancellation lists them by number under `displaced_amendments`. Later approvals merge into its version, and don't wait for those.
+
+If the study gains a version or a waiting one starts before it's decided, it's `outdated`. It then has no `review`, a vote gets 409 `outdated`, and it stays on the agenda until it's withdrawn.
 
 ## Visits
 A check-in gets 409 for the first of these that applies, and nothing is recorded:
@@ -122,11 +130,11 @@ NOTES.md has the finer rules and the open questions.
 - Otherwise a vote approves it exactly when most of the board, and at least two, have approved it as merged into the latest version. It rejects it exactly when at least two have approved or rejected it, and so many are against it that the rest who may vote are no quorum. Only a quorum's approval moves the baseline.
 - One person never decides for the board, however small it is. If two or more may vote, the amendment is decided by the time that they've all approved or rejected it as merged into the latest version.
 - An approval adds one version, unless the change was urgent and has one already. No other vote adds any. The protocol and burden that a reviewer is shown are those of the version that they'd approve.
-- That version is the latest one with just the amendment's changes, and none of those is to a field that has changed since the version that the amendment was based on.
+- Unless it's a cancellation's, that version is the latest one with just the amendment's changes, and none of those is to a field that has changed since the version that the amendment was based on.
 - The functions that decide on a filing or a vote accept every one that meets the rules here and in NOTES.md.
 
 **Dates.**
-- A vote's version starts on the first day that it may: not before its `not_before` or the version before it, and not before tomorrow, or today if it's the first.
+- A vote's version starts on the first day that it may: not before its `not_before` or the version before it, and not before tomorrow, or today if it's the first. A cancellation's starts tomorrow.
 - Exactly one version governs each date from the first one's start, and the timeline gives the same one. A day that's over never gets another.
 
 **Urgent changes.**
@@ -134,6 +142,11 @@ NOTES.md has the finer rules and the open questions.
 - The versions that it carries come after its own, by date. Each has its sessions, distractions, `amendment` and `baseline_version`, and other pay or recruitment than the one before.
 - No waiting version can stop a halt, which removes every session and distraction. That the quotas don't is only tested, as is a short halt in a store whose memory is full, with up to 365 versions to carry in 512 MB, or none in 128 MB.
 - Its later review is decided as above, but on its own version and not a merge, and no hold applies to it. The chair alone may close it only if it's within the limits of the baseline of the day that it was filed. Neither filing one nor the chair's review moves the baseline, so a run of small cuts is measured as a whole.
+
+**Cancellations.**
+- The function that draws one up refuses exactly when no version governs today, or none is waiting in the timeline. The one that's filed is based on the latest version and proposes today's protocol, and filing it changes no version.
+- An open one is `outdated` exactly when the latest version, or the one that governs today, isn't the one that it was at filing. It then takes no vote.
+- Approving one leaves today and each earlier day with the version that it had. Every later date gets the new version, which has today's protocol. Whatever is added afterward, no version that was waiting governs any date.
 
 **Consent.**
 - A needed form is due exactly when the participant hasn't left or finished, and hasn't signed it for a version in which it says the same, apart from the sessions that they've had. They've *finished* if they have a visit, and no session left in the version that governs the date. `may_take_part` is true exactly when they haven't left or finished, and no form is due.
@@ -160,6 +173,6 @@ They cover calls that return, and take the store, sign-in and the clock on trust
 - that handlers pass on what the request said, and that each route makes its check of the caller first;
 - that `on` is today by default, and which participants the pages of `participants` and `consent-due` list;
 - that a reply's `places_taken`, `sessions_left` and `may_visit` are worked out for the right study and date, the order of `may_visit`, and what's listed under `measures`;
-- the figures in a drift report, what's listed under `conflicts`, whether an approval shows as `displaced`, that a `status` is worked out with the holds of its own study, and the rest of the replies;
+- the figures in a drift report, what's listed under `conflicts`, whether an approval shows as `displaced`, what's listed under `displaced_amendments`, which refusal a vote on an outdated cancellation gets, that a `status` is worked out with the holds of its own study, and the rest of the replies;
 - that a study which an earlier release stored keeps what was `displaced`;
-- what survives races, crashes and disk faults, and a study at its largest.
+- what survives races, crashes and disk faults, and a study at its largest. The largest cancellation is in slow/cancellation.stet, which the gate doesn't run.
