@@ -128,9 +128,9 @@ NOTES.md has the finer rules and the open questions.
 - The board is exactly those who are reviewers or the chair when the vote is cast. Only they vote, and never on their own amendment.
 - The chair decides alone exactly when the merged version is within the limits of the baseline, none of the three holds applies, the amendment hasn't been referred, and the chair didn't write it. The holds are those of the study's stored versions and amendments at the time of the vote. A referral can't be taken back.
 - Otherwise a vote approves it exactly when most of the board, and at least two, have approved it as merged into the latest version. It rejects it exactly when at least two have approved or rejected it, and so many are against it that the rest who may vote are no quorum. Only a quorum's approval moves the baseline.
-- One person never decides for the board, however small it is. If two or more may vote, the amendment is decided by the time that they've all approved or rejected it as merged into the latest version.
+- One person never decides for the board, however small it is. If two or more may vote, the amendment is decided at the latest by the vote after which they've all approved or rejected it, as merged into the latest version. A change of roles decides nothing, so someone may have to vote again.
 - An approval adds one version, unless the change was urgent and has one already. No other vote adds any. The protocol and burden that a reviewer is shown are those of the version that they'd approve.
-- Unless it's a cancellation's, that version is the latest one with just the amendment's changes, and none of those is to a field that has changed since the version that the amendment was based on.
+- Except for a cancellation, the new version is the latest one plus just the amendment's changes. Each field that it changes has had the same value in every version since its `based_on`. That's only part of the rule that two amendments to one field never merge silently: it misses an urgent change that gives a field the value it has in a waiting `based_on` (REVIEWS.md).
 - The functions that decide on a filing or a vote accept every one that meets the rules here and in NOTES.md.
 
 **Dates.**
@@ -140,22 +140,22 @@ NOTES.md has the finer rules and the open questions.
 **Urgent changes.**
 - One lightens or removes a session or a distraction of today's version, and keeps its pay and recruitment. On no date from today on does it bring in a session or a distraction, make one heavier, or raise a total. No date's pay or recruitment changes.
 - The versions that it carries come after its own, by date. Each has its sessions, distractions, `amendment` and `baseline_version`, and other pay or recruitment than the one before.
-- No waiting version can stop a halt, which removes every session and distraction. That the quotas don't is only tested, as is a short halt in a store whose memory is full, with up to 365 versions to carry in 512 MB, or none in 128 MB.
+- No waiting version can stop a halt, which removes every session and distraction. It's only tested that a halt is taken past the quotas, and that a short one is taken when the store's memory is full. Those tests have up to 365 versions to carry in 512 MB, and none in 128 MB.
 - Its later review is decided as above, but on its own version and not a merge, and no hold applies to it. The chair alone may close it only if it's within the limits of the baseline of the day that it was filed. Neither filing one nor the chair's review moves the baseline, so a run of small cuts is measured as a whole.
 
 **Cancellations.**
-- The function that draws one up refuses exactly when no version governs today, or none is waiting in the timeline. The one that's filed is based on the latest version and proposes today's protocol, and filing it changes no version.
-- An open one is `outdated` exactly when the latest version, or the one that governs today, isn't the one that it was at filing. It then takes no vote.
-- Approving one leaves today and each earlier day with the version that it had. Every later date gets the new version, which has today's protocol. Whatever is added afterward, no version that was waiting governs any date.
+- The function that prepares a cancellation refuses exactly when no version governs today, or none is waiting in the timeline. A cancellation is based on the latest version and proposes today's protocol, and filing it changes no version.
+- An open one is `outdated` exactly when a version has been added since it was filed, or a different version now governs. It then takes no vote.
+- Approving one leaves today and each earlier day with the version that it had. Every later date gets the new version, which has today's protocol. Whatever is added afterward, no version that was waiting governs any date. A later amendment can still make the same changes. If the called-off version is still the baseline, the chair alone can approve them, even for an earlier date than the board chose.
 
 **Consent.**
 - A needed form is due exactly when the participant hasn't left or finished, and hasn't signed it for a version in which it says the same, apart from the sessions that they've had. They've *finished* if they have a visit, and no session left in the version that governs the date. `may_take_part` is true exactly when they haven't left or finished, and no form is due.
-- The forms that a reviewer is told must be signed again are exactly the needed ones that differ from the version in `review.onto`. Someone who had signed everything for that version needs no others, unless a visit of theirs is then voided.
+- The forms that a reviewer is told must be signed again are exactly the needed ones that differ from the version in `review.onto`. Someone who had signed everything for that version needs no others, unless a visit of theirs is then voided. That version may not have started, so those who signed for another may need more.
 
-**Visits.** Void ones don't count here, except toward the quota.
+**Visits.** Void visits don't count here, except toward the quota.
 - Within the quota, a researcher's check-in is accepted exactly when none of the eight reasons applies, by the study's stored versions and places, and is otherwise refused for the first that does. It adds just that visit. The places taken are exactly the study's participants who have a visit.
 - The function behind `may_visit` gives exactly the sessions for which a check-in would be accepted, quota included. The one behind `sessions_left` gives exactly those that they haven't had, in order.
-- A visit can be voided exactly when it isn't void, its day isn't over, they have no later visit and they haven't left.
+- The function that decides on a voiding accepts it exactly when the visit isn't void, its day isn't over, and the participant has no later visit and hasn't left. It's only tested that the voiding is then saved.
 
 **Every route, including any that's added.**
 - Only the office gives out roles, only researchers add studies, file amendments and record consent and visits, people cast only their own votes, and an outsider changes no study or amendment. No version, filing, decision or signing is changed or removed. These are checked on each write as well.
@@ -165,7 +165,7 @@ NOTES.md has the finer rules and the open questions.
 **Outsiders.** The checks that begin each route on a study refuse anyone who has no role, in words that don't depend on what's stored.
 
 ### Where the proofs stop
-They cover calls that return, and take the store, sign-in and the clock on trust. Most begin after a handler has read the request, and end before the reply becomes JSON.
+They cover calls that return, and take the store, sign-in and the clock on trust. Most begin after a handler has read the request, and end before the reply becomes JSON. So the store may still refuse a request that the rules accept, as when it's full or a study's versions take more than 64 MiB (REVIEWS.md).
 
 **Checked on each write, and not proved:** the quotas in NOTES.md.
 
@@ -175,4 +175,4 @@ They cover calls that return, and take the store, sign-in and the clock on trust
 - that a reply's `places_taken`, `sessions_left` and `may_visit` are worked out for the right study and date, the order of `may_visit`, and what's listed under `measures`;
 - the figures in a drift report, what's listed under `conflicts`, whether an approval shows as `displaced`, what's listed under `displaced_amendments`, which refusal a vote on an outdated cancellation gets, that a `status` is worked out with the holds of its own study, and the rest of the replies;
 - that a study which an earlier release stored keeps what was `displaced`;
-- what survives races, crashes and disk faults, and a study at its largest. The largest cancellation is in slow/cancellation.stet, which the gate doesn't run.
+- what survives races, crashes and disk faults, and a study with the largest protocol at its quotas. The largest cancellation is in slow/cancellation.stet, which the gate doesn't run.
