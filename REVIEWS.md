@@ -33,3 +33,48 @@ README.md or NOTES.md allows each of these, but they could hurt someone. I saw e
 5. **A version can govern past a limit after a late review.** `night` is cut urgently to 90, the chair approves 115 while that's open, and the board then approves the cut. The baseline is now 90, and 115 governs from day 1.
 6. **The hold after a rejection is easy to avoid.** Once the board has rejected a new session `x`, the same session named `y` is `awaiting_chair`. So is a referred amendment that's withdrawn after one vote against it, and filed again.
 7. **An urgent change can make a visit harder without prior review.** Each of these was accepted: shortening two rests from 15 minutes to 10, with the difference moved after the last drive; making a rest 1,440 minutes long; and cutting a drive from 100 to 15 while keeping 15 minutes of a distraction, which then fills it. The first two also took one minute off a drive.
+
+## 2027-01-09, at bba11e0
+This looks where the review above didn't, and its cases begin the same way. The code hasn't changed since, so its bugs and gaps still stand.
+
+### What I tried
+On the built server: halts in a full store, before and after a restart; data files that were cut short, altered, removed, reached through a link or replaced while in use; a second server on the same data; odd account names, logging out and replacing the office's account; repeats after a change of role; and one list's cursor on another. No read or halt took a second, in a study of 230,946 versions, one with 300,000 signings or one with 990 rejections.
+
+In a simulation, I ran 120 random studies for 25 days each, with power losses and changes to the board. All 45,000 or so replies matched a separate model of votes, holds, cuts, cancellations, consent and visits. Only the following went wrong.
+
+### Bugs
+Both need a store whose memory is full. NOTES.md says that a halt is taken then "if the request is short: a summary of 500 bytes fits", given at least 512 MB. I saw each with `STET_MEMORY=512M`, and with `1G`.
+
+**1. Once a full store has been restarted, it refuses even the shortest halt.**
+1. Set up the usual study, with `posters` as its one channel.
+2. Fill the store with other studies, until a write gets 507. Each has 20 sessions of 40 blocks, 20 distractions, 20 groups and 20 channels, as `largest_protocol` in test/lab.stet does, and 20 changes of base pay that the chair has approved. It takes about 490 in 512 MB.
+3. Stop the server, and start it with the same settings.
+4. With a token from before, file an urgent change to the first study that has no sessions, and the summary `s`.
+
+*Right:* 201, and the study is halted. The same halt of a like study was taken just before step 3.
+
+*Seen:* 507 `memory`, "there's no room to save it". It was the same 90 seconds later, and after another restart. A researcher's `POST /login` also gets 507 now, though it worked before step 3. Both work once the server is started with more memory. A store that I filled with smaller protocols, of 6 sessions of 10 blocks, did take the halt after its restart.
+
+**2. A full store refuses a short halt if the study names a few groups and channels, or the request has an `Idempotency-Key`.** Set up these three studies, with nothing waiting. Before each halt, fill the store as `fill_store` in test/run.stet does. There's no restart.
+
+| The study's recruitment | Its halt |
+|-|-|
+| The groups `older_adults` and `novice_drivers`, and the channels `posters`, `university_email`, `social_media` and `driving_schools` | A summary of 500 bytes |
+| Just the channel `posters` | The summary `Stop`, with the header `Idempotency-Key: k1` |
+| 20 groups and 20 channels, each named in 40 bytes | The summary `x` |
+
+*Right:* each is 201, since no summary is over 500 bytes.
+
+*Seen:* each got 507 `memory` on four tries out of four, and version 1 went on governing. The first is taken with the summary `Stop`, and the second without its header, but the error suggests neither. The third has no shorter request, since leaving out its groups and channels is `not_a_reduction`. A study with 5 groups and 10 channels, named in 14 and 16 bytes, was also refused with a summary of 20 bytes.
+
+### For the owner to decide
+README.md and NOTES.md allow each of these or don't mention it, but they could hurt someone. I saw each one.
+
+1. **An urgent cut can keep a board's new recruitment, and drop the safeguard that came with it.** In one amendment, the board approves a `screening` session, a `min_age` of 12 and the group `children`, from day 30. A researcher urgently cuts `night` to 99. From day 30, a carried version recruits children with no screening. Nobody voted on that, and the board's amendment shows as `displaced` though half of it takes effect.
+2. **A lost or stolen office account can't be shut out.** No route changes a password, and a new `OFFICE_PASSWORD` is ignored without a warning. A new `OFFICE_NAME` adds a second office. After that one made the first an `outsider`, the first still made itself the chair, read a study and took the real chair's access away.
+3. **Mistakes in consent can't be put right.** A signing that's recorded under the wrong code can't be voided, so it goes on counting as that person's consent. A departure under the wrong code is final, and the participant's record doesn't say who entered it or when.
+4. **Two sessions can be minutes apart,** since days are in UTC, whose midnight is in working hours for much of the Americas and the Pacific. One participant was checked in at 23:58, and for a second session at 00:01. Another's check-in of 23:58 could no longer be voided at 00:01.
+5. **When a hold ends, votes against an amendment stop counting.** On a board of five, two reject a small raise while a cut awaits the board. Once the board has approved the cut, the raise is `awaiting_chair`, and the chair approves it alone.
+6. **The record of a decision can mislead.** On a board of five, two approve an amendment, and two others then lose their roles. The fifth votes to reject it, and it's `approved`, with that person under `closed.by`. And once the chair votes on an amendment that they referred, nothing in it shows the referral or its comment.
+7. **Some large changes go to the chair with an empty `drift`.** One replaced 100 minutes of `radio` at intensity 1 with 20 more minutes of `texting` at intensity 5, where the board had seen one minute. Another made a rest of 15 minutes last 1,440.
+8. **A mistyped query gets today's answer without a warning.** `governing?date=…`, `?On=…` and an empty `?on=` each get 200. And someone can join as `a@b`, which README.md rules out, but the office then gets 404 when it gives them a role.
