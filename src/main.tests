@@ -9,7 +9,7 @@ import server/two_worlds
 import ./protocol { Protocol }
 import ./samples {
   drive, driving_for, edited, halted, march, night_study, on_day, one_drive, paying, sample,
-  sample_with, two_drives, with_drives, without_sessions,
+  sample_with, two_drives, with_children, with_drives, without_sessions,
 }
 
 fn with_server(scene: fn()) {
@@ -1330,6 +1330,43 @@ test "the chair can call off a small change that the board approved, which stays
     expect lab.ann.get(lab.study).int_at("baseline_version") == 2
     expect lab.file(3, one_drive(cents: 4_999)).text_at("status") == "awaiting_board"
     expect lab.file(3, one_drive(cents: 5_001)).text_at("status") == "awaiting_chair"
+  })
+}
+
+test "the chair alone can't start the board's change early by calling it off" with scenarios {
+  with_server(() => {
+    lab = running_lab(one_drive())
+    expect lab.decide(with_children(one_drive(115)), [lab.di, lab.ed], day: 180) == "approved"
+    expect lab.cancel().text_at("status") == "awaiting_board"
+    expect lab.vote(lab.cy, 3, 2).text_at("status") == "awaiting_board"
+    expect lab.vote(lab.di, 3, 2).int_at("version") == 3
+    expect lab.ann.get(lab.study).int_at("baseline_version") == 3
+
+    expect lab.file(3, one_drive(110)).text_at("status") == "awaiting_chair"
+    expect lab.file(3, with_children(one_drive(110))).text_at("status") == "awaiting_board"
+  })
+}
+
+test "the chair alone can't call off the board's pause, though that changes no field"
+    with scenarios {
+  with_server(() => {
+    lab = running_lab(one_drive())
+    _ = lab.decide(without_sessions(one_drive()), [lab.di, lab.ed], day: 10)
+    _ = lab.decide(one_drive(), [lab.di, lab.ed], day: 20)
+    filed = lab.cancel()
+    expect filed.json_at("changed_fields") == "[]" and filed.text_at("status") == "awaiting_board"
+  })
+}
+
+test "a cancellation is the chair's again once the board's version has started" with scenarios {
+  with_server(() => {
+    lab = running_lab(one_drive())
+    _ = lab.decide(one_drive(130), [lab.di, lab.ed], day: 1)
+    _ = lab.decide(one_drive(130, 5_500), [lab.cy], day: 180)
+    move_clock(24h)
+    expect lab.cancel().text_at("status") == "awaiting_chair"
+    expect lab.vote(lab.cy, 4, 3).json_at("displaced_amendments") == "[3]"
+    expect lab.file(4, one_drive(131)).text_at("status") == "awaiting_chair"
   })
 }
 

@@ -90,3 +90,7 @@ pub fn one_drive(minutes: Int = 100, cents: Int = 5_000) -> Protocol {
 pub fn without_sessions(study: Protocol) -> Protocol {
   Protocol { ..study, sessions: Map(), distractions: Map() }
 }
+
+pub fn with_children(study: Protocol) -> Protocol {
+  edited(study, it => it.recruitment.vulnerable_groups = Set.of(["children"]))
+}

@@ -1,7 +1,7 @@
 // These tests break each rule in `State.rules` on purpose. The routes never do, so nothing else
 // would notice if a rule were weakened or removed.
 import ./protocol { Protocol }
-import ./samples { driving_for, march, paying, sample }
+import ./samples { driving_for, march, on_day, one_drive, paying, sample, with_children }
 
 fn new_study() -> Study { Study { title: "Texting", history: History.new() } }
 
@@ -175,6 +175,34 @@ test "a version is never changed, removed or backdated" {
   expect not is_allowed("chair", state => state.studies.put("s", begun_on(4, sample())))
   expect not is_allowed("chair", state => state.studies.put("begun", begun_on(1, paying(1))))
   expect not is_allowed("chair", state => state.studies.put("begun", new_study()))
+}
+
+// Files a change to the study that has begun, and has each of `voters` approve it, on March 5.
+fn outcome_of(edit state: State, protocol: Protocol, voters: [Str]) -> review.Outcome? {
+  now = march(5).start_of_day()
+  onto = error.found(state.studies.get("begun")).history.latest()
+  proposal = Proposal { based_on: onto, protocol }
+  number = state.file(saved_state.fake_tx("researcher", now, 0), "begun", "", proposal, false)
+  for voter in voters {
+    vote = Vote { decision: :approve, onto, comment: "", at: now }
+    state.vote(saved_state.fake_tx(voter, now, 0), "begun", number, vote)
+  }
+
+  state.amendments.get(("begun", number))?.closing?.outcome
+}
+
+// No request leads to such a study, but one that an earlier release stored may be like this.
+test "where the chair alone called off the board's version, the board takes the next amendment" {
+  var state = staffed(), study = begun_on(1, one_drive())
+  protocol = with_children(one_drive(115))
+  not_before = on_day(each(1, 180))
+  study.history.approve(Proposal { based_on: 1, protocol, not_before }, 2, :board, march(1))
+  study.history.approve(study.history.cancellation(march(1)), 3, :chair, march(1))
+  state.studies.put("begun", study)
+
+  expect outcome_of(edit state, with_children(one_drive(110)), ["chair"]) is none
+  expect outcome_of(edit state, one_drive(cents: 5_100), ["chair", "reviewer"]) == :approved(:board)
+  expect outcome_of(edit state, one_drive(105, 5_100), ["chair"]) == :approved(:chair)
 }
 
 fn may_record(user_id: Str, code: Str, participant: Participant) -> Bool {
