@@ -164,6 +164,7 @@ test "an amendment goes to the board just when it's large, referred or held" (st
     for it in open {
       is_held = has_unreviewed_cut
         or run.is_board_overtaken
+        or (it.cancellation and run.board_starts_on > on_day(run.today))
         or it.changed_fields.any(field => run.rejected_fields.has(field))
       is_large = it.review is some(review) and review.drift.any(drift => drift.crossed)
       expect (it.status is :awaiting_board)

@@ -172,6 +172,23 @@ pub spec fn History.has_overtaken_board(self) -> Bool {
   }
 }
 
+// The last version that the board approved starts on this date or before it.
+pub spec fn History.board_starts_by(self, date: Date) -> Bool {
+  every at, approved in @versions {
+    if approved.basis is :board
+        and every newer in at + 1..@versions.size { @versions[newer].basis is not :board } {
+      approved.starts_on <= date
+    }
+  }
+}
+
+// A version that the board approved is in the timeline, and starts after today.
+pub spec fn History.has_board_version_waiting(self, today: Date) -> Bool {
+  any at, version in @versions {
+    version.basis is :board and version.starts_on > today and @governs(at + 1, version.starts_on)
+  }
+}
+
 // ## Cancelling
 
 // Proposes to go on with today's version, in place of those that are waiting to start.

@@ -428,6 +428,21 @@ pub fn State.vote(edit self, tx: Tx, id: Str, number: Int, vote: Vote) {
       and not (old self).keeps_for_board(id, voted.filing.proposal, was.history)
   }
 
+  // Whatever the holds say, the chair alone starts nothing before the date of the board's last
+  // version, and calls off no version of the board's that's in the timeline.
+  claim if succeeds
+      and @amendments.row((id, number)) is some(voted)
+      and voted.closing?.outcome is some(:approved(:chair))
+      and not voted.filing.is_urgent {
+    (old @studies).row(id) is some(was)
+      and @studies.row(id)?.history.versions.last() is some(added)
+      and was.history.board_starts_by(added.starts_on)
+      and if voted.filing.proposal.keeps is not none {
+        was.history.board_starts_by(time.date(tx.now))
+          and not was.history.has_board_version_waiting(time.date(tx.now))
+      }
+  }
+
   var study = error.found(@studies.get(id)), amendment = error.found(@amendments.get((id, number)))
   holds = @holds(id, study.history)
   amendment.vote(edit study.history, @board(), holds, tx.user_id, vote)
