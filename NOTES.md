@@ -3,7 +3,6 @@
 ## Open questions
 Each is followed by what the service does until the owner says otherwise.
 
-- **May the chair alone approve a cancellation that's past a limit from the baseline, or under a hold?** No, it goes to the board. The ticket says that a cancellation needs just the chair, but it doesn't name rules 1 and 10, which outrank it. Otherwise the chair could call off a large cut that the board had approved, or make a change that the board had rejected. So calling off a large raise that the board approved takes the board too.
 - **Should the board's rejection of a cancellation hold the next one, even if they share no changed field?** It doesn't, since that hold goes by fields. If the board rejects a cancellation that changes no field, the chair may approve another.
 
 ## Rules that must always hold
@@ -16,13 +15,14 @@ Each is followed by what the service does until the owner says otherwise.
 7. Only people whom the ethics office has let in see or change a study.
 8. Each approved or urgent amendment has exactly one version, apart from those that an urgent one carried, and no other amendment has any.
 9. The chair alone never decides an amendment that was referred to the board, or closes the review of an urgent change that's past a limit, however small the board is.
-10. The chair alone never decides an ordinary amendment that one of README.md's three holds sends to the board.
+10. The chair alone never decides an ordinary amendment that one of README.md's holds sends to the board.
 11. Nothing that's waiting to start can stop a halt.
 12. However a study is amended, nobody's visits add up to more sessions, driving or work than the highest total among those visits' versions.
 13. Each visit was under the version that governed at that moment, by someone who had signed for that very session and had an approved place.
 14. No visit is ever changed or removed, except that it may be voided.
 15. Once a cancellation is approved, no version that was waiting ever governs, and no later date has anything but the protocol that governed at its approval, until another change is made.
 16. A cancellation changes neither the day that it's approved nor any earlier day.
+17. The chair alone never approves a cancellation that calls off a version that the board approved, or starts a version before the date of the board's last one.
 
 ## Other rules
 - The service is for one research group and one board. Someone has one role, and the office is trusted to give them out, even to itself. Appointing a chair makes the last one a reviewer. Accounts can't be deleted, since the record refers to them.
@@ -45,7 +45,7 @@ Each is followed by what the service does until the owner says otherwise.
 - An amendment that's based on a waiting version conflicts with a cut that carried it, if it changes a field that was carried. It has to be filed again on the latest version.
 - An amendment whose changes were only to pay or recruitment stays `approved` when an urgent change comes before it. One that was stored as `displaced` before urgent changes carried anything stays so.
 - A cancellation counts as an ordinary amendment for the limits, the holds and referrals, and becomes the baseline if the board approves it. Its changed fields and forms to sign again are those that differ from the latest version, and later amendments conflict with it as with any other.
-- A version that the board approved stays the baseline when the chair calls it off. That starts no hold, but an urgent change before the date that it was to start still does.
+- A cancellation that the board approved is an ordinary amendment too, so until its version starts the next day, another cancellation goes to the board.
 - A vote on an outdated cancellation gets `outdated` if its `onto` is the cancellation's `based_on` or the latest version, and no other refusal applies.
 - A cancellation lists every amendment whose own version is dated after the day of its approval, even one that was displaced already. An urgent change doesn't list one that had been called off.
 - A cancellation's own version waits until the next day, so until then another cancellation or an urgent change can displace it like any other. What it called off stays called off.

@@ -89,9 +89,10 @@ The *baseline* is the last version that the full board approved. The chair may a
 | Maximum age | 10% |
 | Minimum age, a new or more intense distraction, or a new vulnerable group | any change |
 
-An *ordinary* amendment is one that isn't urgent. Three *holds* send it to the board, however small it is:
+An *ordinary* amendment is one that isn't urgent. These *holds* send it to the board, however small it is:
 - while an urgent change in its study is `awaiting_board`;
-- once an urgent change has come before a version that the board approved could start, until the board next approves an ordinary amendment in that study;
+- once an urgent change has come before a version that the board approved could start, until the board next approves an ordinary amendment in that study. The same goes for a study in which an earlier release let the chair call off such a version;
+- if it's a cancellation, while the last ordinary amendment that the board approved has yet to start;
 - if it shares a changed field with an ordinary amendment that the board rejected, until the board approves an ordinary amendment to that field.
 
 An `urgent` change governs from today, and is reviewed afterward by the same limits. It has to lighten or remove a session or a distraction, make none heavier, and leave pay and recruitment alone. A session is heavier if it has more driving, more work or a longer stretch, or if it loses more minutes of rest than of work. Only a session's total rest is compared, and not where its rests fall or how long each one is.
@@ -126,7 +127,7 @@ NOTES.md has the finer rules and the open questions.
 
 **Votes.** Filing an amendment and taking a vote are the only ways to make a version. Each acts as the caller, at the time of the write, and saves all of its outcome.
 - The board is exactly those who are reviewers or the chair when the vote is cast. Only they vote, and never on their own amendment.
-- The chair decides alone exactly when the merged version is within the limits of the baseline, none of the three holds applies, the amendment hasn't been referred, and the chair didn't write it. The holds are those of the study's stored versions and amendments at the time of the vote. A referral can't be taken back.
+- The chair decides alone exactly when the merged version is within the limits of the baseline, none of the holds applies, the amendment hasn't been referred, and the chair didn't write it. The holds are those of the study's stored versions and amendments at the time of the vote. A referral can't be taken back.
 - Otherwise a vote approves it exactly when most of the board, and at least two, have approved it as merged into the latest version. It rejects it exactly when at least two have approved or rejected it, and so many are against it that the rest who may vote are no quorum. Only a quorum's approval moves the baseline.
 - One person never decides for the board, however small it is. If two or more may vote, the amendment is decided at the latest by the vote after which they've all approved or rejected it, as merged into the latest version. A change of roles decides nothing, so someone may have to vote again.
 - An approval adds one version, unless the change was urgent and has one already. No other vote adds any. The protocol and burden that a reviewer is shown are those of the version that they'd approve.
@@ -146,7 +147,8 @@ NOTES.md has the finer rules and the open questions.
 **Cancellations.**
 - The function that prepares a cancellation refuses exactly when no version governs today, or none is waiting in the timeline. A cancellation is based on the latest version and proposes today's protocol, and filing it changes no version.
 - An open one is `outdated` exactly when a version has been added since it was filed, or a different version now governs. It then takes no vote.
-- Approving one leaves today and each earlier day with the version that it had. Every later date gets the new version, which has today's protocol. Whatever is added afterward, no version that was waiting governs any date. A later amendment can still make the same changes. If the called-off version is still the baseline, the chair alone can approve them, even for an earlier date than the board chose.
+- Approving one leaves today and each earlier day with the version that it had. Every later date gets the new version, which has today's protocol. Whatever is added afterward, no version that was waiting governs any date. A later amendment can still make the same changes.
+- The chair alone approves one only if the last version that the board approved has started, and none of the board's is waiting in the timeline. Nor does any other approval of the chair's start before the date of the board's last version.
 
 **Consent.**
 - A needed form is due exactly when the participant hasn't left or finished, and hasn't signed it for a version in which it says the same, apart from the sessions that they've had. They've *finished* if they have a visit, and no session left in the version that governs the date. `may_take_part` is true exactly when they haven't left or finished, and no form is due.

@@ -154,12 +154,14 @@ pub fn History.called_off_by(self, number: Size) -> List<Int> {
     .sorted()
 }
 
-// Whether an urgent change came before the last version that the board approved could start.
+// Whether a newer version came before the last one that the board approved could start. That takes
+// an urgent change, or a cancellation that an earlier release let the chair approve.
 pub fn History.is_board_overtaken(self) -> Bool {
   claim result == @has_overtaken_board()
 
   at = @versions.find_last_where(version => version.basis is :board) else return false
-  @versions[at + 1..].any(newer => newer.overtakes(@versions[at].starts_on))
+  start = @versions[at].starts_on
+  @versions[at + 1..].any(newer => newer.starts_on < start or newer.calls_off(start))
 }
 
 pub spec fn History.has_overtaken_board(self) -> Bool {
@@ -167,9 +169,26 @@ pub spec fn History.has_overtaken_board(self) -> Bool {
     approved.basis is :board
       and every newer in at + 1..@versions.size { @versions[newer].basis is not :board }
       and any newer in at + 1..@versions.size {
-        @versions[newer].basis is :urgent and @versions[newer].starts_on < approved.starts_on
+        @versions[newer].starts_on < approved.starts_on
+          or (@versions[newer].is_cancellation and @versions[newer].starts_on == approved.starts_on)
       }
   }
+}
+
+// Whether the board approved an ordinary amendment after the version `number`.
+pub fn History.has_board_version_after(self, number: Size) -> Bool {
+  claim result == @board_approved_after(number)
+
+  @versions.find_last_where(version => version.basis is :board) is some(at) and at >= number
+}
+
+pub spec fn History.board_approved_after(self, number: Int) -> Bool {
+  any at, version in @versions { at >= number and version.basis is :board }
+}
+
+// It's a cancellation, and a version that the board approved is newer than the one that it keeps.
+pub spec fn History.would_call_off_board(self, proposal: Proposal) -> Bool {
+  proposal.keeps is some(kept) and @board_approved_after(kept)
 }
 
 // The last version that the board approved starts on this date or before it.

@@ -12,6 +12,7 @@ pub fn holds_from(amendments: [Amendment], history: History, board: Board) -> Ho
   claim every proposal: Proposal {
     result.keeps_for_board(proposal, history)
       == (history.has_overtaken_board()
+        or history.would_call_off_board(proposal)
         or any amendment in amendments { amendment.holds_back(proposal, history, board) })
   }
 
@@ -67,13 +68,16 @@ spec fn has_last_rejections(
 pub fn Holds.covers(self, proposal: Proposal, history: History) -> Bool {
   claim result == @keeps_for_board(proposal, history)
 
+  // The versions after the one that a cancellation keeps are those that have yet to start.
+  if proposal.keeps is some(kept) and history.has_board_version_after(kept) { return true }
+
   @covers_all or history.changes_in(proposal).any(field => {
     @rejected_onto.get(field) is some(onto) and not history.has_board_change_after(onto, field)
   })
 }
 
 pub spec fn Holds.keeps_for_board(self, proposal: Proposal, history: History) -> Bool {
-  @covers_all or any field: Field {
+  @covers_all or history.would_call_off_board(proposal) or any field: Field {
     history.is_changed_by(field, proposal)
       and @rejected_onto.get(field) is some(onto)
       and not history.board_changed_after(onto, field)

@@ -1306,10 +1306,11 @@ test "a cancellation that changes no field still calls off what comes between" w
   })
 }
 
-test "the chair alone can't call off a large change that the board approved" with scenarios {
+test "the chair alone can't call off a change that the board approved, however small"
+    with scenarios {
   with_server(() => {
     lab = running_lab(one_drive())
-    waiting = each(one_drive(50), one_drive(cents: 9_000))
+    waiting = each(one_drive(50), one_drive(cents: 9_000), one_drive(cents: 6_250))
     expect lab.decide(waiting, [lab.di, lab.ed], day: 180) == "approved"
     expect lab.cancel().text_at("status") == "awaiting_board"
     expect lab.vote(lab.cy, 3, 2).text_at("status") == "awaiting_board"
@@ -1317,19 +1318,6 @@ test "the chair alone can't call off a large change that the board approved" wit
     expect lab.vote(lab.di, 3, 2).json_at("displaced_amendments") == "[2]"
     expect lab.periods() == [(1, 0, one_drive()), (3, 1, one_drive())]
     expect lab.ann.get(lab.study).int_at("baseline_version") == 3
-  })
-}
-
-test "the chair can call off a small change that the board approved, which stays the baseline"
-    with scenarios {
-  with_server(() => {
-    lab = running_lab(one_drive())
-    expect lab.decide(one_drive(cents: 6_250), [lab.di, lab.ed], day: 180) == "approved"
-    _ = lab.cancel()
-    expect lab.vote(lab.cy, 3, 2).text_at("closed.route") == "chair"
-    expect lab.ann.get(lab.study).int_at("baseline_version") == 2
-    expect lab.file(3, one_drive(cents: 4_999)).text_at("status") == "awaiting_board"
-    expect lab.file(3, one_drive(cents: 5_001)).text_at("status") == "awaiting_chair"
   })
 }
 
