@@ -1,9 +1,7 @@
 # Notes
 
 ## Open questions
-Each is followed by what the service does until the owner says otherwise.
-
-- **Should the board's rejection of a cancellation hold the next one, even if they share no changed field?** It doesn't, since that hold goes by fields. If the board rejects a cancellation that changes no field, the chair may approve another.
+None.
 
 ## Rules that must always hold
 1. Small amendments that together cross a limit always go to the full board.

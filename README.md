@@ -93,6 +93,7 @@ An *ordinary* amendment is one that isn't urgent. These *holds* send it to the b
 - while an urgent change in its study is `awaiting_board`;
 - once an urgent change has come before a version that the board approved could start, until the board next approves an ordinary amendment in that study. The same goes for a study in which an earlier release let the chair call off such a version;
 - if it's a cancellation, while the last ordinary amendment that the board approved has yet to start;
+- if it's a cancellation and the board has rejected one, whatever their fields, until the board next approves an ordinary amendment;
 - if it shares a changed field with an ordinary amendment that the board rejected, until the board approves an ordinary amendment to that field.
 
 An `urgent` change governs from today, and is reviewed afterward by the same limits. It has to lighten or remove a session or a distraction, make none heavier, and leave pay and recruitment alone. A session is heavier if it has more driving, more work or a longer stretch, or if it loses more minutes of rest than of work. Only a session's total rest is compared, and not where its rests fall or how long each one is.

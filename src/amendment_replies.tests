@@ -30,6 +30,7 @@ type Run {
   board_starts_on: Date = on_day(0),
   is_board_overtaken: Bool = false,
   rejected_fields: Set<Text> = Set(),
+  has_rejected_cancellation: Bool = false,
   starts_on: Map<Int, Date> = Map(),
 }
 
@@ -113,9 +114,11 @@ fn Run.vote(edit self, number: Int, voter: Str, decision: Decision) {
   if after.urgent or after.closed?.route is not some(:board) { return }
   if after.status is :rejected {
     @rejected_fields.extend(after.changed_fields)
+    if after.cancellation { @has_rejected_cancellation = true }
   } else {
     @rejected_fields.retain(field => not after.changed_fields.has(field))
     @is_board_overtaken = false
+    @has_rejected_cancellation = false
     @board_starts_on = review.starts_on
   }
 }
@@ -165,6 +168,7 @@ test "an amendment goes to the board just when it's large, referred or held" (st
       is_held = has_unreviewed_cut
         or run.is_board_overtaken
         or (it.cancellation and run.board_starts_on > on_day(run.today))
+        or (it.cancellation and run.has_rejected_cancellation)
         or it.changed_fields.any(field => run.rejected_fields.has(field))
       is_large = it.review is some(review) and review.drift.any(drift => drift.crossed)
       expect (it.status is :awaiting_board)

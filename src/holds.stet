@@ -6,7 +6,11 @@ import ./review { Amendment, Board }
 
 // `rejected_onto` has the fields of the amendments that the board has rejected, each with the
 // version that was the latest at its last rejection.
-pub data Holds { covers_all: Bool = false, rejected_onto: Map<Field, Size> = Map() }
+pub data Holds {
+  covers_all: Bool = false,
+  covers_cancellations: Bool = false,
+  rejected_onto: Map<Field, Size> = Map(),
+}
 
 pub fn holds_from(amendments: [Amendment], history: History, board: Board) -> Holds {
   claim every proposal: Proposal {
@@ -18,7 +22,8 @@ pub fn holds_from(amendments: [Amendment], history: History, board: Board) -> Ho
 
   covers_all =
     history.is_board_overtaken() or amendments.any(it => it.is_cut_awaiting_board(history, board))
-  Holds { covers_all, rejected_onto: last_rejections(amendments, history) }
+  covers_cancellations = amendments.any(it => it.is_last_word_on_cancelling(history))
+  Holds { covers_all, covers_cancellations, rejected_onto: last_rejections(amendments, history) }
 }
 
 fn last_rejections(amendments: [Amendment], history: History) -> Map<Field, Size> {
@@ -70,6 +75,7 @@ pub fn Holds.covers(self, proposal: Proposal, history: History) -> Bool {
 
   // The versions after the one that a cancellation keeps are those that have yet to start.
   if proposal.keeps is some(kept) and history.has_board_version_after(kept) { return true }
+  if proposal.is_cancellation() and @covers_cancellations { return true }
 
   @covers_all or history.changes_in(proposal).any(field => {
     @rejected_onto.get(field) is some(onto) and not history.has_board_change_after(onto, field)
@@ -77,9 +83,12 @@ pub fn Holds.covers(self, proposal: Proposal, history: History) -> Bool {
 }
 
 pub spec fn Holds.keeps_for_board(self, proposal: Proposal, history: History) -> Bool {
-  @covers_all or history.would_call_off_board(proposal) or any field: Field {
-    history.is_changed_by(field, proposal)
-      and @rejected_onto.get(field) is some(onto)
-      and not history.board_changed_after(onto, field)
-  }
+  @covers_all
+    or history.would_call_off_board(proposal)
+    or (proposal.keeps is not none and @covers_cancellations)
+    or any field: Field {
+      history.is_changed_by(field, proposal)
+        and @rejected_onto.get(field) is some(onto)
+        and not history.board_changed_after(onto, field)
+    }
 }

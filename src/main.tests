@@ -1372,6 +1372,27 @@ test "a cancellation goes to the board if it's referred, or the board rejected o
   })
 }
 
+test "once the board has rejected a cancellation, it takes the others until it approves a change"
+    with scenarios {
+  with_server(() => {
+    lab = lab_with_raise(10)
+    _ = lab.decide(one_drive(), [lab.cy], day: 20)
+    _ = (lab.cancel(), lab.cancel(), lab.vote(lab.cy, 4, 3, "refer"))
+    expect lab.status(5) == "awaiting_chair"
+    for voter in [lab.di, lab.ed] { _ = lab.vote(voter, 4, 3, "reject") }
+
+    expect lab.vote(lab.cy, 5, 3).text_at("status") == "awaiting_board"
+    expect lab.cancel().text_at("status") == "awaiting_board"
+    expect lab.decide(one_drive(105), [lab.cy]) == "approved"
+    expect lab.cancel().text_at("status") == "awaiting_board"
+
+    expect lab.decide(one_drive(130), [lab.di, lab.ed]) == "approved"
+    _ = lab.decide(one_drive(130, 5_100), [lab.cy], day: 30)
+    move_clock(20 * 24h)
+    expect lab.cancel().text_at("status") == "awaiting_chair"
+  })
+}
+
 test "a cancellation is held while a cut awaits the board" with scenarios {
   with_server(() => {
     lab = lab_with_raise()

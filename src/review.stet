@@ -173,6 +173,15 @@ pub fn Amendment.board_rejected_onto(self) -> Size? {
   (@votes.get(closing.by) else panic("a rejection has its deciding vote")).onto
 }
 
+// Whether the board rejected this cancellation, and has approved no ordinary amendment since.
+pub fn Amendment.is_last_word_on_cancelling(self, history: History) -> Bool {
+  claim result == @holds_back_cancellations(history)
+
+  @filing.proposal.is_cancellation()
+    and @board_rejected_onto() is some(onto)
+    and not history.has_board_version_after(onto)
+}
+
 // Whether this could keep another amendment from the chair, now or later.
 pub fn Amendment.may_hold_back(self) -> Bool {
   if @filing.is_urgent { @closing is none } else { @closing?.outcome is some(:rejected(:board)) }
@@ -396,17 +405,27 @@ spec fn Amendment.is_open_to_chair(self, board: Board) -> Bool {
 }
 
 // Whether this keeps an ordinary amendment in its study from the chair: it's an urgent change that
-// awaits the board, or the board rejected it and has approved no change to a shared field since.
+// awaits the board, or the board rejected it and has approved no change to a shared field since. If
+// both are cancellations, the board has to have approved something since, whatever their fields.
 pub spec fn Amendment.holds_back(self, proposal: Proposal, history: History, board: Board) -> Bool {
   if @filing.is_urgent {
     return @closing is none and not @is_cut_for_chair(history, board)
   }
 
-  any field: Field {
+  (proposal.keeps is not none and @holds_back_cancellations(history)) or any field: Field {
     history.is_changed_by(field, proposal)
       and @rejection_of(field, history) is some(onto)
       and not history.board_changed_after(onto, field)
   }
+}
+
+pub spec fn Amendment.holds_back_cancellations(self, history: History) -> Bool {
+  @filing.proposal.keeps is not none
+    and not @filing.is_urgent
+    and @closing is some(closing)
+    and closing.outcome is :rejected(:board)
+    and @votes.get(closing.by) is some(deciding)
+    and not history.board_approved_after(deciding.onto)
 }
 
 // If this ordinary amendment changed the field and the board rejected it, the latest version then.
