@@ -638,6 +638,54 @@ test "a cut that would undo a waiting one is told where" with scenarios {
   })
 }
 
+test "an amendment conflicts with an urgent cut that matches the version it's based on"
+    with scenarios {
+  with_server(() => {
+    lab = running_lab(one_drive())
+    _ = lab.decide(one_drive(90), [lab.cy], day: 30)
+    expect lab.file(2, one_drive(110)).text_at("status") == "awaiting_chair"
+    expect lab.file_urgent(1, one_drive(90)).int_at("version") == 3
+
+    conflicts = `[{"field":"sessions.night","version":3,"amendment":4}]`
+    expect lab.status(3) == "conflict" and lab.amendment(3).json_at("conflicts") == conflicts
+    expect is_refused(lab.vote(lab.cy, 3, 3), 409, "conflict")
+    expect lab.periods() == [(3, 0, one_drive(90))]
+
+    late = lab.file(2, one_drive(110))
+    expect is_refused(late, 409, "conflict") and late.json_at("conflicts") == conflicts
+    expect lab.file(3, one_drive(110)).status() == 201
+    expect lab.file(2, one_drive(90, 5_500)).status() == 201
+  })
+}
+
+test "an amendment doesn't conflict with an urgent cut to another session" with scenarios {
+  with_server(() => {
+    lab = running_lab(two_drives())
+    _ = lab.decide(two_drives(a: 55), [lab.cy], day: 30)
+    _ = lab.file(2, two_drives(55, 42))
+    _ = lab.file_urgent(1, two_drives(a: 55))
+    expect lab.vote(lab.cy, 3, 3).text_at("status") == "approved"
+    expect lab.periods() == [(3, 0, two_drives(a: 55)), (4, 1, two_drives(55, 42))]
+  })
+}
+
+test "an approval that races an urgent cut to the same field leaves the cut in force"
+    with scenarios {
+  with_server(() => {
+    lab = running_lab(one_drive())
+    _ = lab.decide(one_drive(90), [lab.cy], day: 30)
+    _ = lab.file(2, one_drive(110))
+    codes = simulate(only: [], () => tasks.map_index(3, i => {
+      reply = if i == 0 { lab.file_urgent(1, one_drive(90)) } else { lab.vote(lab.cy, 3, 1 + i) }
+      reply.status()
+    }))
+
+    expect codes[0] == 201 and codes[2] == 409
+    expect lab.status(3) == if codes[1] == 200 { "displaced" } else { "conflict" }
+    expect lab.periods().map(it => it.2) == [one_drive(90)]
+  })
+}
+
 // The sample, with these many minutes off its two sessions and its distraction.
 fn sample_less(minutes: [Int]) -> Protocol {
   sample_with(it => {
