@@ -390,6 +390,35 @@ pub spec fn History.is_clean_merge(self, proposal: Proposal, study: Protocol) ->
   }
 }
 
+// Once `first` has taken effect, whether it was approved or urgent, a proposal that was written
+// without it and changes one of its fields never merges, whatever is added afterward.
+pub proof fn amendments_to_one_field_never_merge(
+  before: History,
+  after: History,
+  later: History,
+  first: Proposal,
+  amendment: Size,
+  second: Proposal,
+  field: Field,
+  today: Date,
+) {
+  require before.is_changed_by(field, first), before.is_changed_by(field, second)
+  require second.keeps is none
+  require identical(later.versions, after.versions) or later.adds_to(after)
+
+  claim if before.allows_urgent(first, today)
+      and after.adds_urgent_to(before, first, amendment)
+      and after.adds_reduction_to(before, today) {
+    later.has_conflict(second)
+  }
+
+  claim if after.adds_one_to(before)
+      and before.is_clean_merge(first, after.versions[before.versions.size].protocol)
+      and (first.keeps is none or before.is_fresh_cancellation(first, today)) {
+    later.has_conflict(second)
+  }
+}
+
 // ## Approving
 
 pub fn History.drift_from(self, baseline: Size, study: Protocol) -> List<Drift> {

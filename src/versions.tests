@@ -11,11 +11,13 @@ type Few = Int where 0 <= it <= 3
 data Change { behind: Few, driving: Steps, pay: Steps, wait_days: Few }
 
 // Few drawn urgent changes are accepted, so `cut` takes some minutes off today's version. `cancel`
-// approves the last cancellation that was filed, and may file one first.
+// approves the last cancellation that was filed, and may file one first. `cut_early` has the board
+// approve a cut for tomorrow, makes the same one urgently, and then tries another change.
 type Step =
   | approve(Change, Route)
   | urgent(Change)
   | cut(Few)
+  | cut_early(Few, Change)
   | file_cancellation
   | cancel(Bool, Route)
   | next_day
@@ -37,13 +39,15 @@ fn Terms.after(self, change: Change) -> Terms {
 const last_day = 31
 
 // `calendar` has a version number for each day of March, at that day's index. `cancellation` is the
-// last one that was filed, until a version is added or starts.
+// last one that was filed, until a version is added or starts. `last_cut` is the last urgent
+// version.
 type Model {
   versions: List<Terms> = [Terms { driving: 100, pay: 5_000 }],
   seen: Terms = Terms { driving: 100, pay: 5_000 },
   calendar: List<Int> = List.filled(last_day + 1, 1),
   today: Int = 1,
   cancellation: Terms? = none,
+  last_cut: Int = 0,
 }
 
 fn Model.add(edit self, terms: Terms, from_day: Int) {
@@ -62,7 +66,7 @@ fn Model.approve(edit self, based_on: Int, wanted: Terms, by: Route, not_before:
   (base, since) = (@versions[based_on - 1], @versions[based_on..])
   var terms = copy @versions[@versions.size - 1]
   if wanted.driving != base.driving {
-    if since.any(it => it.driving != base.driving) { return false }
+    if since.any(it => it.driving != base.driving) or @last_cut > based_on { return false }
     terms.driving = wanted.driving
   }
 
@@ -88,6 +92,7 @@ fn Model.apply_urgent(edit self, based_on: Int, wanted: Terms) -> Bool {
   if @calendar[@today..].any(it => @versions[it - 1].driving < wanted.driving) { return false }
   pay_on = @calendar.map(it => @versions[it - 1].pay)
   @add(wanted, @today)
+  @last_cut = @versions.size
   for day in @today + 1..=last_day {
     if pay_on[day] != pay_on[day - 1] { @add(Terms { ..wanted, pay: pay_on[day] }, day) }
   }
@@ -120,6 +125,14 @@ fn take_step(edit history: History, edit model: Model, edit filed: Proposal?, st
     :approve(change, _) | :urgent(change) => (max(model.versions.size - change.behind, 1), change)
     :cut(steps) =>
       (model.calendar[model.today], Change { behind: 0, driving: -steps, pay: 0, wait_days: 0 })
+    :cut_early(steps, next) => {
+      cut = Change { behind: 0, driving: -steps, pay: 0, wait_days: 0 }
+      for part in [Step.approve(cut, :board), Step.cut(steps), Step.approve(next, :board)] {
+        take_step(edit history, edit model, edit filed, part)
+      }
+
+      return
+    }
     :file_cancellation => return file_cancellation(history, edit model, edit filed)
     :cancel(is_new, by) => {
       if is_new { file_cancellation(history, edit model, edit filed) }
