@@ -5,7 +5,7 @@ None.
 
 ## Rules that must always hold
 1. Small amendments that together cross a limit always go to the full board.
-2. Two amendments to the same field never merge silently.
+2. Two amendments to the same field never merge silently, even if one is urgent.
 3. Exactly one approved version governs any date from a study's first approval on, and a day that's over never gets another.
 4. An urgent change skips prior review only by reducing burden. It makes no session or distraction heavier on any date, and never alters the pay or recruitment of any date.
 5. The full board has approved a version only if a quorum of its members voted for that very version, and nobody approves their own amendment.
@@ -29,7 +29,7 @@ None.
 - A pause of under 10 minutes counts toward a session's total rest. So an urgent change can't drop such a pause for free, but it may turn part of a long rest into short pauses.
 - A quorum is more than half of the board, counting the chair, and at least two people. That many have to approve.
 - A field is one session, one distraction, or one item of payment or recruitment. The order of sessions, groups and channels means nothing. Channels have no limit on drift.
-- A field conflicts even if both amendments gave it the same value, or it has been changed back. An amendment can't be edited: withdraw it, and file another on the latest version. Any researcher may withdraw one.
+- A field conflicts even if both amendments gave it the same value, or it has been changed back. It also conflicts if an urgent change that's newer than `based_on` changed it, even to the value that it has there. An amendment can't be edited: withdraw it, and file another on the latest version. Any researcher may withdraw one.
 - A protocol is refused if `min_age` is above `max_age`, or a distraction lasts longer than all of the driving. It may have no sessions, which halts the study.
 - An open amendment's route is worked out again whenever it's read or voted on. It goes to the board if there's no chair, the chair wrote it, or the chair has referred it.
 - A hold applies to stored studies too, and to amendments that were filed before it began. An amendment that the board approves under a hold becomes the baseline, like any other. The chair's own rejection holds nothing, and nor does the board's rejection of an urgent change or of a first proposal.

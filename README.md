@@ -132,7 +132,7 @@ NOTES.md has the finer rules and the open questions.
 - Otherwise a vote approves it exactly when most of the board, and at least two, have approved it as merged into the latest version. It rejects it exactly when at least two have approved or rejected it, and so many are against it that the rest who may vote are no quorum. Only a quorum's approval moves the baseline.
 - One person never decides for the board, however small it is. If two or more may vote, the amendment is decided at the latest by the vote after which they've all approved or rejected it, as merged into the latest version. A change of roles decides nothing, so someone may have to vote again.
 - An approval adds one version, unless the change was urgent and has one already. No other vote adds any. The protocol and burden that a reviewer is shown are those of the version that they'd approve.
-- Except for a cancellation, the new version is the latest one plus just the amendment's changes. Each field that it changes has had the same value in every version since its `based_on`. That's only part of the rule that two amendments to one field never merge silently: it misses an urgent change that gives a field the value it has in a waiting `based_on` (REVIEWS.md).
+- Except for a cancellation, the new version is the latest one plus just the amendment's changes. Each field that it changes has had the same value in every version since its `based_on`, and no urgent change since then has changed it. So once an amendment has taken effect, urgent or not, another that was written without it and changes one of its fields never merges.
 - The functions that decide on a filing or a vote accept every one that meets the rules here and in NOTES.md.
 
 **Dates.**

@@ -325,12 +325,53 @@ pub data Conflict { field: Field, version: Size }
 // cancellation is never merged with a newer version, which outdates it instead.
 pub fn History.conflicts(self, proposal: Proposal) -> List<Conflict> {
   if proposal.based_on == 0 or proposal.is_cancellation() { return [] }
-  base = @version(proposal.based_on).protocol
-  since = @versions[proposal.based_on..]
   @changes_in(proposal).filter_map(field => {
-    at = try since.find_where(version => merge.differs(base, version.protocol, field))
-    Conflict { field, version: proposal.based_on + at + 1 }
+    Conflict { field, version: try @first_change_after(proposal.based_on, field) }
   })
+}
+
+fn History.first_change_after(self, number: Size, field: Field) -> Size? {
+  require 1 <= number <= @versions.size
+  claim (result is not none) == @changed_after(number, field)
+
+  base = @version(number).protocol
+  for at in number..@versions.size {
+    if merge.differs(base, @versions[at].protocol, field) or @has_urgent_change(at + 1, field) {
+      return at + 1
+    }
+  }
+
+  none
+}
+
+// An urgent change is made to the version that governed, and not to the one before it. So it may
+// change a field to the very value that a waiting version has.
+fn History.has_urgent_change(self, number: Size, field: Field) -> Bool {
+  require 1 <= number <= @versions.size
+  claim result == @urgently_changed(number - 1, field)
+
+  cut = @version(number)
+  if cut.basis is not :urgent { return false }
+  was = @versions[..number - 1].last_where(it => it.starts_on <= cut.starts_on)
+    else panic("an urgent change is based on a version that governed")
+  merge.differs(was.protocol, cut.protocol, field)
+}
+
+// A version after `number` has another value in the field, or is an urgent change to it.
+spec fn History.changed_after(self, number: Int, field: Field) -> Bool {
+  any newer in number..@versions.size {
+    merge.differs(@versions[number - 1].protocol, @versions[newer].protocol, field)
+      or @urgently_changed(newer, field)
+  }
+}
+
+spec fn History.urgently_changed(self, at: Int, field: Field) -> Bool {
+  cut = @versions[at]
+  cut.basis is :urgent and any was in 0..at {
+    @versions[was].starts_on <= cut.starts_on
+      and every newer in was + 1..at { cut.starts_on < @versions[newer].starts_on }
+      and merge.differs(@versions[was].protocol, cut.protocol, field)
+  }
 }
 
 // The protocol that the study would have if the proposal were approved now.
@@ -365,9 +406,7 @@ spec fn History.has_conflict(self, proposal: Proposal) -> Bool {
   base = @versions.get(proposal.based_on - 1) else return not @versions.is_empty()
   any field: Field {
     merge.differs(base.protocol, proposal.protocol, field)
-      and any newer in proposal.based_on..@versions.size {
-        merge.differs(base.protocol, @versions[newer].protocol, field)
-      }
+      and @changed_after(proposal.based_on, field)
   }
 }
 
@@ -416,6 +455,19 @@ pub proof fn amendments_to_one_field_never_merge(
       and before.is_clean_merge(first, after.versions[before.versions.size].protocol)
       and (first.keeps is none or before.is_fresh_cancellation(first, today)) {
     later.has_conflict(second)
+  } by {
+    // The new version differs from the one before it, so `second`'s base can't match them both.
+    spec base = before.versions[second.based_on - 1].protocol
+    spec last = before.versions[before.versions.size - 1].protocol
+    spec added = after.versions[before.versions.size].protocol
+    spec first_base = before.versions[first.based_on - 1].protocol
+    merge.one_of_two_differs(first_base, first.protocol, last, field)
+    merge.one_of_two_differs(last, first.protocol, added, field)
+    merge.one_of_two_differs(added, last, base, field)
+    prove not merge.differs(first_base, last, field)
+    prove not merge.differs(added, first.protocol, field)
+    prove merge.differs(added, last, field)
+    prove later.changed_after(second.based_on, field)
   }
 }
 

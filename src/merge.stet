@@ -136,3 +136,9 @@ pub proof fn fields_cover_a_protocol(a: Protocol, b: Protocol) {
   prove not differs(a, b, :participants) and not differs(a, b, :vulnerable_groups)
   prove not differs(a, b, :min_age) and not differs(a, b, :max_age) and not differs(a, b, :channels)
 }
+
+// If two protocols differ in a field, a third differs from at least one of them.
+pub proof fn one_of_two_differs(a: Protocol, b: Protocol, third: Protocol, field: Field) {
+  claim differs(a, b, field) == differs(b, a, field)
+  claim if differs(a, b, field) { differs(third, a, field) or differs(third, b, field) }
+}
