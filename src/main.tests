@@ -9,7 +9,7 @@ import server/two_worlds
 import ./protocol { Protocol }
 import ./samples {
   drive, driving_for, edited, halted, march, night_study, on_day, one_drive, paying, sample,
-  sample_with, two_drives, with_children, with_drives, without_sessions,
+  sample_with, task, two_drives, with_children, with_drives, without_sessions,
 }
 
 fn with_server(scene: fn()) {
@@ -729,6 +729,92 @@ test "a refused cut lists each field at fault, with the first version that would
     cut = lab.file_urgent(1, sample_less([1, 1, 1]))
     expect cut.status() == if expected.is_empty() { 201 } else { 409 }
     expect cut.json_at("conflicts") == "[{expected.join(",")}]"
+  })
+}
+
+fn with_screening(study: Protocol) -> Protocol {
+  edited(study, it => it.sessions["screening"] = [drive(10)])
+}
+
+fn from_age(min_age: Int, study: Protocol) -> Protocol {
+  edited(study, it => it.recruitment.min_age = min_age)
+}
+
+// The board has approved each of `waiting` from day 30.
+fn lab_awaiting(waiting: [Protocol]) -> Lab {
+  lab = running_lab(one_drive())
+  for protocol in waiting {
+    expect lab.decide(protocol, [lab.cy], "refer", day: 30) == "awaiting_board"
+    number = lab.ann.get(lab.study).int_at("latest_version") + 1
+    for voter in [lab.di, lab.ed] { _ = lab.vote(voter, number, number - 1) }
+    expect lab.status(number) == "approved"
+  }
+
+  lab
+}
+
+test "only a halt drops a session that's waiting along with more vulnerable recruits"
+    with scenarios {
+  (children, screening) = (with_children(one_drive()), with_screening(one_drive()))
+  waiting: List<Protocol> = match each(0..5) {
+    0 => [from_age(12, with_children(screening))]
+    1 => [from_age(17, screening)]
+    2 => [edited(children, it => it.sessions["night"] = [task(10), drive(100)])]
+    3 => [children, with_children(screening)]
+    else => [screening, with_children(screening)]
+  }
+
+  with_server(() => {
+    lab = lab_awaiting(waiting)
+    before = lab.periods()
+    refused = lab.file_urgent(1, one_drive(99))
+    expect is_refused(refused, 409, "drops_safeguard") and refused.contains("can still be halted")
+    expect lab.periods() == before and lab.amendment(waiting.size + 2).status() == 404
+
+    expect is_refused(lab.file_urgent(1, one_drive(101)), 409, "not_a_reduction")
+    expect lab.file_urgent(1, without_sessions(one_drive())).status() == 201
+  })
+}
+
+test "a cut goes ahead of a new session alone, or of more vulnerable recruits alone"
+    with scenarios {
+  (waiting, cut, carried) = each(
+    (with_screening(one_drive()), 99, false),
+    (from_age(21, with_screening(one_drive())), 99, true),
+    (with_children(one_drive()), 99, true),
+    (with_children(one_drive(60)), 50, true),
+  )
+
+  with_server(() => {
+    lab = lab_awaiting([waiting])
+    if cut == 50 {
+      expect is_refused(lab.file_urgent(1, one_drive(99)), 409, "undoes_reduction")
+    }
+
+    expect lab.file_urgent(1, one_drive(cut)).status() == 201
+
+    later = Protocol { ..one_drive(cut), recruitment: waiting.recruitment }
+    expect lab.periods().last() == if carried { (4, 30, later) } else { (3, 0, later) }
+  })
+}
+
+test "a safeguard counts only in a period of the timeline that has the new recruits"
+    with scenarios {
+  with_server(() => {
+    (children, screening) = (with_children(one_drive()), with_screening(one_drive()))
+    lab = lab_awaiting([with_children(screening), screening])
+    expect lab.decide(children, [lab.di, lab.ed], day: 40) == "approved"
+    expect lab.file_urgent(1, one_drive(99)).status() == 201
+  })
+}
+
+test "a cut that would undo a later reduction is told that, before it's told of a safeguard"
+    with scenarios {
+  with_server(() => {
+    lab = lab_awaiting([with_children(with_screening(one_drive()))])
+    expect lab.decide(one_drive(60), [lab.di, lab.ed], day: 40) == "approved"
+    expect is_refused(lab.file_urgent(1, one_drive(99)), 409, "undoes_reduction")
+    expect is_refused(lab.file_urgent(1, one_drive(50)), 409, "drops_safeguard")
   })
 }
 
