@@ -211,6 +211,14 @@ spec fn lightens_something(was: Protocol, now: Protocol) -> Bool {
 
 // No session or distraction is new, or asks more in any way than it did.
 pub spec fn makes_none_heavier(was: Protocol, now: Protocol) -> Bool {
+  makes_no_session_heavier(was, now) and every name, distraction in now.distractions {
+    was.distractions.get(name) is some(earlier)
+      and distraction.intensity <= earlier.intensity
+      and distraction.minutes <= earlier.minutes
+  }
+}
+
+pub spec fn makes_no_session_heavier(was: Protocol, now: Protocol) -> Bool {
   every name, session in now.sessions {
     was.sessions.get(name) is some(earlier)
       and time_driving(session) <= time_driving(earlier)
@@ -219,11 +227,6 @@ pub spec fn makes_none_heavier(was: Protocol, now: Protocol) -> Bool {
       and time_spent(earlier, :rest) - time_spent(session, :rest)
         <= time_working(earlier) - time_working(session)
   }
-    and every name, distraction in now.distractions {
-      was.distractions.get(name) is some(earlier)
-        and distraction.intensity <= earlier.intensity
-        and distraction.minutes <= earlier.minutes
-    }
 }
 
 pub spec fn has_no_higher_burden(was: Protocol, now: Protocol) -> Bool {

@@ -536,6 +536,7 @@ pub fn History.apply_urgent(edit self, proposal: Proposal, amendment: Size, toda
 
   claim succeeds == (old self).allows_urgent(proposal, today)
   claim @keeps_terms_of(old self)
+  claim if succeeds { @keeps_safeguards_of(old self, today) }
 
   if proposal.not_before is not none { fail Refusal.urgent_cannot_wait }
   if @governing(today) != proposal.based_on { fail Refusal.not_governing }
@@ -785,6 +786,34 @@ pub spec fn History.keeps_terms_of(self, before: History) -> Bool {
       }
     }
   }
+}
+
+// If a later date has a session, and recruits anyone more vulnerable than today's version does, it
+// wasn't going to have a session that's new or heavier.
+pub spec fn History.keeps_safeguards_of(self, before: History, today: Date) -> Bool {
+  every date: Date {
+    every current, running in before.versions {
+      every was_at, was in before.versions {
+        every at, version in @versions {
+          if date > today
+              and before.governs(current + 1, today)
+              and before.governs(was_at + 1, date)
+              and @governs(at + 1, date)
+              and version.protocol.sessions.size > 0 {
+            recruits_none_more_vulnerable(running.protocol, version.protocol)
+              or burden.makes_no_session_heavier(running.protocol, was.protocol)
+          }
+        }
+      }
+    }
+  }
+}
+
+spec fn recruits_none_more_vulnerable(was: Protocol, now: Protocol) -> Bool {
+  now.recruitment.min_age >= was.recruitment.min_age
+    and every group in now.recruitment.vulnerable_groups {
+      was.recruitment.vulnerable_groups.has(group)
+    }
 }
 
 // Records that the full board has approved an urgent version after the fact.

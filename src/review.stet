@@ -58,6 +58,7 @@ pub fn file(edit history: History, take filing: Filing) -> Amendment {
     history.adds_urgent_to(old history, filed.proposal, filed.number)
       and history.adds_reduction_to(old history, time.date(filed.at))
       and history.keeps_terms_of(old history)
+      and history.keeps_safeguards_of(old history, time.date(filed.at))
   } else {
     identical(history, old history)
   }
