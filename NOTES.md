@@ -21,6 +21,7 @@ None.
 15. Once a cancellation is approved, no version that was waiting ever governs, and no later date has anything but the protocol that governed at its approval, until another change is made.
 16. A cancellation changes neither the day that it's approved nor any earlier day.
 17. The chair alone never approves a cancellation that calls off a version that the board approved, or starts a version before the date of the board's last one.
+18. No cut drops a new or heavier session that's waiting along with a new vulnerable group or a lower minimum age, unless it's a halt.
 
 ## Other rules
 - The service is for one research group and one board. Someone has one role, and the office is trusted to give them out, even to itself. Appointing a chair makes the last one a reviewer. Accounts can't be deleted, since the record refers to them.
@@ -39,6 +40,7 @@ None.
 - A first version starts on the day that it's approved, and a later one the next day. It also waits for its `not_before`, which is at most 366 days from filing, and for the version before it, even if that's the chair's or changed other fields. Only an urgent change or a cancellation gets ahead of a waiting version. Of two that start on one day, the newer governs all of it.
 - An urgent change has to be based on the version that governs today, and can't be withdrawn. Its later review measures it from the baseline of the day it was filed. If that review rejects it, the lighter version goes on governing until an amendment replaces it.
 - An urgent change is refused if it has a session or a distraction that a waiting version in the timeline lacks, or has in a lighter form, even if its totals are lower. So it has to include the waiting version's cuts.
+- `drops_safeguard` doesn't look at what the cut keeps, or at distractions. Like any other refusal of a filing, it comes before those for a quota or a full store.
 - Carried versions are numbered after the urgent one, by date, and have its `amendment` and `baseline_version`. Later approvals merge into them and wait for them, and another urgent change carries them again.
 - An amendment that's based on a waiting version conflicts with a cut that carried it, if it changes a field that was carried. It has to be filed again on the latest version.
 - An amendment whose changes were only to pay or recruitment stays `approved` when an urgent change comes before it. One that was stored as `displaced` before urgent changes carried anything stays so.

@@ -100,6 +100,12 @@ An `urgent` change governs from today, and is reviewed afterward by the same lim
 
 An urgent change drops the changes to sessions and distractions that are waiting to start, so none may be heavier than in any later period of the timeline either. If any is, the refusal is `undoes_reduction`, and its `conflicts` lists each one with the first version in the timeline that it's heavier than. Waiting changes to pay and recruitment keep their dates: on each one a version starts whose `basis` is `carried`, with the urgent change's sessions and distractions. Those need no vote, and never become the baseline.
 
+So a cut could keep new recruitment, and drop the session that was to protect those people. The service can't tell what's a safeguard, so it has one rule. An urgent change gets 409 `drops_safeguard` if one later period of the timeline has both of these, compared with today's version:
+- a new vulnerable group, or a lower `min_age`;
+- a session that's new or heavier.
+
+The refusals above come first. A *halt*, which removes every session and distraction, is never refused for this.
+
 ## Cancellations
 A cancellation is an ordinary amendment whose `cancellation` is true. It's based on the latest version, and proposes the protocol that governs today, even if that changes no field. Unless a version governs today and the timeline has a later one, it gets 409 `nothing_to_cancel`. The chair decides it, unless the limits, a hold or a referral send it to the board like any other.
 
@@ -142,7 +148,8 @@ NOTES.md has the finer rules and the open questions.
 **Urgent changes.**
 - One lightens or removes a session or a distraction of today's version, and keeps its pay and recruitment. On no date from today on does it bring in a session or a distraction, make one heavier, or raise a total. No date's pay or recruitment changes.
 - The versions that it carries come after its own, by date. Each has its sessions, distractions, `amendment` and `baseline_version`, and other pay or recruitment than the one before.
-- No waiting version can stop a halt, which removes every session and distraction. It's only tested that a halt is taken past the quotas, and that a short one is taken when the store's memory is full. Those tests have up to 365 versions to carry in 512 MB, and none in 128 MB.
+- Unless it's a halt, it's refused if a later period has both more vulnerable recruits and a new or heavier session. So no cut leaves a date that recruits such people without the session that was waiting for them.
+- No waiting version can stop a halt. It's only tested that a halt is taken past the quotas, and that a short one is taken when the store's memory is full. Those tests have up to 365 versions to carry in 512 MB, and none in 128 MB.
 - Its later review is decided as above, but on its own version and not a merge, and no hold applies to it. The chair alone may close it only if it's within the limits of the baseline of the day that it was filed. Neither filing one nor the chair's review moves the baseline, so a run of small cuts is measured as a whole.
 
 **Cancellations.**

@@ -141,13 +141,19 @@ pub fn has_nothing_heavier(was: Protocol, now: Protocol) -> Bool {
   claim result == makes_none_heavier(was, now)
   claim if result { has_no_higher_burden(was, now) }
 
-  sessions_fit = now.sessions.all((name, session) => session_fits(was, name, session))
+  sessions_fit = has_no_heavier_session(was, now)
   distractions_fit = now.distractions.all((name, it) => distraction_fits(was, name, it))
   if not (sessions_fit and distractions_fit) { return false }
   proof smaller_total(now.sessions, was.sessions, it => time_driving(it))
   proof smaller_total(now.sessions, was.sessions, it => time_working(it))
   proof smaller_total(now.distractions, was.distractions, it => it.minutes * it.intensity)
   true
+}
+
+pub fn has_no_heavier_session(was: Protocol, now: Protocol) -> Bool {
+  claim result == makes_no_session_heavier(was, now)
+
+  now.sessions.all((name, session) => session_fits(was, name, session))
 }
 
 // Whether `now` has this session or distraction, and `was` lacks it or has it in a lighter form.

@@ -5,7 +5,7 @@ import server/store
 import ./burden
 import ./drift { Drift }
 import ./merge { Field }
-import ./protocol { Protocol }
+import ./protocol { Protocol, Recruitment }
 import ./refusal { Refusal }
 
 pub type Route = chair | board
@@ -527,7 +527,7 @@ pub fn History.approve(edit self, proposal: Proposal, amendment: Size, by: Route
 
 // An urgent change starts today. The versions that haven't started were approved without it, and
 // would bring back what it removes, so it replaces their sessions and distractions. It mustn't be
-// heavier than any of them that would have governed a date.
+// heavier than any of them that would have governed a date, and only a halt may drop a safeguard.
 pub fn History.apply_urgent(edit self, proposal: Proposal, amendment: Size, today: Date) {
   claim if fails { identical(self, old self) }
   claim if succeeds {
@@ -551,6 +551,10 @@ pub fn History.apply_urgent(edit self, proposal: Proposal, amendment: Size, toda
     }
   }
 
+  if not proposal.protocol.sessions.is_empty() and @has_safeguard_after(proposal.based_on) {
+    fail Refusal.drops_safeguard
+  }
+
   urgent = Version {
     protocol: Frozen.of(proposal.protocol),
     starts_on: today,
@@ -565,6 +569,59 @@ pub fn History.apply_urgent(edit self, proposal: Proposal, amendment: Size, toda
   @versions.push(urgent)
   @versions.append(waiting.map(it => urgent.carrying(it)))
   proof carrying_keeps_terms(before, self, waiting, proposal.based_on, today)
+  proof cut_keeps_safeguards(before, self, proposal, amendment, today)
+}
+
+// A halt leaves no later date a session. Any other cut leaves each date its recruitment.
+proof fn cut_keeps_safeguards(
+  before: History,
+  after: History,
+  proposal: Proposal,
+  amendment: Size,
+  today: Date,
+) {
+  require before.allows_urgent(proposal, today), after.keeps_terms_of(before)
+  require after.adds_urgent_to(before, proposal, amendment)
+  require after.versions[before.versions.size].starts_on == today
+  claim after.keeps_safeguards_of(before, today)
+
+  prove every date: Date {
+    every at, version in after.versions {
+      if date > today and after.governs(at + 1, date) {
+        version.protocol.sessions.size == proposal.protocol.sessions.size
+      }
+    }
+  }
+}
+
+// Whether a later period of the timeline recruits more vulnerable people than the version
+// `current`, and has a new or heavier session. That may be there to protect them.
+fn History.has_safeguard_after(self, current: Size) -> Bool {
+  require 1 <= current <= @versions.size
+  claim result == any at in current..@versions.size {
+    @governs(at + 1, @versions[at].starts_on)
+      and may_have_safeguard(@versions[current - 1].protocol, @versions[at].protocol)
+  }
+
+  running = @version(current).protocol
+  Recruitment { min_age, vulnerable_groups, .. } = running.recruitment
+  for at in current..@versions.size {
+    waiting = @versions[at].protocol
+    is_wider = waiting.recruitment.min_age < min_age
+      or not vulnerable_groups.has_all(waiting.recruitment.vulnerable_groups)
+    if is_wider
+        and @is_in_timeline(at + 1)
+        and not burden.has_no_heavier_session(running, waiting) {
+      return true
+    }
+  }
+
+  false
+}
+
+spec fn may_have_safeguard(running: Protocol, waiting: Protocol) -> Bool {
+  not recruits_none_more_vulnerable(running, waiting)
+    and not burden.makes_no_session_heavier(running, waiting)
 }
 
 // The new versions have the terms of the one that governs today, and then of each of `waiting`.
@@ -737,7 +794,8 @@ spec fn is_carried(version: Version, urgent: Version, previous: Version) -> Bool
       or version.protocol.recruitment != previous.protocol.recruitment)
 }
 
-// It reduces today's version, and is no heavier than what any later date would have had.
+// It reduces today's version, and is no heavier than what any later date would have had. Unless
+// it's a halt, no later date was to have a safeguard.
 pub spec fn History.allows_urgent(self, proposal: Proposal, today: Date) -> Bool {
   proposal.not_before is none
     and @governs(proposal.based_on, today)
@@ -746,6 +804,11 @@ pub spec fn History.allows_urgent(self, proposal: Proposal, today: Date) -> Bool
       every date: Date {
         if date > today and @governs(at + 1, date) {
           burden.makes_none_heavier(version.protocol, proposal.protocol)
+            and (proposal.protocol.sessions.size == 0
+              or not may_have_safeguard(
+                @versions[proposal.based_on - 1].protocol,
+                version.protocol,
+              ))
         }
       }
     }

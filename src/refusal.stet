@@ -12,6 +12,7 @@ pub table Refusal    | status: u16 | message: error.Sentence {
   not_governing      | 409         | "An urgent change has to be based on the version that governs today."
   not_a_reduction    | 409         | "An urgent change has to reduce the burden, and do nothing else."
   undoes_reduction   | 409         | "An urgent change can't be heavier than a version that's waiting to start."
+  drops_safeguard    | 409         | "This would drop a new or heavier session that's waiting along with more vulnerable recruits. The study can still be halted."
   in_effect          | 409         | "An urgent change can't be withdrawn. File an amendment to undo it."
   nothing_to_cancel  | 409         | "A cancellation needs a version that governs today, and one that's waiting to start."
   outdated           | 409         | "A version was added or has started since this cancellation was filed."
