@@ -11,6 +11,7 @@ import ../src/protocol { Block, Distraction, Name, Payment, Protocol, Recruitmen
 
 const password = "a long password"
 pub const participants = 10_000
+pub const amendments = 1_000
 
 // Starts the server, and waits until it says that it's ready.
 pub fn start(extra: List<exec.EnvVar> = []) -> exec.Child {
@@ -27,6 +28,13 @@ pub fn start(extra: List<exec.EnvVar> = []) -> exec.Child {
   :started(server) = exec.start(program, options) else panic("the server didn't start")
   if Exec.stream(server, :output)?.next() is none { panic("the server didn't start") }
   server
+}
+
+pub fn start_small(folder: Setting, memory: Setting) -> exec.Child {
+  start([
+    exec.EnvVar { name: "DATA", value: folder },
+    exec.EnvVar { name: "STET_MEMORY", value: memory },
+  ])
 }
 
 data Joined is Json { token: Text }
@@ -50,7 +58,7 @@ fn hire(office: web.Client, name: Str, role: Str) -> web.Client {
 }
 
 pub fn largest_protocol(base_cents: Int, last_drive_minutes: Int) -> Protocol {
-  names = List.filled_by(20, i => Name.of(i.zero_pad(40)) else panic("digits are a name"))
+  names = names_of(20, 40)
   session = List.filled_by(40, i => {
     Block { kind: :drive, minutes: if i == 39 { last_drive_minutes } else { 1_440 } }
   })
@@ -67,6 +75,30 @@ pub fn largest_protocol(base_cents: Int, last_drive_minutes: Int) -> Protocol {
       channels: Set.of(names),
     },
   }
+}
+
+pub fn without_sessions(study: Protocol) -> Protocol {
+  Protocol { ..study, sessions: Map(), distractions: Map() }
+}
+
+// One drive, with this recruitment.
+pub fn small_protocol(groups: [Name] = [], channels: [Name] = ["posters"]) -> Protocol {
+  Protocol {
+    sessions: Map.of_pairs([("night", [Block { kind: :drive, minutes: 100 }])]),
+    distractions: Map(),
+    payment: Payment { base_cents: 5_000, bonus_cents: 0 },
+    recruitment: Recruitment {
+      participants: 40,
+      min_age: 18,
+      max_age: 60,
+      vulnerable_groups: Set.of(groups),
+      channels: Set.of(channels),
+    },
+  }
+}
+
+pub fn names_of(count: Int, bytes: Int) -> List<Name> {
+  List.filled_by(count, i => Name.of(i.zero_pad(bytes)) else panic("digits are a name"))
 }
 
 pub data Draft {
@@ -102,4 +134,42 @@ pub fn hire_lab() -> (web.Client, web.Client, web.Client) {
 
 pub fn add_study(ann: web.Client) -> Text {
   json.parse(send(ann, "POST", "/studies", `{"title":"Largest"}`)).at("id").text()
+}
+
+// Adds a study, has the board approve its first version, and returns its id.
+pub fn running_study(ann: web.Client, board: [web.Client], protocol: Protocol) -> Text {
+  id = add_study(ann)
+  file(ann, id, 0, protocol)
+  for voter in board { approve(voter, id, 1, 0) }
+  id
+}
+
+// Halts a study whose first version is `running`, and returns the reply. This fails if it's
+// refused.
+pub fn halt(ann: web.Client, id: Str, running: Protocol, summary: Str, key: Str = "") -> List<u8> {
+  draft = Draft { summary, based_on: 1, protocol: without_sessions(running), urgent: true }
+  var client = copy ann
+  if not key.is_empty() { client.headers.push(("idempotency-key", key)) }
+  send(client, "POST", "/studies/{id}/amendments", json.encode(draft))
+}
+
+// Files first proposals in these studies, until the store has refused ten in a row.
+pub fn fill_store(ann: web.Client, ids: [Text]) {
+  draft = Draft { summary: "a", based_on: 0, protocol: largest_protocol(1, 1_440), urgent: false }
+  request = web.Request { method: "POST", body: :bytes("application/json", json.encode(draft)) }
+  var refused = 0
+  for id in ids {
+    for _ in 0..amendments {
+      match ann.send("/studies/{id}/amendments", request).status() {
+        some(201) => refused = 0
+        some(507) => refused += 1
+        some(409) => break  // It has reached its quota.
+        else => panic("a filing was neither saved nor refused for lack of room")
+      }
+
+      if refused == 10 { return }
+    }
+  }
+
+  panic("the store never filled")
 }

@@ -9,12 +9,11 @@ import unix
 import web
 import ../src/protocol { Payment, Protocol }
 import ./lab {
-  Draft, add_study, approve, expect_items, file, hire_lab, largest_protocol, participants, send,
-  start,
+  Draft, add_study, amendments, approve, expect_items, file, fill_store, hire_lab, largest_protocol,
+  participants, send, start, start_small, without_sessions,
 }
 
 const versions = 500
-const amendments = 1_000
 
 fn check_largest_study() {
   var server = start()
@@ -57,27 +56,6 @@ fn check_largest_study() {
   }
 }
 
-// Files first proposals in these studies, until the store has refused ten in a row.
-fn fill_store(ann: web.Client, ids: [Text]) {
-  draft = Draft { summary: "a", based_on: 0, protocol: largest_protocol(1, 1_440), urgent: false }
-  request = web.Request { method: "POST", body: :bytes("application/json", json.encode(draft)) }
-  var refused = 0
-  for id in ids {
-    for _ in 0..amendments {
-      match ann.send("/studies/{id}/amendments", request).status() {
-        some(201) => refused = 0
-        some(507) => refused += 1
-        some(409) => break  // It has reached its quota.
-        else => panic("a filing was neither saved nor refused for lack of room")
-      }
-
-      if refused == 10 { return }
-    }
-  }
-
-  panic("the store never filled")
-}
-
 fn recruiting_anyone(base_cents: Int) -> Protocol {
   var study = largest_protocol(base_cents, 1_440)
   study.recruitment.vulnerable_groups.clear()
@@ -116,16 +94,9 @@ fn waiting_cases() -> List<List<(Int, Protocol)>> {
   cases
 }
 
-fn without_sessions(study: Protocol) -> Protocol {
-  Protocol { ..study, sessions: Map(), distractions: Map() }
-}
-
 // Each of `cases` is what's waiting in one study.
 fn check_halt_in_full_store(memory: Setting, cases: [List<(Int, Protocol)>]) {
-  server = start([
-    exec.EnvVar { name: "DATA", value: "small-{memory}" },
-    exec.EnvVar { name: "STET_MEMORY", value: memory },
-  ])
+  server = start_small("small-{memory}", memory)
 
   (ann, cy, di) = hire_lab()
   board = [cy, di]

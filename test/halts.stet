@@ -1,0 +1,34 @@
+// Halts studies on the built server when its store is full, which no scene or claim can see.
+import exec
+import ./lab {
+  add_study, expect_items, fill_store, halt, hire_lab, names_of, running_study, small_protocol,
+  start_small,
+}
+
+fn check_short_halts() {
+  server = start_small("short", "512M")
+  (ann, cy, di) = hire_lab()
+  usual = small_protocol()
+  wide = small_protocol(
+    ["older_adults", "novice_drivers"],
+    ["posters", "university_email", "social_media", "driving_schools"],
+  )
+  widest = small_protocol(names_of(20, 40), names_of(20, 40))
+  board = [cy, di]
+  ids = [wide, usual, widest].map(it => running_study(ann, board, it))
+  spare = List.filled_by(40, _ => add_study(ann))
+
+  fill_store(ann, spare)
+  _ = halt(ann, ids[0], wide, "a".repeat(500))
+
+  fill_store(ann, spare)
+  first = halt(ann, ids[1], usual, "Stop", key: "k1")
+  if halt(ann, ids[1], usual, "Stop", key: "k1") != first { panic("a repeat got another reply") }
+  expect_items(ann, "/studies/{ids[1]}/amendments", 2)
+
+  fill_store(ann, spare)
+  _ = halt(ann, ids[2], widest, "x")
+  _ = exec.stop(server, :kill, 0s)
+}
+
+fn main() { check_short_halts() }
