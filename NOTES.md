@@ -58,4 +58,4 @@ None.
 - A first visit takes one of the version's places, and keeps it after the participant has left. Signing takes none. An amendment may approve fewer people than have begun, and those go on.
 - Any researcher may void a visit, which keeps its number. If the clock is set back, a visit that has a later one still can't be voided, since rule 12 could be broken.
 - Names of sessions, distractions, groups and channels, and participants' codes, are 1 to 40 of a-z, 0-9, _ and -.
-- Quotas: 10,000 studies; 1,000 amendments and 10,000 participants in a study; 100 signings and 100 visits for a participant; 20 each of sessions, distractions, groups and channels; and 40 blocks of up to a day in a session. Withdrawn amendments count. Someone with 100 visits, even void ones, has an empty `may_visit`. An urgent change that removes every session is taken even past the quota. It's taken when the store's memory is full too, if the request is short: a summary of 500 bytes fits, and one of 2,000 may not. Room is kept for the versions that it has to carry. Saving it also takes some working memory, so give the server at least 512 MB, though 128 MB will do if nothing is waiting.
+- Quotas: 10,000 studies; 1,000 amendments and 10,000 participants in a study; 100 signings and 100 visits for a participant; 20 each of sessions, distractions, groups and channels; and 40 blocks of up to a day in a session. Withdrawn amendments count. Someone with 100 visits, even void ones, has an empty `may_visit`. An urgent change that removes every session is taken even past the quota. It's taken when the store's memory is full too, since each study keeps room for all that its halt would add. Saving it also takes some working memory, so give the server at least 512 MB, though 128 MB will do if nothing is waiting.

@@ -149,7 +149,7 @@ NOTES.md has the finer rules and the open questions.
 - One lightens or removes a session or a distraction of today's version, and keeps its pay and recruitment. On no date from today on does it bring in a session or a distraction, make one heavier, or raise a total. No date's pay or recruitment changes.
 - The versions that it carries come after its own, by date. Each has its sessions, distractions, `amendment` and `baseline_version`, and other pay or recruitment than the one before.
 - Unless it's a halt, it's refused if a later period has both more vulnerable recruits and a new or heavier session. So no cut leaves a date that recruits such people without the session that was waiting for them.
-- No waiting version can stop a halt. It's only tested that a halt is taken past the quotas, and that a short one is taken when the store's memory is full. Those tests have up to 365 versions to carry in 512 MB, and none in 128 MB.
+- No waiting version can stop a halt. It's only tested that a halt is taken past the quotas, and when the store's memory is full, whatever its summary, recruitment or `Idempotency-Key`. Those tests have up to 365 versions to carry in 512 MB, and none in 128 MB.
 - Its later review is decided as above, but on its own version and not a merge, and no hold applies to it. The chair alone may close it only if it's within the limits of the baseline of the day that it was filed. Neither filing one nor the chair's review moves the baseline, so a run of small cuts is measured as a whole.
 
 **Cancellations.**

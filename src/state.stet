@@ -9,7 +9,7 @@ import ./admission
 import ./allowance { stayed_within_approval }
 import ./attendance { Reason, Visit, Voiding, has_begun, has_visit, max_visits }
 import ./consent { Form, Participant, Signing }
-import ./history { History, Proposal }
+import ./history { History, Proposal, Version }
 import ./holds { Holds, holds_from }
 import ./protocol { Name, max_participants }
 import ./review { Amendment, Board, Filing, Vote }
@@ -22,35 +22,59 @@ pub data Person { name: Text, role: Role }
 
 pub type Title = Text where not it.is_blank() and it.size <= 200, "must have 1 to 200 bytes"
 
-// A full store only takes a halt that adds little, however many versions it has to carry. So
-// `room_for_halt` is padding that takes up at least as much as those would, until a halt frees it.
+// A full store only takes a change that frees about as much as it adds. So `room_for_halt` is
+// padding that takes up at least as much as a halt would add, until a halt frees it.
 pub data Study { title: Title, history: History, room_for_halt: Frozen<List<u8>>? = none }
 
+// The upgrades can't know the date, so they make room for a halt from the first version on.
 pub Study is store.Row {
+  version = 3
+
+  fn upgrade(take old: StudyV2) -> Study {
+    room_for_halt = old.room_for_halt.map(it => padding(it.size + room_to_file(old.history, 1)))
+    Study { room_for_halt, title: old.title, history: old.history }
+  }
+}
+
+// Its padding is just for the versions that a halt would carry.
+data StudyV2 { title: Title, history: History, room_for_halt: Frozen<List<u8>>? = none }
+
+pub StudyV2 is store.Row {
   version = 2
 
-  // This can't know the date, so it makes room for a halt of the first version.
-  fn upgrade(take old: StudyV1) -> Study {
-    Study { room_for_halt: room_to_halt(old.history, 1), title: old.title, history: old.history }
+  fn upgrade(take old: StudyV1) -> StudyV2 {
+    room_for_halt = padding(room_to_carry(old.history, 1))
+    StudyV2 { room_for_halt, title: old.title, history: old.history }
   }
 }
 
 data StudyV1 { title: Title, history: History }
 pub StudyV1 is store.Row
 
-// The sizes are in bytes of memory, and test/run.stet checks that they're enough. The last term is
-// for the list of versions, which may move to a larger block.
-fn room_to_halt(history: History, current: Size) -> Frozen<List<u8>> {
-  carried = history.new_terms_after(current).sum(version => {
-    recruitment = version.protocol.recruitment
-    1_000 + 128 * (recruitment.vulnerable_groups.size + recruitment.channels.size)
-  })
-
-  Frozen.of(List.filled(carried + 32 * history.latest(), u8(0)))
+fn Study.make_room(edit self, now: Moment) {
+  current = @history.governing(time.date(now)) else 1
+  @room_for_halt = padding(room_to_file(@history, current) + room_to_carry(@history, current))
 }
 
-fn Study.make_room(edit self, now: Moment) {
-  @room_for_halt = room_to_halt(@history, @history.governing(time.date(now)) else 1)
+fn padding(size: Int) -> Frozen<List<u8>> { Frozen.of(List.filled(size, u8(0))) }
+
+// The sizes below are in bytes of memory, and the scripts in test/ check that they're enough. This
+// is that of the version's protocol, without its sessions and distractions.
+fn halted_size(version: Version) -> Int {
+  recruitment = version.protocol.recruitment
+  1_000 + 128 * (recruitment.vulnerable_groups.size + recruitment.channels.size)
+}
+
+// A halt's protocol is saved as it was filed and as a version, and has the recruitment of whichever
+// version governs by then. The rest is for its summary, and an idempotency key with its reply.
+fn room_to_file(history: History, current: Size) -> Int {
+  largest = history.versions[current - 1..].max_by(it => halted_size(it)) else return 0
+  2 * halted_size(largest) + 3_500
+}
+
+// The last term is for the list of versions, which may move to a larger block.
+fn room_to_carry(history: History, current: Size) -> Int {
+  history.new_terms_after(current).sum(it => halted_size(it)) + 32 * history.latest()
 }
 
 // A study's id, and the amendment's number in that study.

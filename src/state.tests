@@ -156,6 +156,24 @@ test "the rules let any study that has a session be halted, whatever came before
   })
 }
 
+fn Study.room_on(self, day: Int) -> Int {
+  var study = copy self
+  study.make_room(march(day).start_of_day())
+  study.room_for_halt?.size else 0
+}
+
+test "a study keeps room for a halt on any later day, and so does one that's upgraded" {
+  (plain, wider) = (one_drive(), with_children(one_drive()))
+  (first, next) = each((plain, wider), (wider, plain))
+  var study = begun_on(1, first)
+  study.history.approve(Proposal { based_on: 1, protocol: next }, 2, :board, march(1))
+  expect study.room_on(1) >= max(study.room_on(2), begun_on(1, wider).room_on(1))
+
+  room_for_halt = padding(room_to_carry(study.history, 1))
+  stored = StudyV2 { title: study.title, history: study.history, room_for_halt }
+  expect Study.upgrade(stored).room_for_halt?.size == study.room_on(1)
+}
+
 test "only a member of the board casts their vote" {
   (user, voter) = (each("chair", "reviewer", "outsider"), each("chair", "reviewer", "outsider"))
   var amendment = new_amendment("researcher"), history = History.new()
