@@ -39,7 +39,7 @@ pub fn start_small(folder: Setting, memory: Setting) -> exec.Child {
 
 data Joined is Json { token: Text }
 
-fn enter(path: Url, name: Str) -> web.Client {
+pub fn enter(path: Url, name: Str) -> web.Client {
   url = settings.url("URL") else panic("URL isn't set")
   var client = web.Client { site: web.site(url) }
   login = json.object().put("name", name).put("password", password).finish()
