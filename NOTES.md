@@ -22,6 +22,7 @@ None.
 16. A cancellation changes neither the day that it's approved nor any earlier day.
 17. The chair alone never approves a cancellation that calls off a version that the board approved, or starts a version before the date of the board's last one.
 18. No cut drops a new or heavier session that's waiting along with a new vulnerable group or a lower minimum age, unless it's a halt.
+19. A full store takes a halt and a researcher's login, even after a restart, except where README.md says that it can't.
 
 ## Other rules
 - The service is for one research group and one board. Someone has one role, and the office is trusted to give them out, even to itself. Appointing a chair makes the last one a reviewer. Accounts can't be deleted, since the record refers to them.
@@ -58,4 +59,4 @@ None.
 - A first visit takes one of the version's places, and keeps it after the participant has left. Signing takes none. An amendment may approve fewer people than have begun, and those go on.
 - Any researcher may void a visit, which keeps its number. If the clock is set back, a visit that has a later one still can't be voided, since rule 12 could be broken.
 - Names of sessions, distractions, groups and channels, and participants' codes, are 1 to 40 of a-z, 0-9, _ and -.
-- Quotas: 10,000 studies; 1,000 amendments and 10,000 participants in a study; 100 signings and 100 visits for a participant; 20 each of sessions, distractions, groups and channels; and 40 blocks of up to a day in a session. Withdrawn amendments count. Someone with 100 visits, even void ones, has an empty `may_visit`. An urgent change that removes every session is taken even past the quota. It's taken when the store's memory is full too, since each study keeps room for all that its halt would add. Saving it also takes some working memory, so give the server at least 512 MB, though 128 MB will do if nothing is waiting.
+- Quotas: 10,000 studies; 1,000 amendments and 10,000 participants in a study; 100 signings and 100 visits for a participant; 20 each of sessions, distractions, groups and channels; and 40 blocks of up to a day in a session. Withdrawn amendments count. Someone with 100 visits, even void ones, has an empty `may_visit`. A halt is taken even past the quota.

@@ -126,6 +126,15 @@ A check-in gets 409 for the first of these that applies, and nothing is recorded
 
 A void visit stays listed, and counts only toward a participant's quota of 100. Voiding gets 409 `cannot_void` once the visit is void, its day is over, or the participant has left.
 
+## When the store is full
+The data is kept in memory. Once it takes three quarters of the limit (`STET_MEMORY`, or the machine's memory), a write that adds to it gets 507. People can still log in and a study can still be halted, even after a restart, since each study keeps room for its halt. If a halt's reply is over 2,000 bytes, a repeat under its `Idempotency-Key` then gets 409 `already_done`, which means that it was taken.
+
+A full store can still refuse a halt or a login in the cases below. **If it does, restart the server with twice the `STET_MEMORY`, and send the halt again.**
+- **The study is too large to save in the memory that's left.** With 512 MB, one with 300 versions of the largest protocol can be halted, and one with 400 can't. While the store has such a study, another study's halt may get 500 `unsure`, and have to be sent again. With 128 MB, 20 such versions fit and 75 don't, and nor do a year's waiting changes, so give the server at least 512 MB.
+- **The data takes more than three quarters of the limit as the server starts.** That happens if the limit was lowered, or an earlier release wrote the data. Upgrading adds 6 to 16 KB for each approved study, so **raise the limit by twice that beforehand**. From about 77% of the limit, a researcher's login gets 507, though a halt with an earlier token still works. From 76%, someone who has used 1,000 idempotency keys in a day has to send it without one. Further on, every request is refused, or the server doesn't start.
+
+A full disk can refuse any write, until space is freed.
+
 NOTES.md has the finer rules and the open questions.
 
 ## What's proved, and what's tested
@@ -149,7 +158,7 @@ NOTES.md has the finer rules and the open questions.
 - One lightens or removes a session or a distraction of today's version, and keeps its pay and recruitment. On no date from today on does it bring in a session or a distraction, make one heavier, or raise a total. No date's pay or recruitment changes.
 - The versions that it carries come after its own, by date. Each has its sessions, distractions, `amendment` and `baseline_version`, and other pay or recruitment than the one before.
 - Unless it's a halt, it's refused if a later period has both more vulnerable recruits and a new or heavier session. So no cut leaves a date that recruits such people without the session that was waiting for them.
-- No waiting version can stop a halt. It's only tested that a halt is taken past the quotas, and when the store's memory is full, whatever its summary, recruitment or `Idempotency-Key`. Those tests have up to 365 versions to carry in 512 MB, and none in 128 MB.
+- No waiting version can stop a halt. It's only tested that a halt is taken past the quotas, and in a full store.
 - Its later review is decided as above, but on its own version and not a merge, and no hold applies to it. The chair alone may close it only if it's within the limits of the baseline of the day that it was filed. Neither filing one nor the chair's review moves the baseline, so a run of small cuts is measured as a whole.
 
 **Cancellations.**
@@ -184,5 +193,6 @@ They cover calls that return, and take the store, sign-in and the clock on trust
 - that `on` is today by default, and which participants the pages of `participants` and `consent-due` list;
 - that a reply's `places_taken`, `sessions_left` and `may_visit` are worked out for the right study and date, the order of `may_visit`, and what's listed under `measures`;
 - the figures in a drift report, what's listed under `conflicts`, whether an approval shows as `displaced`, what's listed under `displaced_amendments`, which refusal a vote on an outdated cancellation gets, that a `status` is worked out with the holds of its own study, and the rest of the replies;
-- that a study which an earlier release stored keeps what was `displaced`;
+- that a study which an earlier release stored reads back as it was, and keeps what was `displaced`;
+- that a full store takes a halt, whatever its summary, recruitment or key, and with up to 365 versions to carry, and that it takes a login and a halt after a restart. The cases in which it can't were measured by hand;
 - what survives races, crashes and disk faults, and a study with the largest protocol at its quotas. The largest cancellation is in slow/cancellation.stet, which the gate doesn't run.

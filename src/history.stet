@@ -1,5 +1,7 @@
 // A study's versions, and the dates that they govern. Versions are numbered from 1, and version 0
 // stands for the study before its first approval.
+part saved_history
+
 import time { Date }
 import server/store
 import ./burden
@@ -40,8 +42,6 @@ pub data Version {
 // `baseline` is the last version that the full board approved.
 pub type History { pub readonly versions: List<Version> = [], pub readonly baseline: Size = 0 }
   claim @baseline <= @versions.size
-
-pub History is store.Row
 
 pub fn History.new() -> History { History {} }
 pub fn History.latest(self) -> Size { @versions.size }

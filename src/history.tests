@@ -245,3 +245,10 @@ test "an urgent cut neither carries nor has to include what was called off" {
   history.apply_urgent(on(1, driving_for(95)), 4, march(3))
   expect history.latest() == 4 and history.governing(march(20)) == 4
 }
+
+test "a version reads back as it was saved, by this release or an earlier one" (version: Version) {
+  expect Version.from_stand_in(version.stand_in()) == version
+
+  history = History.upgrade(HistoryV1 { versions: [version.stand_in()], baseline: 1 })
+  expect history.versions == [version] and history.baseline == 1
+}
