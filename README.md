@@ -195,4 +195,4 @@ They cover calls that return, and take the store, sign-in and the clock on trust
 - the figures in a drift report, what's listed under `conflicts`, whether an approval shows as `displaced`, what's listed under `displaced_amendments`, which refusal a vote on an outdated cancellation gets, that a `status` is worked out with the holds of its own study, and the rest of the replies;
 - that a study which an earlier release stored reads back as it was, and keeps what was `displaced`;
 - that a full store takes a halt, whatever its summary, recruitment or key, and with up to 365 versions to carry, and that it takes a login and a halt after a restart. The cases in which it can't were measured by hand;
-- what survives races, crashes and disk faults, and a study with the largest protocol at its quotas. The largest cancellation is in slow/cancellation.stet, which the gate doesn't run.
+- what survives races, crashes and disk faults, and a study with the largest protocol at its quotas. The largest cancellation, and restarts of stores that are full of smaller rows, are in slow/, which the gate doesn't run.
