@@ -658,8 +658,6 @@ proof fn carrying_keeps_terms(
   } by {
     spec i = at - kept - 1
     spec previous = waiting.get(i - 1) else before.versions[current - 1]
-    prove not has_same_terms(previous.protocol, waiting[i].protocol)
-    prove has_same_terms(after.versions[at - 1].protocol, previous.protocol) by { cases i == 0 }
     terms_still_differ(
       previous.protocol,
       waiting[i].protocol,
