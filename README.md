@@ -127,7 +127,7 @@ A check-in gets 409 for the first of these that applies, and nothing is recorded
 A void visit stays listed, and counts only toward a participant's quota of 100. Voiding gets 409 `cannot_void` once the visit is void, its day is over, or the participant has left.
 
 ## When the store is full
-The data is kept in memory. Once it takes three quarters of the limit (`STET_MEMORY`, or the machine's memory), a write that adds to it gets 507. People can still log in and a study can still be halted, even after a restart, since each study keeps room for its halt. If a halt's reply is over 2,000 bytes, a repeat under its `Idempotency-Key` then gets 409 `already_done`, which means that it was taken.
+The data is kept in memory. Once it takes three quarters of the limit (`STET_MEMORY`, or the machine's memory), a write that adds to it gets 507. People can still log in and a study can still be halted, even after a restart, since each study keeps room for its halt. Once half of the memory is in use, a reply of over 2,000 bytes isn't kept, so repeating such a halt under its `Idempotency-Key` gets 409 `already_done`. That means that it was taken.
 
 A full store can still refuse a halt or a login in the cases below. **If it does, restart the server with twice the `STET_MEMORY`, and send the halt again.**
 - **The study is too large to save in the memory that's left.** With 512 MB, one with 300 versions of the largest protocol can be halted, and one with 400 can't. While the store has such a study, another study's halt may get 500 `unsure`, and have to be sent again. With 128 MB, 20 such versions fit and 75 don't, and nor do a year's waiting changes, so give the server at least 512 MB.
@@ -157,7 +157,7 @@ NOTES.md has the finer rules and the open questions.
 **Urgent changes.**
 - One lightens or removes a session or a distraction of today's version, and keeps its pay and recruitment. On no date from today on does it bring in a session or a distraction, make one heavier, or raise a total. No date's pay or recruitment changes.
 - The versions that it carries come after its own, by date. Each has its sessions, distractions, `amendment` and `baseline_version`, and other pay or recruitment than the one before.
-- Unless it's a halt, it's refused if a later period has both more vulnerable recruits and a new or heavier session. So no cut leaves a date that recruits such people without the session that was waiting for them.
+- Unless it's a halt, it's refused if a later period has both more vulnerable recruits and a new or heavier session. So only a halt leaves a date that recruits such people without the session that was waiting for them.
 - No waiting version can stop a halt. It's only tested that a halt is taken past the quotas, and in a full store.
 - Its later review is decided as above, but on its own version and not a merge, and no hold applies to it. The chair alone may close it only if it's within the limits of the baseline of the day that it was filed. Neither filing one nor the chair's review moves the baseline, so a run of small cuts is measured as a whole.
 
