@@ -79,6 +79,27 @@ test "a list comes in pages" with scenarios {
   })
 }
 
+test "a title has at most 200 bytes, and a page has 1 to 200 items" with scenarios {
+  with_server(() => {
+    ann = hire(log_in("office"), "ann", "researcher")
+    for (title, status) in [("é".repeat(100), 201), ("é".repeat(100) + "e", 400)] {
+      expect ann.post("/studies", json.object().put("title", title).finish()).status() == status
+    }
+
+    expect [0, 1, 200, 201].map(limit => ann.get("/studies?limit={limit}").status())
+      == [400, 200, 200, 400]
+  })
+}
+
+test "logging out ends one token, and leaves the other" with scenarios {
+  with_server(() => {
+    _ = hire(log_in("office"), "ann", "researcher")
+    (first, second) = (log_in("ann"), log_in("ann"))
+    expect first.post("/logout", "").status() == 204
+    expect first.get("/studies").status() == 401 and second.get("/studies").status() == 200
+  })
+}
+
 // Ann and Bo are researchers, Cy is the chair, and Di and Ed are the rest of the board. `study` is
 // the path of their study.
 type Lab {
@@ -230,6 +251,23 @@ test "an amendment to a field that another has changed has to be proposed again"
   })
 }
 
+test "a second first proposal conflicts once the board has approved the other" with scenarios {
+  with_server(() => {
+    lab = new_lab()
+    for minutes in [100, 120] { _ = lab.file(0, one_drive(minutes)) }
+    for voter in [lab.di, lab.ed] { _ = lab.vote(voter, 1, 0) }
+
+    second = lab.amendment(2)
+    expect second.text_at("status") == "conflict" and second.json_at("review") == "null"
+    expect second.json_at("conflicts") == "[]" and second.json_at("changed_fields") == "[]"
+    expect is_refused(lab.vote(lab.cy, 2, 1), 409, "conflict")
+
+    withdrawn = lab.bo.post("{lab.study}/amendments/2/withdrawal", "")
+    expect withdrawn.json_at("version") == "null" and withdrawn.text_at("closed.by") == "bo"
+    expect not withdrawn.json_at("closed").contains("route")
+  })
+}
+
 test "a reviewer sees what changes, when it would start, and the votes so far" with scenarios {
   with_server(() => {
     lab = running_lab()
@@ -242,6 +280,21 @@ test "a reviewer sees what changes, when it would start, and the votes so far" w
     voted = lab.di.post("{lab.study}/amendments/2/votes", ballot)
     expect (voted.int_at("review.approvals"), voted.int_at("review.rejections")) == (0, 1)
     expect voted.text_at("votes.1.voter") == "di" and voted.text_at("votes.1.comment") == "Too much"
+  })
+}
+
+test "a vote's comment has at most 2,000 bytes" with scenarios {
+  with_server(() => {
+    lab = running_lab(one_drive())
+    _ = lab.file(1, one_drive(130))
+    for (comment, status, votes) in [
+      ("é".repeat(1_000) + "e", 400, 0),
+      ("é".repeat(1_000), 200, 1),
+    ] {
+      ballot = json.object().put("decision", "approve").put("onto", 1).put("comment", comment)
+      expect lab.di.post("{lab.study}/amendments/2/votes", ballot.finish()).status() == status
+      expect lab.amendment(2).int_at("votes.size") == votes
+    }
   })
 }
 
@@ -507,6 +560,39 @@ test "a cut carries each change of pay to its date, and so does a halt after it"
     _ = lab.vote(lab.cy, 5, 1)
     expect [2, 3, 4, 5].map(number => lab.status(number))
       == ["approved", "displaced", "approved", "approved"]
+  })
+}
+
+test "an amendment to pay that a cut carried has to be filed again" with scenarios {
+  with_server(() => {
+    lab = running_lab(one_drive())
+    expect lab.decide(one_drive(cents: 5_500), [lab.cy], day: 10) == "approved"
+    _ = lab.file(2, one_drive(cents: 5_600))
+    expect lab.file_urgent(1, one_drive(99)).int_at("version") == 3
+    expect lab.periods() == [(3, 0, one_drive(99)), (4, 10, one_drive(99, 5_500))]
+
+    expect lab.status(3) == "conflict"
+    expect lab.amendment(3).json_at("conflicts")
+      == `[{"field":"payment.base_cents","version":3,"amendment":4}]`
+
+    expect lab.decide(one_drive(99, 5_600), [lab.cy]) == "approved"
+    expect [9, 10].map(day => lab.governing(1 + day)) == [3, 5]
+    expect lab.periods() == [(3, 0, one_drive(99)), (5, 10, one_drive(99, 5_600))]
+  })
+}
+
+test "a cut that the board approves late is the baseline, and the chair's newer version stays"
+    with scenarios {
+  with_server(() => {
+    lab = running_lab(one_drive())
+    expect lab.file_urgent(1, one_drive(90)).int_at("version") == 2
+    expect lab.decide(one_drive(115), [lab.cy]) == "approved"
+    _ = lab.vote(lab.cy, 2, 1, "refer")
+    for voter in [lab.di, lab.ed] { _ = lab.vote(voter, 2, 1) }
+
+    expect lab.status(2) == "approved" and lab.ann.get(lab.study).int_at("baseline_version") == 2
+    expect lab.periods() == [(2, 0, one_drive(90)), (3, 1, one_drive(115))]
+    expect lab.file(3, one_drive(115, 5_100)).text_at("status") == "awaiting_board"
   })
 }
 
@@ -1095,6 +1181,34 @@ test "a change to a session is signed for only by those who have yet to have it"
   })
 }
 
+test "sessions that were signed for in two versions count together, once one has been had"
+    with scenarios {
+  with_server(() => {
+    lab = running_lab(with_drives([("a", 50)]))
+    for code in ["p1", "p2"] { _ = lab.sign(code, 1, `["sessions","payment"]`) }
+    expect lab.check_in("p1", "a").status() == 201
+    expect lab.decide(with_drives([("b", 50)]), [lab.cy], day: 1) == "approved"
+    for code in ["p1", "p2"] { _ = lab.sign(code, 2, `["sessions","payment"]`) }
+    expect lab.decide(two_drives(50, 50), [lab.di, lab.ed], day: 2) == "approved"
+
+    move_clock(2 * 24h)
+    expect lab.consent("p1", 2) == ("[]", "true") and lab.check_in("p1", "b", 3).status() == 201
+    expect lab.consent("p2", 2) == (`["sessions"]`, "false")
+  })
+}
+
+test "before a first version starts, people can sign for it, but can't visit" with scenarios {
+  with_server(() => {
+    lab = new_lab()
+    expect lab.decide(one_drive(), [lab.di, lab.ed], day: 5) == "approved"
+    expect is_refused(lab.bo.get("{lab.study}/governing"), 404, "not_approved")
+    expect lab.sign("p1", 1, `["sessions","payment"]`).status() == 204
+    expect is_refused(lab.check_in("p1", "night"), 409, "not_governing")
+    expect is_refused(lab.file_urgent(1, one_drive(90)), 409, "not_governing")
+    expect lab.participant("p1", 5).json_at("may_visit") == `["night"]`
+  })
+}
+
 test "a visit keeps its version when an urgent cut comes later that day" with scenarios {
   with_server(() => {
     lab = signed_lab()
@@ -1391,6 +1505,20 @@ test "a cancellation is outdated once a waiting version starts" with scenarios {
     expect lab.bo.post("{lab.study}/amendments/3/withdrawal", "").text_at("status") == "withdrawn"
     expect statuses(lab.cy.get("/agenda")).is_empty()
     expect is_refused(lab.vote(lab.cy, 3, 2), 409, "closed")
+  })
+}
+
+test "a cancellation of the board's version is outdated for every voter once that starts"
+    with scenarios {
+  with_server(() => {
+    lab = running_lab(one_drive())
+    expect lab.decide(one_drive(130), [lab.di, lab.ed], day: 2) == "approved"
+    expect lab.cancel().text_at("status") == "awaiting_board"
+
+    move_clock(2 * 24h)
+    expect lab.status(3) == "outdated"
+    for voter in [lab.di, lab.cy] { expect is_refused(lab.vote(voter, 3, 2), 409, "outdated") }
+    expect lab.governing(1 + 2) == 2
   })
 }
 
