@@ -121,7 +121,7 @@ spec fn work_since_rest(blocks: [Block]) -> Int {
 // distraction is compared by itself, since a participant who has only one session left gains
 // nothing from a cut in another.
 pub fn is_reduction(was: Protocol, now: Protocol) -> Bool {
-  claim result == only_reduces(was, now)
+  claim result == spec_is_reduction(was, now)
   claim if result { has_no_higher_burden(was, now) }
 
   was.payment == now.payment
@@ -138,7 +138,7 @@ fn has_something_lighter(was: Protocol, now: Protocol) -> Bool {
 }
 
 pub fn has_nothing_heavier(was: Protocol, now: Protocol) -> Bool {
-  claim result == makes_none_heavier(was, now)
+  claim result == spec_has_nothing_heavier(was, now)
   claim if result { has_no_higher_burden(was, now) }
 
   sessions_fit = has_no_heavier_session(was, now)
@@ -151,7 +151,7 @@ pub fn has_nothing_heavier(was: Protocol, now: Protocol) -> Bool {
 }
 
 pub fn has_no_heavier_session(was: Protocol, now: Protocol) -> Bool {
-  claim result == makes_no_session_heavier(was, now)
+  claim result == spec_has_no_heavier_session(was, now)
 
   now.sessions.all((name, session) => session_fits(was, name, session))
 }
@@ -186,14 +186,14 @@ fn distraction_fits(was: Protocol, name: Name, distraction: Distraction) -> Bool
 }
 
 // What a participant would ask of a change that nobody has reviewed.
-pub spec fn only_reduces(was: Protocol, now: Protocol) -> Bool {
-  lightens_something(was, now)
-    and makes_none_heavier(was, now)
+pub spec fn spec_is_reduction(was: Protocol, now: Protocol) -> Bool {
+  spec_has_something_lighter(was, now)
+    and spec_has_nothing_heavier(was, now)
     and was.payment == now.payment
     and was.recruitment == now.recruitment
 }
 
-spec fn lightens_something(was: Protocol, now: Protocol) -> Bool {
+spec fn spec_has_something_lighter(was: Protocol, now: Protocol) -> Bool {
   lightens_a_session = any name, earlier in was.sessions {
     if now.sessions.get(name) is some(session) {
       time_driving(session) < time_driving(earlier)
@@ -216,15 +216,15 @@ spec fn lightens_something(was: Protocol, now: Protocol) -> Bool {
 }
 
 // No session or distraction is new, or asks more in any way than it did.
-pub spec fn makes_none_heavier(was: Protocol, now: Protocol) -> Bool {
-  makes_no_session_heavier(was, now) and every name, distraction in now.distractions {
+pub spec fn spec_has_nothing_heavier(was: Protocol, now: Protocol) -> Bool {
+  spec_has_no_heavier_session(was, now) and every name, distraction in now.distractions {
     was.distractions.get(name) is some(earlier)
       and distraction.intensity <= earlier.intensity
       and distraction.minutes <= earlier.minutes
   }
 }
 
-pub spec fn makes_no_session_heavier(was: Protocol, now: Protocol) -> Bool {
+pub spec fn spec_has_no_heavier_session(was: Protocol, now: Protocol) -> Bool {
   every name, session in now.sessions {
     was.sessions.get(name) is some(earlier)
       and time_driving(session) <= time_driving(earlier)

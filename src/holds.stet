@@ -15,7 +15,7 @@ pub data Holds {
 pub fn holds_from(amendments: [Amendment], history: History, board: Board) -> Holds {
   claim every proposal: Proposal {
     result.keeps_for_board(proposal, history)
-      == (history.has_overtaken_board()
+      == (history.spec_is_board_overtaken()
         or history.would_call_off_board(proposal)
         or any amendment in amendments { amendment.holds_back(proposal, history, board) })
   }
@@ -89,6 +89,6 @@ pub spec fn Holds.keeps_for_board(self, proposal: Proposal, history: History) ->
     or any field: Field {
       history.is_changed_by(field, proposal)
         and @rejected_onto.get(field) is some(onto)
-        and not history.board_changed_after(onto, field)
+        and not history.spec_has_board_change_after(onto, field)
     }
 }

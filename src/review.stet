@@ -416,7 +416,7 @@ pub spec fn Amendment.holds_back(self, proposal: Proposal, history: History, boa
   (proposal.keeps is not none and @holds_back_cancellations(history)) or any field: Field {
     history.is_changed_by(field, proposal)
       and @rejection_of(field, history) is some(onto)
-      and not history.board_changed_after(onto, field)
+      and not history.spec_has_board_change_after(onto, field)
   }
 }
 
@@ -426,7 +426,7 @@ pub spec fn Amendment.holds_back_cancellations(self, history: History) -> Bool {
     and @closing is some(closing)
     and closing.outcome is :rejected(:board)
     and @votes.get(closing.by) is some(deciding)
-    and not history.board_approved_after(deciding.onto)
+    and not history.spec_has_board_version_after(deciding.onto)
 }
 
 // If this ordinary amendment changed the field and the board rejected it, the latest version then.

@@ -481,7 +481,7 @@ pub fn State.vote(edit self, tx: Tx, id: Str, number: Int, vote: Vote) {
 
 // Whether an ordinary amendment to this study has to go to the board, however small it is.
 spec fn State.keeps_for_board(self, id: Str, proposal: Proposal, history: History) -> Bool {
-  history.has_overtaken_board() or history.would_call_off_board(proposal) or any number: Int {
+  history.spec_is_board_overtaken() or history.would_call_off_board(proposal) or any number: Int {
     @amendments.row((id, number)) is some(other) and other.holds_back(proposal, history, @board())
   }
 }

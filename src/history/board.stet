@@ -4,14 +4,14 @@ part of history
 // Whether a newer version came before the last one that the board approved could start. That takes
 // an urgent change, or a cancellation that an earlier release let the chair approve.
 pub fn History.is_board_overtaken(self) -> Bool {
-  claim result == @has_overtaken_board()
+  claim result == @spec_is_board_overtaken()
 
   at = @versions.find_last_where(version => version.basis is :board) else return false
   start = @versions[at].starts_on
   @versions[at + 1..].any(newer => newer.starts_on < start or newer.calls_off(start))
 }
 
-pub spec fn History.has_overtaken_board(self) -> Bool {
+pub spec fn History.spec_is_board_overtaken(self) -> Bool {
   any at, approved in @versions {
     approved.basis is :board
       and every newer in at + 1..@versions.size { @versions[newer].basis is not :board }
@@ -24,18 +24,18 @@ pub spec fn History.has_overtaken_board(self) -> Bool {
 
 // Whether the board approved an ordinary amendment after the version `number`.
 pub fn History.has_board_version_after(self, number: Size) -> Bool {
-  claim result == @board_approved_after(number)
+  claim result == @spec_has_board_version_after(number)
 
   @versions.find_last_where(version => version.basis is :board) is some(at) and at >= number
 }
 
-pub spec fn History.board_approved_after(self, number: Int) -> Bool {
+pub spec fn History.spec_has_board_version_after(self, number: Int) -> Bool {
   any at, version in @versions { at >= number and version.basis is :board }
 }
 
 // It's a cancellation, and a version that the board approved is newer than the one that it keeps.
 pub spec fn History.would_call_off_board(self, proposal: Proposal) -> Bool {
-  proposal.keeps is some(kept) and @board_approved_after(kept)
+  proposal.keeps is some(kept) and @spec_has_board_version_after(kept)
 }
 
 // The last version that the board approved starts on this date or before it.
@@ -58,7 +58,7 @@ pub spec fn History.has_board_version_waiting(self, today: Date) -> Bool {
 // Whether the board approved an ordinary amendment to the field after the version `number`. Its
 // version differs from the one before in just the fields that it changed.
 pub fn History.has_board_change_after(self, number: Size, field: Field) -> Bool {
-  claim result == @board_changed_after(number, field)
+  claim result == @spec_has_board_change_after(number, field)
 
   for at in max(number, 1)..@versions.size {
     (was, now) = (@versions[at - 1], @versions[at])
@@ -68,7 +68,7 @@ pub fn History.has_board_change_after(self, number: Size, field: Field) -> Bool 
   false
 }
 
-pub spec fn History.board_changed_after(self, number: Int, field: Field) -> Bool {
+pub spec fn History.spec_has_board_change_after(self, number: Int, field: Field) -> Bool {
   any at in 1..@versions.size {
     at >= number
       and @versions[at].basis is :board

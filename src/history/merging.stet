@@ -40,11 +40,19 @@ fn History.first_change_after(self, number: Size, field: Field) -> Size? {
   none
 }
 
+// A version after `number` has another value in the field, or is an urgent change to it.
+spec fn History.changed_after(self, number: Int, field: Field) -> Bool {
+  any newer in number..@versions.size {
+    merge.differs(@versions[number - 1].protocol, @versions[newer].protocol, field)
+      or @spec_has_urgent_change(newer + 1, field)
+  }
+}
+
 // An urgent change is made to the version that governed, and not to the one before it. So it may
 // change a field to the very value that a waiting version has.
 fn History.has_urgent_change(self, number: Size, field: Field) -> Bool {
   require 1 <= number <= @versions.size
-  claim result == @urgently_changed(number - 1, field)
+  claim result == @spec_has_urgent_change(number, field)
 
   cut = @version(number)
   if cut.basis is not :urgent { return false }
@@ -53,19 +61,11 @@ fn History.has_urgent_change(self, number: Size, field: Field) -> Bool {
   merge.differs(was.protocol, cut.protocol, field)
 }
 
-// A version after `number` has another value in the field, or is an urgent change to it.
-spec fn History.changed_after(self, number: Int, field: Field) -> Bool {
-  any newer in number..@versions.size {
-    merge.differs(@versions[number - 1].protocol, @versions[newer].protocol, field)
-      or @urgently_changed(newer, field)
-  }
-}
-
-spec fn History.urgently_changed(self, at: Int, field: Field) -> Bool {
-  cut = @versions[at]
-  cut.basis is :urgent and any was in 0..at {
+spec fn History.spec_has_urgent_change(self, number: Int, field: Field) -> Bool {
+  cut = @versions[number - 1]
+  cut.basis is :urgent and any was in 0..number - 1 {
     @versions[was].starts_on <= cut.starts_on
-      and every newer in was + 1..at { cut.starts_on < @versions[newer].starts_on }
+      and every newer in was + 1..number - 1 { cut.starts_on < @versions[newer].starts_on }
       and merge.differs(@versions[was].protocol, cut.protocol, field)
   }
 }
@@ -145,6 +145,10 @@ pub proof fn amendments_to_one_field_never_merge(
       and after.adds_urgent_to(before, first, amendment)
       and after.adds_reduction_to(before, today) {
     later.has_conflict(second)
+  } by {
+    // The urgent version changed the field, whatever value it has in `second`'s base.
+    prove later.spec_has_urgent_change(before.versions.size + 1, field)
+    prove later.changed_after(second.based_on, field)
   }
 
   claim if after.adds_one_to(before)

@@ -28,7 +28,7 @@ fn History.has_safeguard_after(self, current: Size) -> Bool {
 
 spec fn may_have_safeguard(running: Protocol, waiting: Protocol) -> Bool {
   not recruits_none_more_vulnerable(running, waiting)
-    and not burden.makes_no_session_heavier(running, waiting)
+    and not burden.spec_has_no_heavier_session(running, waiting)
 }
 
 spec fn recruits_none_more_vulnerable(was: Protocol, now: Protocol) -> Bool {
@@ -51,7 +51,7 @@ pub spec fn History.keeps_safeguards_of(self, before: History, today: Date) -> B
               and @governs(at + 1, date)
               and version.protocol.sessions.size > 0 {
             recruits_none_more_vulnerable(running.protocol, version.protocol)
-              or burden.makes_no_session_heavier(running.protocol, was.protocol)
+              or burden.spec_has_no_heavier_session(running.protocol, was.protocol)
           }
         }
       }

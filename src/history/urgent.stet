@@ -70,11 +70,11 @@ pub fn History.reductions_undone_by(self, proposal: Proposal) -> List<Conflict> 
 pub spec fn History.allows_urgent(self, proposal: Proposal, today: Date) -> Bool {
   proposal.not_before is none
     and @governs(proposal.based_on, today)
-    and burden.only_reduces(@versions[proposal.based_on - 1].protocol, proposal.protocol)
+    and burden.spec_is_reduction(@versions[proposal.based_on - 1].protocol, proposal.protocol)
     and every at, version in @versions {
       every date: Date {
         if date > today and @governs(at + 1, date) {
-          burden.makes_none_heavier(version.protocol, proposal.protocol)
+          burden.spec_has_nothing_heavier(version.protocol, proposal.protocol)
             and (proposal.protocol.sessions.size == 0
               or not may_have_safeguard(
                 @versions[proposal.based_on - 1].protocol,
@@ -111,14 +111,14 @@ pub spec fn History.adds_urgent_to(
 pub spec fn History.adds_reduction_to(self, before: History, today: Date) -> Bool {
   urgent = @versions.get(before.versions.size) else return false
   reduces_today = any at, version in before.versions {
-    before.governs(at + 1, today) and burden.only_reduces(version.protocol, urgent.protocol)
+    before.governs(at + 1, today) and burden.spec_is_reduction(version.protocol, urgent.protocol)
   }
 
   raises_no_date = every at, version in before.versions {
     every date: Date {
       if date >= today and before.governs(at + 1, date) {
         every added in before.versions.size..@versions.size {
-          burden.makes_none_heavier(version.protocol, @versions[added].protocol)
+          burden.spec_has_nothing_heavier(version.protocol, @versions[added].protocol)
             and burden.has_no_higher_burden(version.protocol, @versions[added].protocol)
         }
       }
