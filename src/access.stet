@@ -90,6 +90,13 @@ pub fn State.study(self, _viewer: Viewer, id: Str) -> Study { error.found(@studi
 pub data Routing { history: History, board: Board, holds: Holds }
 
 pub fn State.routing(self, viewer: Viewer, id: Str) -> Routing {
+  // A status is worked out with the same holds as a vote.
+  claim if succeeds {
+    every proposal: Proposal {
+      result.holds.spec_covers(proposal, result.history) == @is_held(id, proposal, result.history)
+    }
+  }
+
   history = @study(viewer, id).history
   Routing { holds: @holds(id, history), board: @board(), history }
 }

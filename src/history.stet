@@ -1,6 +1,6 @@
 // A study's versions, and the dates that they govern. Versions are numbered from 1, and version 0
 // stands for the study before its first approval. Each job has a part of its own in history/.
-part history/dates, history/merging, history/approving, history/board
+part history/dates, history/merging, history/approving
 part history/urgent, history/carrying, history/safeguards
 part history/cancelling, history/displacement, history/saved
 

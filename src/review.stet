@@ -3,7 +3,6 @@ import time
 import server/store
 import ./history { History, Proposal, Route, Version }
 import ./holds { Holds }
-import ./merge { Field }
 import ./protocol { Protocol }
 import ./refusal { Refusal }
 
@@ -153,37 +152,11 @@ pub fn Amendment.route(
   history.route_for(standing.protocol, standing.baseline)
 }
 
-fn Amendment.chair_may_decide(self, board: Board) -> Bool {
+pub fn Amendment.chair_may_decide(self, board: Board) -> Bool {
   not @is_referred and board.chair is some(chair) and chair != @filing.author
 }
 
-// Whether this is an urgent change whose later review is open, and is for the board.
-pub fn Amendment.is_cut_awaiting_board(self, history: History, board: Board) -> Bool {
-  claim result == (@filing.is_urgent and @closing is none and not @is_cut_for_chair(history, board))
-
-  if not @filing.is_urgent or @closing is not none { return false }
-  version = history.version(@urgent_version(history))
-  not @chair_may_decide(board) or history.route_for(version.protocol, version.baseline) is :board
-}
-
-// If the board rejected this ordinary amendment, the version that was the latest then. That orders
-// it among the approvals exactly, as the clock might not.
-pub fn Amendment.board_rejected_onto(self) -> Size? {
-  closing = try @closing
-  if @filing.is_urgent or closing.outcome is not :rejected(:board) { return none }
-  (@votes.get(closing.by) else panic("a rejection has its deciding vote")).onto
-}
-
-// Whether the board rejected this cancellation, and has approved no ordinary amendment since.
-pub fn Amendment.is_last_word_on_cancelling(self, history: History) -> Bool {
-  claim result == @holds_back_cancellations(history)
-
-  @filing.proposal.is_cancellation()
-    and @board_rejected_onto() is some(onto)
-    and not history.has_board_version_after(onto)
-}
-
-// Whether this could keep another amendment from the chair, now or later.
+// Whether this could be the cause of a hold, now or later. holds.stet is only given these.
 pub fn Amendment.may_hold_back(self) -> Bool {
   if @filing.is_urgent { @closing is none } else { @closing?.outcome is some(:rejected(:board)) }
 }
@@ -393,7 +366,7 @@ pub spec fn Amendment.is_for_chair(self, history: History, board: Board, holds: 
   if @filing.is_urgent { return @is_cut_for_chair(history, board) }
   history.merged(@filing.proposal) returns study
     and history.is_near_version(study, history.baseline)
-    and not holds.keeps_for_board(@filing.proposal, history)
+    and not holds.spec_covers(@filing.proposal, history)
     and @is_open_to_chair(board)
 }
 
@@ -403,38 +376,6 @@ pub spec fn Amendment.is_cut_for_chair(self, history: History, board: Board) -> 
 
 spec fn Amendment.is_open_to_chair(self, board: Board) -> Bool {
   not @is_referred and board.chair is some(chair) and chair != @filing.author
-}
-
-// Whether this keeps an ordinary amendment in its study from the chair: it's an urgent change that
-// awaits the board, or the board rejected it and has approved no change to a shared field since. If
-// both are cancellations, the board has to have approved something since, whatever their fields.
-pub spec fn Amendment.holds_back(self, proposal: Proposal, history: History, board: Board) -> Bool {
-  if @filing.is_urgent {
-    return @closing is none and not @is_cut_for_chair(history, board)
-  }
-
-  (proposal.keeps is not none and @holds_back_cancellations(history)) or any field: Field {
-    history.is_changed_by(field, proposal)
-      and @rejection_of(field, history) is some(onto)
-      and not history.spec_has_board_change_after(onto, field)
-  }
-}
-
-pub spec fn Amendment.holds_back_cancellations(self, history: History) -> Bool {
-  @filing.proposal.keeps is not none
-    and not @filing.is_urgent
-    and @closing is some(closing)
-    and closing.outcome is :rejected(:board)
-    and @votes.get(closing.by) is some(deciding)
-    and not history.spec_has_board_version_after(deciding.onto)
-}
-
-// If this ordinary amendment changed the field and the board rejected it, the latest version then.
-pub spec fn Amendment.rejection_of(self, field: Field, history: History) -> Size? {
-  closing = try @closing
-  if @filing.is_urgent or closing.outcome is not :rejected(:board) { return none }
-  if not history.is_changed_by(field, @filing.proposal) { return none }
-  @votes.get(closing.by)?.onto
 }
 
 // This urgent change's version is within the limits of the baseline of the day that it was filed.

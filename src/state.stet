@@ -10,7 +10,7 @@ import ./allowance { stayed_within_approval }
 import ./attendance { Reason, Visit, Voiding, has_begun, has_visit, max_visits }
 import ./consent { Form, Participant, Signing }
 import ./history { History, Proposal, Version }
-import ./holds { Holds, holds_from }
+import ./holds { Holds, holds_from, is_held_by, is_held_by_versions }
 import ./protocol { Name, max_participants }
 import ./review { Amendment, Board, Filing, Vote }
 
@@ -341,7 +341,7 @@ pub fn State.board(self) -> Board {
 // `history` is the study's.
 fn State.holds(self, id: Str, history: History) -> Holds {
   claim every proposal: Proposal {
-    result.keeps_for_board(proposal, history) == @keeps_for_board(id, proposal, history)
+    result.spec_covers(proposal, history) == @is_held(id, proposal, history)
   }
 
   keys = @amendments.all_with_key(it => it.holding, id).keys()
@@ -354,6 +354,13 @@ fn State.holds(self, id: Str, history: History) -> Holds {
   }
 
   holds_from(holding, history, @board())
+}
+
+// One of the holds applies to this proposal, by the study's stored amendments.
+spec fn State.is_held(self, id: Str, proposal: Proposal, history: History) -> Bool {
+  is_held_by_versions(proposal, history) or any number: Int {
+    @amendments.row((id, number)) is some(other) and is_held_by(other, proposal, history, @board())
+  }
 }
 
 // Returns the new study's id.
@@ -449,7 +456,7 @@ pub fn State.vote(edit self, tx: Tx, id: Str, number: Int, vote: Vote) {
       and voted.closing?.outcome is some(:approved(:chair) | :rejected(:chair))
       and not voted.filing.is_urgent {
     (old @studies).row(id) is some(was)
-      and not (old self).keeps_for_board(id, voted.filing.proposal, was.history)
+      and not (old self).is_held(id, voted.filing.proposal, was.history)
   }
 
   // Whatever the holds say, the chair alone starts nothing before the date of the board's last
@@ -476,13 +483,6 @@ pub fn State.vote(edit self, tx: Tx, id: Str, number: Int, vote: Vote) {
   if amendment.closing is not none {
     study.make_room(tx.now)
     @studies.put(id, study)
-  }
-}
-
-// Whether an ordinary amendment to this study has to go to the board, however small it is.
-spec fn State.keeps_for_board(self, id: Str, proposal: Proposal, history: History) -> Bool {
-  history.spec_is_board_overtaken() or history.would_call_off_board(proposal) or any number: Int {
-    @amendments.row((id, number)) is some(other) and other.holds_back(proposal, history, @board())
   }
 }
 

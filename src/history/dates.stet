@@ -58,6 +58,23 @@ spec fn History.may_start_on(self, proposal: Proposal, today: Date, date: Date) 
     and if @versions.last() is some(last) { date > today and date >= last.starts_on }
 }
 
+// The last version that the board approved starts on this date or before it.
+pub spec fn History.board_starts_by(self, date: Date) -> Bool {
+  every at, approved in @versions {
+    if approved.basis is :board
+        and every newer in at + 1..@versions.size { @versions[newer].basis is not :board } {
+      approved.starts_on <= date
+    }
+  }
+}
+
+// A version that the board approved is in the timeline, and starts after today.
+pub spec fn History.has_board_version_waiting(self, today: Date) -> Bool {
+  any at, version in @versions {
+    version.basis is :board and version.starts_on > today and @governs(at + 1, version.starts_on)
+  }
+}
+
 // With the claims on `approve` and `apply_urgent`, this shows that a day that's over never gets
 // another version.
 pub proof fn earlier_dates_keep_their_version(before: History, after: History, date: Date) {

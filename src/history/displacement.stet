@@ -6,7 +6,7 @@ fn Version.overtakes(self, start: Date) -> Bool { @basis is :urgent and @starts_
 
 // Whether this version is a cancellation's, and was approved before an older one's `start`. It
 // starts on the day after its approval.
-fn Version.calls_off(self, start: Date) -> Bool { @is_cancellation and @starts_on <= start }
+pub fn Version.calls_off(self, start: Date) -> Bool { @is_cancellation and @starts_on <= start }
 
 pub fn History.is_displaced(self, number: Size) -> Bool {
   start = @version(number).starts_on
