@@ -1894,7 +1894,7 @@ test "each route refuses those whose role doesn't allow it" with scenarios {
   access_test.run(with_board, set_up_customer, [:shared("/*")])
 }
 
-// This fails if a generated request breaks a rule in state.stet, panics or gets a 500.
+// This fails if a generated request breaks a rule in state/rules.stet, panics or gets a 500.
 test "no sequence of requests breaks a rule" (seed: request_search.Seed) with scenarios {
   request_search.run(with_board, seed, set_up_customer)
 }
