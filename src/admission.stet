@@ -12,7 +12,7 @@ import ./consent { Participant, forms_due, has_consented }
 import ./history { History }
 import ./protocol { Name, Protocol }
 
-// Why a visit isn't recorded. A case's name is its error code.
+// Why a visit isn't recorded. The first stops a signing too. A case's name is its error code.
 pub table Obstacle | message: error.Sentence {
   has_left         | "This participant has left."
   not_governing    | "That version doesn't govern today."

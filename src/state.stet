@@ -8,7 +8,7 @@ part state/halt_room, state/saved
 import time
 import server/saved_state { Tx }
 import server/store
-import ./admission
+import ./admission { Obstacle }
 import ./allowance { stayed_within_approval }
 import ./attendance { Reason, Visit, Voiding, has_begun, has_visit, max_visits }
 import ./consent { Form, Participant, Signing }

@@ -25,9 +25,7 @@ pub fn State.record_signing(
   }
 
   var participant = @participants.get((id, code)) else Participant {}
-  if participant.has_left {
-    fail error.conflict("This participant has left.", code: "has_left")
-  }
+  if participant.has_left { fail Obstacle.has_left.error() }
 
   participant.signings.push(Signing { version, forms, recorded_by: tx.user_id, at: tx.now })
   @participants.put((id, code), participant)
