@@ -1,4 +1,4 @@
-import ./samples { drive, halted, rest, sample, sample_with, task }
+import ./samples { drive, rest, sample, sample_with, task, without_sessions }
 
 expect burden_of(sample()) == Burden {
   sessions: 2,
@@ -17,7 +17,7 @@ expect longest_stretch([drive(5), rest(20), drive(25)]) == 25
 expect longest_stretch([rest(20)]) == 0
 
 test "a study with no sessions has no burden" {
-  expect json.encode(burden_of(halted())).count(":0") == 6
+  expect json.encode(burden_of(without_sessions(sample()))).count(":0") == 6
 }
 
 test "the burden agrees with a count of each minute" (sessions: List<Session>) {
@@ -56,10 +56,7 @@ test "less driving, more rest, a milder distraction and a halt are reductions" {
   expect reduces(it => it.sessions["night"][0].kind = :task)
   expect reduces(it => it.distractions["texting"].intensity = 2)
   expect reduces(it => it.distractions["texting"].minutes = 19)
-  expect reduces(it => {
-    it.sessions.clear()
-    it.distractions.clear()
-  })
+  expect is_reduction(sample(), without_sessions(sample()))
 }
 
 test "a change that leaves the burden as it was is no reduction" {

@@ -1,6 +1,7 @@
-import ./attendance { Voiding }
 import ./history { Proposal }
-import ./samples { driving_for, march, paying, sample, sample_with, two_drives, with_drives }
+import ./samples {
+  driving_for, march, paying, sample, sample_with, two_drives, visit_for, voided, with_drives,
+}
 
 fn outdated_by(change: fn(edit Protocol)) -> List<Form> {
   outdated_forms(sample(), sample_with(change))
@@ -45,10 +46,6 @@ fn due_after_visits(visits: List<Visit>, current: Protocol) -> List<Form> {
   forms_due(Participant { signings: [signing], visits }, history, current)
 }
 
-fn visit_for(session: Name) -> Visit {
-  Visit { session, version: 1, recorded_by: "ann", at: Moment.epoch() }
-}
-
 test "the sessions that someone has had are left out of both versions" {
   had_a = [visit_for("a")]
   expect due_after_visits(had_a, two_drives(a: 61)).is_empty()
@@ -62,7 +59,5 @@ test "someone who has had every session signs nothing, unless their visit is voi
   var only_a = with_drives([("a", 60)])
   only_a.payment.base_cents += 1
   expect due_after_visits([visit_for("a")], only_a).is_empty()
-
-  voided = Voiding { by: "ann", at: Moment.epoch(), reason: "A mistake" }
-  expect due_after_visits([Visit { ..visit_for("a"), voided }], only_a) == [:sessions, :payment]
+  expect due_after_visits([voided(visit_for("a"))], only_a) == [:sessions, :payment]
 }

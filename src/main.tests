@@ -8,8 +8,8 @@ import server/scenarios { Reply, TestClient, anonymous, as_user, move_clock, pow
 import server/two_worlds
 import ./protocol { Protocol }
 import ./samples {
-  drive, driving_for, edited, halted, march, night_study, on_day, one_drive, paying, sample,
-  sample_with, task, two_drives, with_children, with_drives, without_sessions,
+  drive, driving_for, edited, march, night_study, on_day, one_drive, paying, sample, sample_with,
+  task, two_drives, with_children, with_drives, without_sessions,
 }
 
 fn with_server(scene: fn()) {
@@ -910,9 +910,9 @@ test "a study that has had 1,000 amendments can be halted, and the halt reviewed
     for _ in 2..=1_000 { expect lab.file(1, paying(5_500)).status() == 201 }
     expect lab.file_urgent(1, driving_for(90)).status() == 409
 
-    expect lab.file_urgent(1, halted()).status() == 201
+    expect lab.file_urgent(1, without_sessions(sample())).status() == 201
     expect lab.governing(1) == 2
-    expect is_refused(lab.file_urgent(2, halted()), 400, "no_change")
+    expect is_refused(lab.file_urgent(2, without_sessions(sample())), 400, "no_change")
     _ = lab.vote(lab.di, 1_001, 1)
     expect lab.vote(lab.ed, 1_001, 1).text_at("status") == "approved"
   })

@@ -1,5 +1,6 @@
-// Protocols for the other tests to start from.
+// Protocols, dates and visits for the other tests to start from.
 import time
+import ./attendance { Visit, Voiding }
 import ./protocol { Block, BlockMinutes, Distraction, Name, Payment, Protocol, Recruitment }
 
 pub fn drive(minutes: BlockMinutes) -> Block { Block { kind: :drive, minutes } }
@@ -42,19 +43,6 @@ pub fn driving_for(minutes: Int) -> Protocol {
 
 pub fn paying(cents: Int) -> Protocol { sample_with(it => it.payment.base_cents = cents) }
 
-pub fn halted() -> Protocol {
-  sample_with(it => {
-    it.sessions.clear()
-    it.distractions.clear()
-  })
-}
-
-// A date in March 2027, when scenes begin.
-pub fn march(day: Int) -> time.Date { time.Date.of(2027, 3, day) else panic("March has 31 days") }
-
-// Scenes begin on day 0.
-pub fn on_day(day: Int) -> time.Date { march(1).plus_days(day) else panic("it's in the calendar") }
-
 // A study that recruits minors, and has one session: a drive, a rest and another drive.
 pub fn night_study(
   first: Int = 50,
@@ -93,4 +81,24 @@ pub fn without_sessions(study: Protocol) -> Protocol {
 
 pub fn with_children(study: Protocol) -> Protocol {
   edited(study, it => it.recruitment.vulnerable_groups = Set.of(["children"]))
+}
+
+// A date in March 2027.
+pub fn march(day: Int) -> time.Date { time.Date.of(2027, 3, day) else panic("March has 31 days") }
+
+// Day 0 is March 1. Scenes count all of their days from there.
+pub fn on_day(day: Int) -> time.Date { march(1).plus_days(day) else panic("it's in the calendar") }
+
+// It's under version 1.
+pub fn visit_for(session: Name, on: time.Date = march(1)) -> Visit {
+  Visit { session, version: 1, recorded_by: "researcher", at: on.start_of_day() }
+}
+
+pub fn voiding_on(date: time.Date, by: Str = "researcher") -> Voiding {
+  Voiding { by, at: date.start_of_day(), reason: "A mistake" }
+}
+
+// It was voided on its own day.
+pub fn voided(visit: Visit, by: Str = "researcher") -> Visit {
+  Visit { ..visit, voided: voiding_on(time.date(visit.at), by) }
 }

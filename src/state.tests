@@ -1,7 +1,10 @@
 // These tests break each rule in `State.rules` on purpose. The routes never do, so nothing else
 // would notice if a rule were weakened or removed.
 import ./protocol { Protocol }
-import ./samples { driving_for, march, on_day, one_drive, paying, sample, with_children }
+import ./samples {
+  driving_for, march, on_day, one_drive, paying, sample, visit_for, voided, voiding_on,
+  with_children, without_sessions,
+}
 
 fn new_study() -> Study { Study { title: "Texting", history: History.new() } }
 
@@ -46,7 +49,7 @@ fn staffed() -> State {
   state
 }
 
-// Whether the rules let this user make the edit. Each user is named after their role.
+// Whether the rules let this user make the edit, on March 5. Each user is named after their role.
 fn is_allowed(user_id: Str, make_edit: fn(edit State)) -> Bool {
   is_allowed_from(staffed(), user_id, make_edit)
 }
@@ -140,7 +143,7 @@ test "the rules let any study that has a session be halted, whatever came before
   before.studies.put("begun", begun_on(1, running))
 
   var study = begun_on(1, running)
-  protocol = Protocol { ..running, sessions: Map(), distractions: Map() }
+  protocol = without_sessions(running)
   halt = review.file(edit study.history, Filing {
     number: Size.of(earlier_amendments + 1) else return,
     author: "researcher",
@@ -246,14 +249,6 @@ test "a study has at most 10,000 participants, who each sign at most 100 times" 
   ) == (total == 10_000)
 }
 
-fn visit_for(session: Name) -> Visit {
-  Visit { session, version: 1, recorded_by: "researcher", at: march(5).start_of_day() }
-}
-
-fn voided(visit: Visit, by: Str = "researcher", day: Int = 5) -> Visit {
-  Visit { ..visit, voided: Voiding { by, at: march(day).start_of_day(), reason: "A mistake" } }
-}
-
 // Someone who has signed for version 1.
 fn visitor(visits: List<Visit>) -> Participant { Participant { ..signed(1, :sessions), visits } }
 
@@ -271,7 +266,7 @@ fn may_change(start: State, participant: Participant, visits: List<Visit>) -> Bo
 }
 
 test "a visit is recorded as it happens, and can only be voided" {
-  (day, night) = (visit_for("day"), visit_for("night"))
+  (day, night) = (visit_for("day", march(5)), visit_for("night", march(5)))
   expect may_change_visits([], [day]) and may_change_visits([day], [day, night])
   expect not may_change_visits([], [Visit { ..day, at: march(4).start_of_day() }])
   expect not may_change_visits([], [Visit { ..day, recorded_by: "chair" }])
@@ -280,9 +275,9 @@ test "a visit is recorded as it happens, and can only be voided" {
 
   yesterday = Visit { ..day, at: march(4).start_of_day() }
   expect may_change_visits([day], [voided(day)])
-  expect not may_change_visits([yesterday], [voided(yesterday)])
+  expect not may_change_visits([yesterday], [Visit { ..yesterday, voided: voiding_on(march(5)) }])
   expect not may_change_visits([day], [voided(day, by: "chair")])
-  expect not may_change_visits([day], [voided(day, day: 4)])
+  expect not may_change_visits([day], [Visit { ..day, voided: voiding_on(march(4)) }])
   expect not may_change_visits([day], [voided(night)])
   expect not may_change_visits([voided(day)], [day])
   expect not may_change_visits([voided(day, by: "chair")], [voided(day)])
@@ -291,8 +286,8 @@ test "a visit is recorded as it happens, and can only be voided" {
 
 test "a participant has at most 100 visits" {
   total = each(100, 101)
-  earlier = List.filled(total - 1, voided(visit_for("day")))
-  expect may_change_visits(earlier, earlier + [visit_for("day")]) == (total == 100)
+  earlier = List.filled(total - 1, voided(visit_for("day", march(5))))
+  expect may_change_visits(earlier, earlier + [visit_for("day", march(5))]) == (total == 100)
 }
 
 test "a visit has the governing version, and a signing for that very session" {
@@ -300,8 +295,10 @@ test "a visit has the governing version, and a signing for that very session" {
   study.history.approve(Proposal { based_on: 1, protocol: driving_for(101) }, 2, :chair, march(2))
   state.studies.put("begun", study)
 
-  (day, night) =
-    (Visit { ..visit_for("day"), version: 2 }, Visit { ..visit_for("night"), version: 2 })
+  (day, night) = (
+    Visit { ..visit_for("day", march(5)), version: 2 },
+    Visit { ..visit_for("night", march(5)), version: 2 },
+  )
   expect may_change(state, visitor([]), [day])
   expect not may_change(state, visitor([]), [Visit { ..day, version: 1 }])
   expect not may_change(state, visitor([]), [Visit { ..day, session: "dusk" }])
@@ -311,9 +308,9 @@ test "a visit has the governing version, and a signing for that very session" {
 
 test "a first visit needs one of the 40 places" {
   var state = staffed()
-  (others, day) = (each(39, 40), visit_for("day"))
+  (others, day) = (each(39, 40), visit_for("day", march(5)))
   for i in 0..others { state.participants.put(("begun", "{i}"), visitor([day])) }
   expect may_change(state, visitor([]), [day]) == (others == 39)
   expect may_change(state, visitor([voided(day)]), [voided(day), day]) == (others == 39)
-  expect may_change(state, visitor([day]), [day, visit_for("night")])
+  expect may_change(state, visitor([day]), [day, visit_for("night", march(5))])
 }
