@@ -8,8 +8,8 @@ import server/scenarios { Reply, TestClient, anonymous, as_user, move_clock, pow
 import server/two_worlds
 import ./protocol { Protocol }
 import ./samples {
-  drive, driving_for, edited, march, night_study, on_day, one_drive, paying, sample, sample_with,
-  task, two_drives, with_children, with_drives, without_sessions,
+  drive, driving_for, edited, night_study, on_day, one_drive, paying, sample, sample_with, task,
+  two_drives, with_children, with_drives, without_sessions,
 }
 
 fn with_server(scene: fn()) {
@@ -185,7 +185,7 @@ fn Lab.vote(self, by: TestClient, number: Int, onto: Int, decision: Str = "appro
   by.post("{@study}/amendments/{number}/votes", ballot)
 }
 
-// The board approved `first` as amendment 1 and version 1, on March 1.
+// The board approved `first` as amendment 1 and version 1, on day 0.
 fn running_lab(first: Protocol = sample()) -> Lab {
   lab = new_lab()
   _ = lab.file(0, first)
@@ -271,7 +271,8 @@ test "a second first proposal conflicts once the board has approved the other" w
 test "a reviewer sees what changes, when it would start, and the votes so far" with scenarios {
   with_server(() => {
     lab = running_lab()
-    filed = lab.send(lab.ann, Draft { based_on: 1, protocol: paying(5_500), not_before: march(20) })
+    filed =
+      lab.send(lab.ann, Draft { based_on: 1, protocol: paying(5_500), not_before: on_day(19) })
     expect filed.json_at("changed_fields") == `["payment.base_cents"]`
     expect filed.text_at("review.starts_on") == "2027-03-20"
     expect lab.vote(lab.cy, 2, 1, "refer").text_at("status") == "awaiting_board"
@@ -342,7 +343,7 @@ test "of two rival amendments that are approved at once, only one takes effect" 
 }
 
 fn Lab.governing(self, day: Int) -> Int {
-  @bo.get("{@study}/governing?on={march(day)}").int_at("number")
+  @bo.get("{@study}/governing?on={on_day(day)}").int_at("number")
 }
 
 fn Lab.timeline(self) -> Text { @bo.get("{@study}/timeline").json_at("periods") }
@@ -355,12 +356,12 @@ test "each date from the first approval on has one version" with scenarios {
       _ = lab.vote(lab.cy, number, number - 1)
     }
 
-    _ = lab.send(lab.ann, Draft { based_on: 1, protocol: driving_for(110), not_before: march(20) })
+    _ = lab.send(lab.ann, Draft { based_on: 1, protocol: driving_for(110), not_before: on_day(19) })
     _ = lab.vote(lab.cy, 4, 3)
 
-    expect is_refused(lab.bo.get("{lab.study}/governing?on=2027-02-28"), 404, "not_approved")
+    expect is_refused(lab.bo.get("{lab.study}/governing?on={on_day(-1)}"), 404, "not_approved")
     expect lab.bo.get("{lab.study}/governing?on=2027-02-30").status() == 400
-    expect [1, 2, 19, 20].map(day => lab.governing(day)) == [1, 3, 3, 4]
+    expect [0, 1, 18, 19].map(day => lab.governing(day)) == [1, 3, 3, 4]
     expect lab.bo.get("{lab.study}/governing?on=9999-12-31").int_at("number") == 4
     expect lab.timeline()
       == `[{"version":1,"starts_on":"2027-03-01","ends_before":"2027-03-02"},`
@@ -402,7 +403,7 @@ test "an approval, a withdrawal and an urgent cut that race leave the cut in for
     (status, cut, next) = if codes[0] == 200 { ("approved", 3, 4) } else { ("withdrawn", 2, 2) }
     expect lab.amendment(2).text_at("status") == status
     expect lab.amendment(3).int_at("version") == cut
-    expect [1, 2].map(day => lab.governing(day)) == [cut, next]
+    expect [0, 1].map(day => lab.governing(day)) == [cut, next]
   })
 }
 
@@ -456,7 +457,7 @@ test "an urgent reduction governs at once, displaces what was waiting, and is th
     with scenarios {
   with_server(() => {
     lab = running_lab()
-    _ = lab.send(lab.ann, Draft { based_on: 1, protocol: driving_for(110), not_before: march(20) })
+    _ = lab.send(lab.ann, Draft { based_on: 1, protocol: driving_for(110), not_before: on_day(19) })
     _ = lab.vote(lab.cy, 2, 1)
     move_clock(24h)
     expect is_refused(lab.file_urgent(1, driving_for(101)), 409, "not_a_reduction")
@@ -467,7 +468,7 @@ test "an urgent reduction governs at once, displaces what was waiting, and is th
     expect cut.text_at("status") == "awaiting_board" and cut.json_at("conflicts") == "[]"
     expect cut.text_at("review.starts_on") == "2027-03-02"
     expect lab.amendment(2).text_at("status") == "displaced"
-    expect [1, 2, 20].map(day => lab.governing(day)) == [1, 3, 3]
+    expect [0, 1, 19].map(day => lab.governing(day)) == [1, 3, 3]
     expect lab.cy.get("/agenda").json_at("items.0.urgent") == "true"
 
     _ = lab.vote(lab.di, 3, 1)
@@ -576,7 +577,7 @@ test "an amendment to pay that a cut carried has to be filed again" with scenari
       == `[{"field":"payment.base_cents","version":3,"amendment":4}]`
 
     expect lab.decide(one_drive(99, 5_600), [lab.cy]) == "approved"
-    expect [9, 10].map(day => lab.governing(1 + day)) == [3, 5]
+    expect [9, 10].map(day => lab.governing(day)) == [3, 5]
     expect lab.periods() == [(3, 0, one_drive(99)), (5, 10, one_drive(99, 5_600))]
   })
 }
@@ -911,7 +912,7 @@ test "a study that has had 1,000 amendments can be halted, and the halt reviewed
     expect lab.file_urgent(1, driving_for(90)).status() == 409
 
     expect lab.file_urgent(1, without_sessions(sample())).status() == 201
-    expect lab.governing(1) == 2
+    expect lab.governing(0) == 2
     expect is_refused(lab.file_urgent(2, without_sessions(sample())), 400, "no_change")
     _ = lab.vote(lab.di, 1_001, 1)
     expect lab.vote(lab.ed, 1_001, 1).text_at("status") == "approved"
@@ -925,7 +926,7 @@ fn Lab.sign(self, code: Str, version: Int, forms: Str = all_forms) -> Reply {
 }
 
 fn Lab.due(self, day: Int) -> Text {
-  @bo.get("{@study}/consent-due?on={march(day)}").json_at("items")
+  @bo.get("{@study}/consent-due?on={on_day(day)}").json_at("items")
 }
 
 test "those still in a study sign again just the forms that have changed" with scenarios {
@@ -940,8 +941,8 @@ test "those still in a study sign again just the forms that have changed" with s
     _ = lab.vote(lab.cy, 2, 1)
     _ = lab.sign("p1", 2, `["payment"]`)
 
-    expect lab.due(1) == "[]"
-    expect lab.due(2) == `[{"code":"p2","version":2,"must_sign":["payment"]}]`
+    expect lab.due(0) == "[]"
+    expect lab.due(1) == `[{"code":"p2","version":2,"must_sign":["payment"]}]`
     move_clock(24h)
     expect ["p1", "p2", "p3"].map(code => {
       lab.bo.get("{lab.study}/participants/{code}").json_at("may_take_part")
@@ -962,7 +963,7 @@ test "a signing covers just the forms that it names, on the date that's asked ab
     _ = lab.sign("p1", 1, `["sessions","distractions"]`)
     expect lab.bo.get(path).json_at("may_take_part") == "true"
 
-    tomorrow = lab.bo.get("{path}?on={march(2)}")
+    tomorrow = lab.bo.get("{path}?on={on_day(1)}")
     expect tomorrow.int_at("version") == 2 and tomorrow.json_at("must_sign") == `["payment"]`
     expect tomorrow.json_at("may_take_part") == "false" and tomorrow.json_at("has_left") == "false"
 
@@ -1173,7 +1174,7 @@ test "a change to a session is signed for only by those who have yet to have it"
     expect lab.vote(lab.cy, 2, 1).text_at("status") == "approved"
 
     move_clock(24h)
-    expect lab.due(2)
+    expect lab.due(1)
       == `[{"code":"p2","version":2,"must_sign":["sessions"]},`
         + `{"code":"p3","version":2,"must_sign":["sessions"]}]`
     expect lab.check_in("p1", "b", 2).status() == 201
@@ -1406,8 +1407,8 @@ test "after a cancellation, only those who signed for what was called off sign a
     _ = lab.cancel()
     expect lab.vote(lab.cy, 4, 3).json_at("displaced_amendments") == "[2,3]"
     for day in [1, 10] {
-      expect lab.governing(1 + day) == 4
-      expect lab.due(1 + day) == `[{"code":"p2","version":4,"must_sign":["sessions","payment"]}]`
+      expect lab.governing(day) == 4
+      expect lab.due(day) == `[{"code":"p2","version":4,"must_sign":["sessions","payment"]}]`
     }
 
     expect lab.participant("p2", 1).int_at("signings.0.version") == 3
@@ -1518,7 +1519,7 @@ test "a cancellation of the board's version is outdated for every voter once tha
     move_clock(2 * 24h)
     expect lab.status(3) == "outdated"
     for voter in [lab.di, lab.cy] { expect is_refused(lab.vote(voter, 3, 2), 409, "outdated") }
-    expect lab.governing(1 + 2) == 2
+    expect lab.governing(2) == 2
   })
 }
 
@@ -1867,7 +1868,7 @@ fn set_up_customer(name: Str) -> Customer {
     it.recruitment.channels = Set.of(["email", "posters"])
   })
 
-  _ = lab.send(researcher, Draft { based_on: 2, protocol: wider, not_before: march(20) })
+  _ = lab.send(researcher, Draft { based_on: 2, protocol: wider, not_before: on_day(19) })
 
   other_id = researcher.post("/studies", json.object().put("title", name).finish()).text_at("id")
   other = Lab { ..lab, study: "/studies/{other_id}" }
