@@ -44,6 +44,11 @@ fn hire(office: TestClient, name: Str, role: Str) -> TestClient {
   client
 }
 
+// Returns the new study's path.
+fn add_study(by: TestClient, title: Str) -> Text {
+  "/studies/{by.post("/studies", json.object().put("title", title).finish()).text_at("id")}"
+}
+
 test "researchers add studies, which only people with a role see" with scenarios {
   with_server(() => {
     office = log_in("office")
@@ -68,9 +73,7 @@ test "researchers add studies, which only people with a role see" with scenarios
 test "a list comes in pages" with scenarios {
   with_server(() => {
     ann = hire(log_in("office"), "ann", "researcher")
-    for title in ["a", "b", "c"] {
-      _ = ann.post("/studies", json.object().put("title", title).finish())
-    }
+    for title in ["a", "b", "c"] { _ = add_study(ann, title) }
 
     first = ann.get("/studies?limit=2")
     second = ann.get("/studies?limit=2&from={first.text_at("next")}")
@@ -120,11 +123,14 @@ fn new_lab() -> Lab {
     cy: hire(office, "cy", "chair"),
     di: hire(office, "di", "reviewer"),
     ed: hire(office, "ed", "reviewer"),
-    study: "/studies/{ann.post("/studies", `{"title":"Texting"}`).text_at("id")}",
+    study: add_study(ann, "Texting"),
     office,
     ann,
   }
 }
+
+// The same people, at work on the study that has this path.
+fn Lab.on_study(self, study: Str) -> Lab { Lab { ..self, study } }
 
 data Draft is json.Json {
   based_on: Int,
@@ -143,6 +149,13 @@ fn Lab.file(self, based_on: Int, protocol: Protocol) -> Reply {
 }
 
 fn Lab.amendment(self, number: Int) -> Reply { @di.get("{@study}/amendments/{number}") }
+
+fn Lab.withdraw(self, by: TestClient, number: Int) -> Reply {
+  by.post("{@study}/amendments/{number}/withdrawal", "")
+}
+
+fn Lab.latest_version(self) -> Int { @ann.get(@study).int_at("latest_version") }
+fn Lab.baseline_version(self) -> Int { @ann.get(@study).int_at("baseline_version") }
 
 fn is_refused(reply: Reply, status: Int, code: Str) -> Bool {
   reply.status() == status and reply.text_at("error") == code
@@ -211,7 +224,7 @@ test "small amendments go to the chair until together they cross a limit" with s
     expect lab.vote(lab.cy, 4, 3).text_at("status") == "awaiting_board"
     expect lab.vote(lab.di, 4, 3).text_at("closed.route") == "board"
 
-    expect lab.ann.get(lab.study).int_at("baseline_version") == 4
+    expect lab.baseline_version() == 4
     expect lab.file(4, driving_for(130)).text_at("status") == "awaiting_chair"
   })
 }
@@ -224,7 +237,7 @@ test "a parallel amendment is merged, and routed by what the merge adds up to" w
     expect lab.file(1, longer_day).text_at("status") == "awaiting_chair"
 
     _ = lab.vote(lab.cy, 2, 1)
-    expect lab.amendment(3).text_at("status") == "awaiting_board"
+    expect lab.status(3) == "awaiting_board"
     expect lab.amendment(3).int_at("review.burden.driving_minutes") == 125
     expect is_refused(lab.vote(lab.cy, 3, 1), 409, "stale_vote")
   })
@@ -237,16 +250,15 @@ test "an amendment to a field that another has changed has to be proposed again"
     _ = lab.vote(lab.cy, 2, 1)
 
     conflicts = `[{"field":"payment.base_cents","version":2,"amendment":2}]`
-    expect lab.amendment(3).text_at("status") == "conflict"
+    expect lab.status(3) == "conflict"
     expect lab.amendment(3).json_at("conflicts") == conflicts
     expect is_refused(lab.vote(lab.cy, 3, 2), 409, "conflict")
 
     late = lab.file(1, paying(5_300))
     expect is_refused(late, 409, "conflict") and late.json_at("conflicts") == conflicts
 
-    withdrawal = "{lab.study}/amendments/3/withdrawal"
-    expect is_refused(lab.cy.post(withdrawal, ""), 403, "not_researcher")
-    expect lab.bo.post(withdrawal, "").text_at("status") == "withdrawn"
+    expect is_refused(lab.withdraw(lab.cy, 3), 403, "not_researcher")
+    expect lab.withdraw(lab.bo, 3).text_at("status") == "withdrawn"
     expect lab.file(2, paying(5_200)).text_at("status") == "awaiting_chair"
   })
 }
@@ -262,7 +274,7 @@ test "a second first proposal conflicts once the board has approved the other" w
     expect second.json_at("conflicts") == "[]" and second.json_at("changed_fields") == "[]"
     expect is_refused(lab.vote(lab.cy, 2, 1), 409, "conflict")
 
-    withdrawn = lab.bo.post("{lab.study}/amendments/2/withdrawal", "")
+    withdrawn = lab.withdraw(lab.bo, 2)
     expect withdrawn.json_at("version") == "null" and withdrawn.text_at("closed.by") == "bo"
     expect not withdrawn.json_at("closed").contains("route")
   })
@@ -306,7 +318,7 @@ test "an amendment that doesn't fit with a parallel one takes no votes" with sce
     _ = lab.file(1, sample_with(it => it.recruitment.max_age = 40))
     for voter in [lab.di, lab.ed] { _ = lab.vote(voter, 2, 1) }
 
-    expect lab.amendment(3).text_at("status") == "flawed_merge"
+    expect lab.status(3) == "flawed_merge"
     expect is_refused(lab.vote(lab.di, 3, 2), 409, "flawed_merge")
   })
 }
@@ -338,7 +350,7 @@ test "of two rival amendments that are approved at once, only one takes effect" 
     }))
 
     expect statuses.sorted() == [200, 409]
-    expect lab.ann.get(lab.study).int_at("latest_version") == 2
+    expect lab.latest_version() == 2
   })
 }
 
@@ -383,8 +395,7 @@ test "two small amendments that are approved at once can't cross a limit togethe
 
     expect codes.sorted() == [200, 409]
     for i, code in codes {
-      expect lab.amendment(2 + i).text_at("status")
-        == if code == 200 { "approved" } else { "awaiting_board" }
+      expect lab.status(2 + i) == if code == 200 { "approved" } else { "awaiting_board" }
     }
   })
 }
@@ -395,13 +406,13 @@ test "an approval, a withdrawal and an urgent cut that race leave the cut in for
     _ = lab.file(1, paying(5_500))
     codes = simulate(only: [], () => tasks.map_index(3, i => match i {
       0 => lab.vote(lab.cy, 2, 1).status()
-      1 => lab.ann.post("{lab.study}/amendments/2/withdrawal", "").status()
+      1 => lab.withdraw(lab.ann, 2).status()
       else => lab.file_urgent(1, driving_for(90)).status()
     }))
 
     expect codes == [200, 409, 201] or codes == [409, 200, 201]
     (status, cut, next) = if codes[0] == 200 { ("approved", 3, 4) } else { ("withdrawn", 2, 2) }
-    expect lab.amendment(2).text_at("status") == status
+    expect lab.status(2) == status
     expect lab.amendment(3).int_at("version") == cut
     expect [0, 1].map(day => lab.governing(day)) == [cut, next]
   })
@@ -414,14 +425,12 @@ test "a version shows its merged protocol, and its drift when it was approved" w
     _ = lab.file(1, driving_for(110))
     for number in 2..=3 { _ = lab.vote(lab.cy, number, number - 1) }
 
-    version = lab.bo.get("{lab.study}/versions/3")
+    version = lab.version(3)
     expect json.decode<Protocol>(version.json_at("protocol"))
       == edited(driving_for(110), it => it.payment.base_cents = 5_500)
     expect version.text_at("basis") == "chair" and version.int_at("baseline_version") == 1
     expect version.int_at("drift.size") == 3
-    for missing in [-1, 0, 4] {
-      expect lab.bo.get("{lab.study}/versions/{missing}").status() == 404
-    }
+    for missing in [-1, 0, 4] { expect lab.version(missing).status() == 404 }
   })
 }
 
@@ -467,13 +476,13 @@ test "an urgent reduction governs at once, displaces what was waiting, and is th
     expect cut.int_at("version") == 3 and cut.json_at("displaced_amendments") == "[2]"
     expect cut.text_at("status") == "awaiting_board" and cut.json_at("conflicts") == "[]"
     expect cut.text_at("review.starts_on") == "2027-03-02"
-    expect lab.amendment(2).text_at("status") == "displaced"
+    expect lab.status(2) == "displaced"
     expect [0, 1, 19].map(day => lab.governing(day)) == [1, 3, 3]
     expect lab.cy.get("/agenda").json_at("items.0.urgent") == "true"
 
     _ = lab.vote(lab.di, 3, 1)
     expect lab.vote(lab.ed, 3, 1).text_at("status") == "approved"
-    expect lab.ann.get(lab.study).int_at("baseline_version") == 3
+    expect lab.baseline_version() == 3
   })
 }
 
@@ -485,7 +494,7 @@ fn Lab.decide(
   decision: Str = "approve",
   day: Int = 0,
 ) -> Text {
-  latest = @ann.get(@study).int_at("latest_version")
+  latest = @latest_version()
   number =
     @send(@ann, Draft { based_on: latest, protocol, not_before: on_day(day) }).int_at("number")
   for voter in voters { _ = @vote(voter, number, latest, decision) }
@@ -529,7 +538,7 @@ test "an urgent cut carries forward the pay and recruitment that the board appro
     expect (carried.int_at("amendment"), carried.int_at("baseline_version")) == (3, 2)
 
     for voter in [lab.di, lab.ed] { _ = lab.vote(voter, 3, 1) }
-    expect lab.status(3) == "approved" and lab.ann.get(lab.study).int_at("baseline_version") == 3
+    expect lab.status(3) == "approved" and lab.baseline_version() == 3
     expect lab.file(4, night_study(49, cents: 6_001)).text_at("status") == "awaiting_board"
   })
 }
@@ -591,7 +600,7 @@ test "a cut that the board approves late is the baseline, and the chair's newer 
     _ = lab.vote(lab.cy, 2, 1, "refer")
     for voter in [lab.di, lab.ed] { _ = lab.vote(voter, 2, 1) }
 
-    expect lab.status(2) == "approved" and lab.ann.get(lab.study).int_at("baseline_version") == 2
+    expect lab.status(2) == "approved" and lab.baseline_version() == 2
     expect lab.periods() == [(2, 0, one_drive(90)), (3, 1, one_drive(115))]
     expect lab.file(3, one_drive(115, 5_100)).text_at("status") == "awaiting_board"
   })
@@ -604,7 +613,7 @@ test "once a cut has come before the board's version, the board takes the next a
     _ = lab.decide(night_study(100, 30, 100), [lab.di, lab.ed], day: 150)
     _ = lab.file_urgent(1, night_study(49))
     for voter in [lab.di, lab.ed] { _ = lab.vote(voter, 3, 1, "reject") }
-    expect lab.status(3) == "rejected" and lab.ann.get(lab.study).int_at("latest_version") == 3
+    expect lab.status(3) == "rejected" and lab.latest_version() == 3
 
     expect lab.file(3, night_study(107, 30, 108)).text_at("status") == "awaiting_board"
     expect lab.vote(lab.cy, 4, 3).text_at("status") == "awaiting_board"
@@ -623,11 +632,7 @@ test "the chair can't undo a cut that the board has yet to review" with scenario
     expect lab.vote(lab.cy, 4, 2).text_at("status") == "awaiting_board"
 
     // Another study's amendment isn't held up.
-    other = Lab {
-      ..lab,
-      study: "/studies/{lab.bo.post("/studies", `{"title":"Fatigue"}`).text_at("id")}",
-    }
-
+    other = lab.on_study(add_study(lab.bo, "Fatigue"))
     _ = other.decide(sample(), [lab.di, lab.ed])
     _ = other.file(1, paying(5_100))
     expect statuses(lab.cy.get("/agenda"))
@@ -832,7 +837,7 @@ fn lab_awaiting(waiting: [Protocol]) -> Lab {
   lab = running_lab(one_drive())
   for protocol in waiting {
     expect lab.decide(protocol, [lab.cy], "refer", day: 30) == "awaiting_board"
-    number = lab.ann.get(lab.study).int_at("latest_version") + 1
+    number = lab.latest_version() + 1
     for voter in [lab.di, lab.ed] { _ = lab.vote(voter, number, number - 1) }
     expect lab.status(number) == "approved"
   }
@@ -933,9 +938,7 @@ test "those still in a study sign again just the forms that have changed" with s
   with_server(() => {
     lab = running_lab()
     for code in ["p1", "p2", "p3"] { expect lab.sign(code, 1).status() == 204 }
-    for _ in 0..2 {
-      expect lab.bo.post("{lab.study}/participants/p3/departure", "").status() == 204
-    }
+    for _ in 0..2 { lab.leave("p3") }
 
     _ = lab.file(1, paying(5_500))
     _ = lab.vote(lab.cy, 2, 1)
@@ -967,7 +970,7 @@ test "a signing covers just the forms that it names, on the date that's asked ab
     expect tomorrow.int_at("version") == 2 and tomorrow.json_at("must_sign") == `["payment"]`
     expect tomorrow.json_at("may_take_part") == "false" and tomorrow.json_at("has_left") == "false"
 
-    _ = lab.bo.post("{path}/departure", "")
+    lab.leave("p1")
     expect lab.bo.get(path).json_at("has_left") == "true"
   })
 }
@@ -986,7 +989,7 @@ test "a signing needs a researcher, a version, a form and someone who hasn't lef
     expect lab.bo.get(path).status() == 404
 
     _ = lab.sign("p1", 1)
-    _ = lab.bo.post("{path}/departure", "")
+    lab.leave("p1")
     expect is_refused(lab.sign("p1", 1), 409, "has_left")
   })
 }
@@ -999,9 +1002,9 @@ fn signed_lab() -> Lab {
   lab
 }
 
-fn Lab.check_in(self, code: Str, session: Str, version: Int = 1) -> Reply {
+fn Lab.check_in(self, code: Str, session: Str, version: Int = 1, by: TestClient? = none) -> Reply {
   visit = json.object().put("session", session).put("version", version).finish()
-  @bo.post("{@study}/participants/{code}/visits", visit)
+  (by else @bo).post("{@study}/participants/{code}/visits", visit)
 }
 
 fn Lab.participant(self, code: Str, day: Int) -> Reply {
@@ -1038,7 +1041,7 @@ test "a participant has each session once, and one a day" with scenarios {
     expect is_refused(lab.check_in("p1", "c"), 409, "unknown_session")
     expect is_refused(lab.check_in("p1", "b", 2), 409, "not_governing")
     expect lab.check_in("p9", "a").status() == 404
-    expect is_refused(Lab { ..lab, bo: lab.di }.check_in("p2", "a"), 403, "not_researcher")
+    expect is_refused(lab.check_in("p2", "a", by: lab.di), 403, "not_researcher")
     expect lab.sessions("p1", 0) == (`["b"]`, "[]") and lab.sessions("p1", 1) == (`["b"]`, `["b"]`)
 
     move_clock(24h)
@@ -1102,9 +1105,15 @@ test "someone who is checked in three times at once has one visit" with scenario
   })
 }
 
-fn Lab.void(self, code: Str, number: Int, reason: Str = "A mistake") -> Reply {
+fn Lab.void(
+  self,
+  code: Str,
+  number: Int,
+  reason: Str = "A mistake",
+  by: TestClient? = none,
+) -> Reply {
   voiding = json.object().put("reason", reason).finish()
-  @ann.post("{@study}/participants/{code}/visits/{number}/voiding", voiding)
+  (by else @ann).post("{@study}/participants/{code}/visits/{number}/voiding", voiding)
 }
 
 test "a void visit stays listed, and gives up its place" with scenarios {
@@ -1131,7 +1140,7 @@ test "a voiding needs a researcher, a visit and a reason of 1 to 200 bytes" with
   with_server(() => {
     lab = signed_lab()
     _ = lab.check_in("p1", "a")
-    expect is_refused(Lab { ..lab, ann: lab.di }.void("p1", 1), 403, "not_researcher")
+    expect is_refused(lab.void("p1", 1, by: lab.di), 403, "not_researcher")
     for number in [Int.min_value(), 0, 2] { expect lab.void("p1", number).status() == 404 }
     expect lab.void("p9", 1).status() == 404
     for reason in ["", "é".repeat(100) + "e"] { expect lab.void("p1", 1, reason).status() == 400 }
@@ -1345,8 +1354,8 @@ test "the list of participants comes in pages by code, for a date that has a ver
   })
 }
 
-fn Lab.cancel(self, summary: Str = "Not needed") -> Reply {
-  @ann.post("{@study}/cancellation", json.object().put("summary", summary).finish())
+fn Lab.cancel(self, summary: Str = "Not needed", by: TestClient? = none) -> Reply {
+  (by else @ann).post("{@study}/cancellation", json.object().put("summary", summary).finish())
 }
 
 // Version 1 is one drive. The chair has approved a raise from `day`, as amendment and version 2.
@@ -1461,7 +1470,7 @@ test "a cancellation needs a version that governs today, and a later one" with s
     expect is_refused(lab.cancel(), 409, "nothing_to_cancel")
     expect lab.decide(one_drive(), [lab.di, lab.ed], day: each(0, 5)) == "approved"
     expect is_refused(lab.cancel(), 409, "nothing_to_cancel")
-    expect is_refused(Lab { ..lab, ann: lab.di }.cancel(), 403, "not_researcher")
+    expect is_refused(lab.cancel(by: lab.di), 403, "not_researcher")
     expect lab.amendment(2).status() == 404
   })
 }
@@ -1469,8 +1478,8 @@ test "a cancellation needs a version that governs today, and a later one" with s
 test "a cancellation needs a researcher, a study and just a summary" with scenarios {
   with_server(() => {
     lab = lab_with_raise()
-    expect is_refused(Lab { ..lab, ann: lab.di }.cancel(), 403, "not_researcher")
-    expect Lab { ..lab, study: "/studies/other" }.cancel().status() == 404
+    expect is_refused(lab.cancel(by: lab.di), 403, "not_researcher")
+    expect lab.on_study("/studies/other").cancel().status() == 404
     for summary in [" ", "a".repeat(2_001)] { expect lab.cancel(summary).status() == 400 }
     expect lab.ann.post("{lab.study}/cancellation", `{"summary":"a","urgent":true}`).status() == 400
 
@@ -1503,7 +1512,7 @@ test "a cancellation is outdated once a waiting version starts" with scenarios {
     expect is_refused(lab.vote(lab.di, 3, 2), 403, "chair_only")
     expect lab.amendment(3).json_at("votes") == "[]"
 
-    expect lab.bo.post("{lab.study}/amendments/3/withdrawal", "").text_at("status") == "withdrawn"
+    expect lab.withdraw(lab.bo, 3).text_at("status") == "withdrawn"
     expect statuses(lab.cy.get("/agenda")).is_empty()
     expect is_refused(lab.vote(lab.cy, 3, 2), 409, "closed")
   })
@@ -1552,7 +1561,7 @@ test "a cancellation doesn't conflict with a newer version, or undo an urgent cu
     outdated = lab.amendment(3)
     expect outdated.text_at("status") == "outdated"
     expect outdated.json_at("review") == "null" and outdated.json_at("conflicts") == "[]"
-    for onto in [2, lab.ann.get(lab.study).int_at("latest_version")] {
+    for onto in [2, lab.latest_version()] {
       expect is_refused(lab.vote(lab.cy, 3, onto), 409, "outdated")
     }
   })
@@ -1580,7 +1589,7 @@ test "the chair alone can't call off a change that the board approved, however s
 
     expect lab.vote(lab.di, 3, 2).json_at("displaced_amendments") == "[2]"
     expect lab.periods() == [(1, 0, one_drive()), (3, 1, one_drive())]
-    expect lab.ann.get(lab.study).int_at("baseline_version") == 3
+    expect lab.baseline_version() == 3
   })
 }
 
@@ -1591,7 +1600,7 @@ test "the chair alone can't start the board's change early by calling it off" wi
     expect lab.cancel().text_at("status") == "awaiting_board"
     expect lab.vote(lab.cy, 3, 2).text_at("status") == "awaiting_board"
     expect lab.vote(lab.di, 3, 2).int_at("version") == 3
-    expect lab.ann.get(lab.study).int_at("baseline_version") == 3
+    expect lab.baseline_version() == 3
 
     expect lab.file(3, one_drive(110)).text_at("status") == "awaiting_chair"
     expect lab.file(3, with_children(one_drive(110))).text_at("status") == "awaiting_board"
@@ -1728,26 +1737,26 @@ test "whatever fails, an approval and its version are saved together, and once" 
     chair = lab.cy.with_header("idempotency-key", "vote")
     reply = simulate(() => lab.vote(chair, 2, 1))
 
-    is_approved = lab.amendment(2).text_at("status") == "approved"
+    is_approved = lab.status(2) == "approved"
     expect is_approved or reply.end is not :status(200)
-    expect lab.ann.get(lab.study).int_at("latest_version") == if is_approved { 2 } else { 1 }
+    expect lab.latest_version() == if is_approved { 2 } else { 1 }
 
     expect lab.vote(chair, 2, 1).int_at("version") == 2
-    expect lab.ann.get(lab.study).int_at("latest_version") == 2
+    expect lab.latest_version() == 2
   })
 }
 
 test "whatever fails, a visit and its place are saved together, and once" with scenarios {
   with_server(() => {
-    signed = signed_lab()
-    lab = Lab { ..signed, bo: signed.bo.with_header("idempotency-key", "visit") }
-    reply = simulate(() => lab.check_in("p1", "a"))
+    lab = signed_lab()
+    bo = lab.bo.with_header("idempotency-key", "visit")
+    reply = simulate(() => lab.check_in("p1", "a", by: bo))
 
     visits = lab.participant("p1", 0).int_at("visits.size")
     expect visits == 1 or reply.end is not :status(201)
     expect lab.places_taken() == visits
 
-    expect lab.check_in("p1", "a").int_at("number") == 1
+    expect lab.check_in("p1", "a", by: bo).int_at("number") == 1
     expect lab.places_taken() == 1
   })
 }
@@ -1789,10 +1798,10 @@ test "an outsider can't tell that a study has an amendment, a version or a parti
       })
 
       _ = lab.vote(zed, 1, 0)
-      _ = zed.post("{lab.study}/amendments/1/withdrawal", "")
+      _ = lab.withdraw(zed, 1)
       _ = zed.post("{lab.study}/participants/p1/departure", "")
-      _ = Lab { ..lab, bo: zed }.check_in("p1", "night")
-      _ = Lab { ..lab, ann: zed }.cancel()
+      _ = lab.check_in("p1", "night", by: zed)
+      _ = lab.cancel(by: zed)
     },
     except: ["POST /studies/:id/participants/:code/visits/:number/voiding"],
   )
@@ -1806,8 +1815,8 @@ test "an outsider can't tell that a participant has a visit to void" with scenar
     (lab, zed) = (running_lab(two_drives()), sign_up("zed"))
     _ = lab.sign("p1", 1)
     _ = worlds.secretly(owner: lab.ann, outsiders: [zed], () => lab.check_in("p1", "a"))
-    _ = Lab { ..lab, ann: zed }.void("p1", 1)
-    _ = Lab { ..lab, ann: zed }.cancel()
+    _ = lab.void("p1", 1, by: zed)
+    _ = lab.cancel(by: zed)
   })
 }
 
@@ -1843,7 +1852,6 @@ fn set_up_customer(name: Str) -> Customer {
   _ = give_role(office, "{name}-former", "outsider")
   _ = log_in(name).post("/logout", "")
 
-  id = researcher.post("/studies", json.object().put("title", name).finish()).text_at("id")
   lab = Lab {
     office,
     ann: researcher,
@@ -1851,17 +1859,17 @@ fn set_up_customer(name: Str) -> Customer {
     cy: chair,
     di: reviewer,
     ed: reviewer,
-    study: "/studies/{id}",
+    study: add_study(researcher, name),
   }
 
   _ = lab.file(0, sample())
   for voter in [chair, reviewer] { _ = lab.vote(voter, 1, 0) }
   for code in ["p1", "p2"] { _ = lab.sign(code, 1) }
-  _ = researcher.post("{lab.study}/participants/p2/departure", "")
+  lab.leave("p2")
   _ = (lab.check_in("p1", "night"), lab.void("p1", 1), lab.check_in("p1", "day"))
   _ = lab.file_urgent(1, driving_for(90))
   for cents in [5_100, 9_000, 5_200] { _ = lab.file(1, paying(cents)) }
-  _ = researcher.post("{lab.study}/amendments/5/withdrawal", "")
+  _ = lab.withdraw(researcher, 5)
   wider = sample_with(it => {
     it.distractions["radio"] = it.distractions["texting"]
     it.recruitment.vulnerable_groups = Set.of(["novices", "students"])
@@ -1870,8 +1878,7 @@ fn set_up_customer(name: Str) -> Customer {
 
   _ = lab.send(researcher, Draft { based_on: 2, protocol: wider, not_before: on_day(19) })
 
-  other_id = researcher.post("/studies", json.object().put("title", name).finish()).text_at("id")
-  other = Lab { ..lab, study: "/studies/{other_id}" }
+  other = lab.on_study(add_study(researcher, name))
   _ = other.decide(one_drive(), [chair, reviewer])
   _ = other.decide(one_drive(cents: 5_500), [chair], day: 180)
   expect other.cancel().status() == 201
