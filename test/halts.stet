@@ -1,34 +1,31 @@
 // Halts studies on the built server when its store is full, which no scene or claim can see.
 import exec
 import ../src/protocol { Protocol }
-import ./lab {
-  add_study, expect_items, fill_store, halt, hire_lab, names_of, running_study, small_protocol,
-  start_small,
-}
+import ./lab { expect_items, hire_staff, start_small }
+import ./protocols { names_of, small_protocol }
 
 fn check_short_halts() {
   server = start_small("short", "512M")
-  (ann, cy, di) = hire_lab()
+  staff = hire_staff()
   usual = small_protocol()
   wide = small_protocol(
     ["older_adults", "novice_drivers"],
     ["posters", "university_email", "social_media", "driving_schools"],
   )
   widest = small_protocol(names_of(20, 40), names_of(20, 40))
-  board = [cy, di]
-  ids = [wide, usual, widest].map(it => running_study(ann, board, it))
-  spare = List.filled_by(40, _ => add_study(ann))
+  ids = [wide, usual, widest].map(it => staff.running_study(it))
+  spare = List.filled_by(40, _ => staff.add_study())
 
-  fill_store(ann, spare)
-  _ = halt(ann, ids[0], wide, "a".repeat(500))
+  staff.fill_store(spare)
+  _ = staff.halt(ids[0], wide, "a".repeat(500))
 
-  fill_store(ann, spare)
-  first = halt(ann, ids[1], usual, "Stop", key: "k1")
-  if halt(ann, ids[1], usual, "Stop", key: "k1") != first { panic("a repeat got another reply") }
-  expect_items(ann, "/studies/{ids[1]}/amendments", 2)
+  staff.fill_store(spare)
+  first = staff.halt(ids[1], usual, "Stop", key: "k1")
+  if staff.halt(ids[1], usual, "Stop", key: "k1") != first { panic("a repeat got another reply") }
+  expect_items(staff.ann, "/studies/{ids[1]}/amendments", 2)
 
-  fill_store(ann, spare)
-  _ = halt(ann, ids[2], widest, "x")
+  staff.fill_store(spare)
+  _ = staff.halt(ids[2], widest, "x")
   _ = exec.stop(server, :kill, 0s)
 }
 
@@ -36,8 +33,7 @@ fn check_short_halts() {
 // starts a full store again with less memory, where it takes no change that adds anything.
 fn check_every_shape_of_halt() {
   var server = start_small("shapes", "256M")
-  (ann, cy, di) = hire_lab()
-  board = [cy, di]
+  staff = hire_staff()
 
   var studies = List<(Text, Protocol, Size, Size)>()
   for count in 0..=20 {
@@ -45,19 +41,18 @@ fn check_every_shape_of_halt() {
       protocol = small_protocol(names_of(count, name_bytes), names_of(count, name_bytes))
       for summary_bytes in [1, 500, 2_000] {
         for key_bytes in [0, 32, 255] {
-          studies.push(
-            (running_study(ann, board, protocol), copy protocol, summary_bytes, key_bytes)
-          )
+          studies.push((staff.running_study(protocol), copy protocol, summary_bytes, key_bytes))
         }
       }
     }
   }
 
-  fill_store(ann, List.filled_by(40, _ => add_study(ann)))
+  staff.fill_store(List.filled_by(40, _ => staff.add_study()))
   _ = exec.stop(server, :kill, 0s)
   server = start_small("shapes", "236M")
   for (id, protocol, summary_bytes, key_bytes) in studies {
-    _ = halt(ann, id, protocol, "a".repeat(summary_bytes), key: id.repeat(8).first_bytes(key_bytes))
+    key = id.repeat(8).first_bytes(key_bytes)
+    _ = staff.halt(id, protocol, "a".repeat(summary_bytes), key)
   }
 
   _ = exec.stop(server, :kill, 0s)

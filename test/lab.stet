@@ -1,4 +1,4 @@
-// What the scripts share: a running server, its staff, and the largest protocol.
+// What the scripts share: a running server, its staff, and the requests that they send.
 //
 // A script runs in an empty folder, with the program's path in PROGRAM, a free port in PORT, and
 // its address in URL.
@@ -7,11 +7,15 @@ import json { Json }
 import settings
 import time
 import web
-import ../src/protocol { Block, Distraction, Name, Payment, Protocol, Recruitment }
+import ../src/protocol { Protocol }
+import ./protocols { largest_protocol, without_sessions }
 
-const password = "a long password"
-pub const participants = 10_000
-pub const amendments = 1_000
+// The quotas, as README.md gives them.
+pub const max_participants = 10_000
+pub const max_amendments = 1_000
+pub const max_visits = 100
+
+// ## The server
 
 // Starts the server, and waits until it says that it's ready.
 pub fn start(extra: List<exec.EnvVar> = []) -> exec.Child {
@@ -21,7 +25,7 @@ pub fn start(extra: List<exec.EnvVar> = []) -> exec.Child {
     overrides: exec.any_environment(),
     settings: [
       exec.EnvVar { name: "OFFICE_NAME", value: "office" },
-      exec.EnvVar { name: "OFFICE_PASSWORD", value: "a long password" },
+      exec.EnvVar { name: "OFFICE_PASSWORD", value: password },
     ] + extra,
   }
 
@@ -37,6 +41,28 @@ pub fn start_small(folder: Setting, memory: Setting) -> exec.Child {
   ])
 }
 
+// ## Its staff
+
+// Ann is a researcher. Cy, who is the chair, and Di are the board.
+pub data Staff { ann: web.Client, cy: web.Client, di: web.Client }
+
+pub fn hire_staff() -> Staff {
+  office = enter("/login", "office")
+  Staff {
+    ann: hire(office, "ann", "researcher"),
+    cy: hire(office, "cy", "chair"),
+    di: hire(office, "di", "reviewer"),
+  }
+}
+
+fn hire(office: web.Client, name: Str, role: Str) -> web.Client {
+  client = enter("/join", name)
+  _ = send(office, "PUT", "/people/{name}", json.object().put("role", role).finish())
+  client
+}
+
+const password = "a long password"
+
 data Joined is Json { token: Text }
 
 pub fn enter(path: Url, name: Str) -> web.Client {
@@ -47,78 +73,11 @@ pub fn enter(path: Url, name: Str) -> web.Client {
   client
 }
 
+// ## Requests
+
+// This fails if the request is refused, and so does each function that calls it.
 pub fn send(client: web.Client, method: Str, path: Url, body: Str) -> List<u8> {
   client.request(path, web.Request { method, body: :bytes("application/json", body) }).body
-}
-
-fn hire(office: web.Client, name: Str, role: Str) -> web.Client {
-  client = enter("/join", name)
-  _ = send(office, "PUT", "/people/{name}", json.object().put("role", role).finish())
-  client
-}
-
-pub fn largest_protocol(base_cents: Int, last_drive_minutes: Int) -> Protocol {
-  names = names_of(20, 40)
-  session = List.filled_by(40, i => {
-    Block { kind: :drive, minutes: if i == 39 { last_drive_minutes } else { 1_440 } }
-  })
-
-  Protocol {
-    sessions: Map.of(names, name => (name, session)),
-    distractions: Map.of(names, name => (name, Distraction { intensity: 5, minutes: 1_000_000 })),
-    payment: Payment { base_cents, bonus_cents: 100_000_000 },
-    recruitment: Recruitment {
-      participants,
-      min_age: 0,
-      max_age: 150,
-      vulnerable_groups: Set.of(names),
-      channels: Set.of(names),
-    },
-  }
-}
-
-pub fn without_sessions(study: Protocol) -> Protocol {
-  Protocol { ..study, sessions: Map(), distractions: Map() }
-}
-
-// One drive, with this recruitment.
-pub fn small_protocol(groups: [Name] = [], channels: [Name] = ["posters"]) -> Protocol {
-  Protocol {
-    sessions: Map.of_pairs([("night", [Block { kind: :drive, minutes: 100 }])]),
-    distractions: Map(),
-    payment: Payment { base_cents: 5_000, bonus_cents: 0 },
-    recruitment: Recruitment {
-      participants: 40,
-      min_age: 18,
-      max_age: 60,
-      vulnerable_groups: Set.of(groups),
-      channels: Set.of(channels),
-    },
-  }
-}
-
-pub fn names_of(count: Int, bytes: Int) -> List<Name> {
-  List.filled_by(count, i => Name.of(i.zero_pad(bytes)) else panic("digits are a name"))
-}
-
-pub data Draft {
-  summary: Text,
-  based_on: Int,
-  protocol: Protocol,
-  urgent: Bool,
-  not_before: time.Date? = none,
-}
-
-pub Draft is Json
-
-pub fn file(ann: web.Client, id: Str, based_on: Int, protocol: Protocol, urgent: Bool = false) {
-  draft = Draft { summary: "a".repeat(2_000), based_on, protocol, urgent }
-  _ = send(ann, "POST", "/studies/{id}/amendments", json.encode(draft))
-}
-
-pub fn approve(voter: web.Client, id: Str, number: Int, onto: Int) {
-  ballot = json.object().put("decision", "approve").put("onto", onto).finish()
-  _ = send(voter, "POST", "/studies/{id}/amendments/{number}/votes", ballot)
 }
 
 pub fn expect_items(client: web.Client, path: Url, count: Int) {
@@ -126,41 +85,69 @@ pub fn expect_items(client: web.Client, path: Url, count: Int) {
   if found != count { panic("a list has {found} items, and not {count}") }
 }
 
-// Returns a researcher, the chair and a reviewer.
-pub fn hire_lab() -> (web.Client, web.Client, web.Client) {
-  office = enter("/login", "office")
-  (hire(office, "ann", "researcher"), hire(office, "cy", "chair"), hire(office, "di", "reviewer"))
+pub const longest_summary = "a".repeat(2_000)
+
+pub data Draft {
+  summary: Text = longest_summary,
+  based_on: Int,
+  protocol: Protocol,
+  urgent: Bool = false,
+  not_before: time.Date? = none,
 }
 
-pub fn add_study(ann: web.Client) -> Text {
-  json.parse(send(ann, "POST", "/studies", `{"title":"Largest"}`)).at("id").text()
+pub Draft is Json
+
+pub fn approval(onto: Int) -> Text {
+  json.object().put("decision", "approve").put("onto", onto).finish()
+}
+
+pub const signing = `{"version":1,"forms":["sessions","distractions","payment"]}`
+
+pub fn Staff.add_study(self) -> Text {
+  json.parse(send(@ann, "POST", "/studies", `{"title":"Largest"}`)).at("id").text()
+}
+
+pub fn Staff.file(self, id: Str, draft: Draft) {
+  _ = send(@ann, "POST", "/studies/{id}/amendments", json.encode(draft))
+}
+
+pub fn approve(voter: web.Client, id: Str, number: Int, onto: Int) {
+  _ = send(voter, "POST", "/studies/{id}/amendments/{number}/votes", approval(onto))
+}
+
+pub fn Staff.approve_as_board(self, id: Str, number: Int, onto: Int) {
+  approve(@cy, id, number, onto)
+  approve(@di, id, number, onto)
 }
 
 // Adds a study, has the board approve its first version, and returns its id.
-pub fn running_study(ann: web.Client, board: [web.Client], protocol: Protocol) -> Text {
-  id = add_study(ann)
-  file(ann, id, 0, protocol)
-  for voter in board { approve(voter, id, 1, 0) }
+pub fn Staff.running_study(self, protocol: Protocol) -> Text {
+  id = @add_study()
+  @file(id, Draft { based_on: 0, protocol })
+  @approve_as_board(id, 1, 0)
   id
 }
 
-// Halts a study whose first version is `running`, and returns the reply. This fails if it's
-// refused.
-pub fn halt(ann: web.Client, id: Str, running: Protocol, summary: Str, key: Str = "") -> List<u8> {
+pub fn Staff.sign(self, id: Str, code: Str) {
+  _ = send(@ann, "POST", "/studies/{id}/participants/{code}/signings", signing)
+}
+
+// Halts a study whose first version is `running`, and returns the reply.
+pub fn Staff.halt(self, id: Str, running: Protocol, summary: Str, key: Str = "") -> List<u8> {
   draft = Draft { summary, based_on: 1, protocol: without_sessions(running), urgent: true }
-  var client = copy ann
+  var client = copy @ann
   if not key.is_empty() { client.headers.push(("idempotency-key", key)) }
   send(client, "POST", "/studies/{id}/amendments", json.encode(draft))
 }
 
 // Files first proposals in these studies, until the store has refused ten in a row.
-pub fn fill_store(ann: web.Client, ids: [Text]) {
-  draft = Draft { summary: "a", based_on: 0, protocol: largest_protocol(1, 1_440), urgent: false }
+pub fn Staff.fill_store(self, ids: [Text]) {
+  draft = Draft { summary: "a", based_on: 0, protocol: largest_protocol(1, 1_440) }
   request = web.Request { method: "POST", body: :bytes("application/json", json.encode(draft)) }
   var refused = 0
   for id in ids {
-    for _ in 0..amendments {
-      match ann.send("/studies/{id}/amendments", request).status() {
+    for _ in 0..max_amendments {
+      match @ann.send("/studies/{id}/amendments", request).status() {
         some(201) => refused = 0
         some(507) => refused += 1
         some(409) => break  // It has reached its quota.

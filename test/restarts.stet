@@ -1,8 +1,8 @@
 // Restarts a store that's full of the largest protocol. slow/restarts.stet has other kinds of row.
-import ./filling { check_restart }
-import ./lab { largest_protocol }
+import ./filling { add_amended, check_restart }
+import ./protocols { largest_protocol }
 
 fn main() {
   largest = largest_protocol(1_000_000, 1_440)
-  check_restart("512M", staff => staff.add_amended(largest, 20))
+  check_restart("512M", staff => add_amended(staff, largest, 20))
 }

@@ -6,48 +6,52 @@ import json
 import tasks
 import time
 import unix
-import web
 import ../src/protocol { Payment, Protocol }
 import ./lab {
-  Draft, add_study, amendments, approve, expect_items, file, fill_store, hire_lab, largest_protocol,
-  participants, send, start, start_small, without_sessions,
+  Draft, Staff, approve, expect_items, hire_staff, max_amendments, max_participants, start,
+  start_small,
 }
+import ./protocols { largest_protocol, without_sessions }
 
 const versions = 500
 
 fn check_largest_study() {
   var server = start()
-  (ann, cy, di) = hire_lab()
-  id = add_study(ann)
+  staff = hire_staff()
+  id = staff.running_study(largest_protocol(1_000_001, 1_440))
 
-  for number in 1..=versions {
-    file(ann, id, number - 1, largest_protocol(1_000_000 + number, 1_440))
-    approve(cy, id, number, number - 1)
-    if number == 1 { approve(di, id, 1, 0) }
+  for number in 2..=versions {
+    protocol = largest_protocol(1_000_000 + number, 1_440)
+    staff.file(id, Draft { based_on: number - 1, protocol })
+    approve(staff.cy, id, number, number - 1)
   }
 
   // These are the slowest to check for conflicts, since every version has to be compared in full.
-  for _ in versions + 1..amendments { file(ann, id, 1, largest_protocol(1_000_001, 1_439)) }
+  for _ in versions + 1..max_amendments {
+    staff.file(id, Draft { based_on: 1, protocol: largest_protocol(1_000_001, 1_439) })
+  }
 
   _ = tasks.map_index(
     20,
-    worker => for code in worker..participants by 20 {
-      signing = `{"version":1,"forms":["sessions","distractions","payment"]}`
-      _ = send(ann, "POST", "/studies/{id}/participants/{code}/signings", signing)
-    },
+    worker => for code in worker..max_participants by 20 { staff.sign(id, "{code}") },
   )
 
   _ = exec.stop(server, :kill, 0s)
   server = start()
-  expect_items(cy, "/agenda?limit=200", 200)
-  expect_items(cy, "/studies/{id}/amendments?limit=200", 200)
-  expect_items(ann, "/studies/{id}/consent-due?limit=200&on=9999-12-31", 200)
-  _ = ann.get("/studies/{id}/timeline")
+  expect_items(staff.cy, "/agenda?limit=200", 200)
+  expect_items(staff.cy, "/studies/{id}/amendments?limit=200", 200)
+  expect_items(staff.ann, "/studies/{id}/consent-due?limit=200&on=9999-12-31", 200)
+  _ = staff.ann.get("/studies/{id}/timeline")
 
   // Which version governs depends on whether midnight has passed since the first one.
-  governing = json.parse(ann.get("/studies/{id}/governing").body).at("number").int()
-  expect_items(ann, "/studies/{id}/consent-due?limit=200", if governing == 1 { 0 } else { 200 })
-  file(ann, id, governing, largest_protocol(1_000_000 + governing, 1), urgent: true)
+  governing = json.parse(staff.ann.get("/studies/{id}/governing").body).at("number").int()
+  expect_items(
+    staff.ann,
+    "/studies/{id}/consent-due?limit=200",
+    if governing == 1 { 0 } else { 200 },
+  )
+  cut = largest_protocol(1_000_000 + governing, 1)
+  staff.file(id, Draft { based_on: governing, protocol: cut, urgent: true })
 
   // On Windows, :term is a kill.
   stopped = exec.stop(server, :term, 10s)
@@ -63,18 +67,13 @@ fn recruiting_anyone(base_cents: Int) -> Protocol {
   study
 }
 
-// Adds a study that runs `recruiting_anyone(1)`, and has the board approve each of `waiting` from
-// that many days ahead. Returns its id.
-fn study_with(ann: web.Client, board: [web.Client], waiting: [(Int, Protocol)]) -> Text {
-  id = add_study(ann)
-  for based_on, (days, protocol) in [(0, recruiting_anyone(1))] + waiting {
+// Has the board approve each of `waiting` from that many days ahead, in a study with one version.
+fn add_waiting(staff: Staff, id: Str, waiting: [(Int, Protocol)]) {
+  for at, (days, protocol) in waiting {
     not_before = time.date(Clock.now()).plus_days(days)
-    draft = Draft { summary: "a", based_on, protocol, urgent: false, not_before }
-    _ = send(ann, "POST", "/studies/{id}/amendments", json.encode(draft))
-    for voter in board { approve(voter, id, based_on + 1, based_on) }
+    staff.file(id, Draft { summary: "a", based_on: at + 1, protocol, not_before })
+    staff.approve_as_board(id, at + 2, at + 1)
   }
-
-  id
 }
 
 // Whatever is waiting: nothing, a few changes or many, on one date or on as many as there can be,
@@ -98,17 +97,15 @@ fn waiting_cases() -> List<List<(Int, Protocol)>> {
 fn check_halt_in_full_store(memory: Setting, cases: [List<(Int, Protocol)>]) {
   server = start_small("small-{memory}", memory)
 
-  (ann, cy, di) = hire_lab()
-  board = [cy, di]
-  ids = cases.map(waiting => study_with(ann, board, waiting))
-  spare = List.filled_by(40, _ => add_study(ann))
+  staff = hire_staff()
+  running = recruiting_anyone(1)
+  ids = cases.map(_ => staff.running_study(running))
+  for i, waiting in cases { add_waiting(staff, ids[i], waiting) }
+  spare = List.filled_by(40, _ => staff.add_study())
 
-  // The store's reserve only takes a change that adds little, so this is short.
-  protocol = without_sessions(recruiting_anyone(1))
-  halt = Draft { summary: "a".repeat(500), based_on: 1, protocol, urgent: true }
   for id in ids {
-    fill_store(ann, spare)  // again, in case the last halt freed some memory
-    _ = send(ann, "POST", "/studies/{id}/amendments", json.encode(halt))
+    staff.fill_store(spare)  // again, in case the last halt freed some memory
+    _ = staff.halt(id, running, "a".repeat(500))
   }
 
   _ = exec.stop(server, :kill, 0s)
