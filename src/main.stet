@@ -1,5 +1,5 @@
 // A service that reviews changes to driving simulator studies. NOTES.md lists the rules that must
-// always hold, and README.md says what checks each of them.
+// always hold, and README.md says what's proved and what's only tested.
 
 import cores
 import settings
